@@ -1,0 +1,47 @@
+fn line(x1: Coordinate, y1: Coordinate, x2: Coordinate, y2: Coordinate) -> Line {
+  Line { from: Point { x: x1, y: y1 }, to: Point { x: x2, y: y2 } }
+}
+
+expect line(0, 0, 300, 400).length() == 500
+expect line(0, 0, 100, 100).length() == 141
+
+test "lines cross only where both of them reach" {
+  ditch = line(500, 0, 500, 1000)
+  expect line(0, 500, 900, 600).crosses(ditch)
+  expect not line(0, 500, 499, 600).crosses(ditch)
+  expect not line(0, 1001, 900, 1001).crosses(ditch)
+  expect not line(600, 0, 600, 1000).crosses(ditch)
+}
+
+test "a line through a corner crosses just one of its two sides" {
+  sides = [line(400, 0, 500, 500), line(500, 500, 400, 1000)]
+  expect sides.count(side => line(0, 500, 900, 500).crosses(side)) == 1
+  expect sides.count(side => line(900, 500, 0, 500).crosses(side)) == 1
+}
+
+test "a turn is gentle up to 60 degrees, to either side" {
+  east = line(0, 0, 1000, 0)
+  expect is_gentle_turn(east, east)
+  expect is_gentle_turn(east, line(0, 0, 1000, 1732))
+  expect is_gentle_turn(east, line(0, 0, 1000, -1732))
+  expect not is_gentle_turn(east, line(0, 0, 1000, 1733))
+  expect not is_gentle_turn(east, line(1000, 0, 0, 0))
+  expect not is_gentle_turn(east, line(5, 5, 5, 5))
+}
+
+test "the exact test of a turn agrees with its angle" (first: Line, second: Line) {
+  if first.length() == 0 or second.length() == 0 { return }
+  expect is_gentle_turn(first, second) == (turn_degrees(first, second) <= 60.0)
+}
+
+test "stops run from end to end, with about half a meter between them at most" (span: Line) {
+  expect span.stop(0) == span.from and span.stop(span.last_stop()) == span.to
+  for number in 0..span.last_stop() {
+    expect distance(span.stop(number), span.stop(number + 1)) <= 50
+  }
+}
+
+test "no stop is much nearer to a point than the one beside it" (span: Line, point: Point) {
+  gap = distance(point, span.stop_beside(point))
+  for number in 0..=span.last_stop() { expect gap <= distance(point, span.stop(number)) + 3 }
+}

@@ -1,0 +1,40 @@
+// What a cableway costs. Amounts are in cents.
+import ./cableway { Cableway }
+import ./farm { Farm }
+import ./geometry { Line, meter }
+
+pub const meter_price = 10_00
+pub const crossing_price = 150_00
+
+// `length` is in centimeters.
+pub data Bill { length: Int = 0, crossings: Int = 0 }
+
+pub fn Bill.cable_cost(self) -> Int { @length * (meter_price / meter) }
+pub fn Bill.crossing_cost(self) -> Int { @crossings * crossing_price }
+pub fn Bill.total(self) -> Int { @cable_cost() + @crossing_cost() }
+
+pub fn span_cost(farm: Farm, line: Line) -> Int {
+  Bill { length: line.length(), crossings: farm.crossings(line) }.total()
+}
+
+// Every span is paid for, whether or not it's open.
+pub fn bill(farm: Farm, cableway: Cableway) -> Bill {
+  spec spans = range_list(1, cableway.size())
+  claim result.length == spans.sum(span => cableway.line(span).length())
+  claim result.crossings == spans.sum(span => farm.crossings(cableway.line(span)))
+
+  var found = Bill {}
+  for span in 1..cableway.size() {
+    found.length += cableway.line(span).length()
+    found.crossings += farm.crossings(cableway.line(span))
+  }
+
+  found
+}
+
+pub fn cost(farm: Farm, cableway: Cableway) -> Int { bill(farm, cableway).total() }
+
+// Prices are shown, and compared for stars, in whole dollars.
+pub fn dollars(cents: Int) -> Int { (cents + 50) / 100 }
+
+pub fn money(cents: Int) -> Text { "${dollars(cents).with_commas()}" }

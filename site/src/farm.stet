@@ -1,0 +1,43 @@
+// A farm: its shed, its plants and its ditches, and what they allow.
+import ./geometry { Line, Point, meter, squared_distance }
+
+pub const width = 120 * meter
+pub const height = 90 * meter
+
+// The farthest that anyone will carry a bunch.
+pub const carry_limit = 10 * meter
+
+// From the middle of a ditch to its bank.
+pub const bank_distance = 110
+
+// A ditch bends, so it's several of the lines in `ditches`, which run along its middle.
+pub data Farm { shed: Point, plants: List<Point>, ditches: List<Line> = [] }
+
+pub fn is_inside(point: Point) -> Bool { 0 <= point.x <= width and 0 <= point.y <= height }
+
+// The point of the farm that's nearest to a position, which may be beyond its edge.
+pub fn point_near(x: F64, y: F64) -> Point {
+  Point { x: x.round().to_int_clamped(0, width), y: y.round().to_int_clamped(0, height) }
+}
+
+pub fn Farm.crossings(self, line: Line) -> Int {
+  claim result >= 0
+
+  @ditches.count(ditch => line.crosses(ditch))
+}
+
+pub fn Farm.is_dry(self, point: Point) -> Bool {
+  not @ditches.any(ditch => ditch.is_within(bank_distance, point))
+}
+
+// A bunch is carried in a straight line, and is too heavy to jump a ditch with.
+pub fn Farm.can_carry(self, from: Point, to: Point) -> Bool {
+  claim result
+    == (squared_distance(from, to) <= 1000 * 1000
+      and every ditch in @ditches { not Line { from, to }.crosses(ditch) })
+  claim if result {
+    (from.x - to.x).abs() <= carry_limit and (from.y - to.y).abs() <= carry_limit
+  }
+
+  squared_distance(from, to) <= carry_limit * carry_limit and @crossings(Line { from, to }) == 0
+}

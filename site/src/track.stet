@@ -1,0 +1,43 @@
+// Which spans a bunch can ride.
+import ./cableway { Cableway, shed }
+import ./farm { Farm }
+import ./geometry { is_gentle_turn, meter }
+
+// Without this, a few tiny spans could disguise a sharp corner.
+pub const shortest_span = 4 * meter
+
+// `sharp` is about the turn at the span's lower end, and `wet` about the post at its upper end.
+pub type Fault = short | wet | sharp
+
+pub fn fault(farm: Farm, cableway: Cableway, span: Int) -> Fault? {
+  require shed < span < cableway.size()
+
+  line = cableway.line(span)
+  next = cableway.next(span)
+  if line.length() < shortest_span { return :short }
+
+  // A ride ends at the shed, so spans may come into it from any side.
+  if next != shed and not is_gentle_turn(line, cableway.line(next)) { return :sharp }
+  if not farm.is_dry(line.from) { return :wet }
+  none
+}
+
+// A span is open if there's no fault on it, or anywhere between it and the shed.
+pub spec fn is_open(farm: Farm, cableway: Cableway, span: Int) -> Bool {
+  decreases max(span, 0)
+
+  if span <= shed or span >= cableway.size() { return span == shed }
+  fault(farm, cableway, span) is none and is_open(farm, cableway, cableway.next(span))
+}
+
+pub fn open_spans(farm: Farm, cableway: Cableway) -> List<Bool> {
+  claim result.size == cableway.size()
+  claim every span, flag in result { flag == is_open(farm, cableway, span) }
+
+  var open: List<Bool> = [true]
+  for span in 1..cableway.size() {
+    open.push(open[cableway.next(span)] and fault(farm, cableway, span) is none)
+  }
+
+  open
+}

@@ -121,3 +121,14 @@ pub fn nearest_stop(farm: Farm, line: Line, plant: Point) -> Int? {
 
   best
 }
+
+// A quicker way to ask whether a line has any stop for a plant, for the searches.
+pub fn passes_close_enough(farm: Farm, line: Line, plant: Point) -> Bool {
+  if not line.may_be_within(carry_limit, plant) { return false }
+  beside = line.stop_beside(plant)
+  if farm.can_carry(plant, beside) { return true }
+
+  // Stops are rounded to centimeters, so another may be a hair nearer than this one.
+  margin = carry_limit + 4
+  squared_distance(plant, beside) <= margin * margin and nearest_stop(farm, line, plant) is not none
+}

@@ -33,6 +33,24 @@ pub fn Cableway.leads_through(self, start: Size, junction: Size) -> Bool {
   here == junction
 }
 
+// The junctions that a bunch passes, from `start` to the shed.
+pub fn Cableway.way_home(self, start: Size) -> List<Size> {
+  require start < @size()
+  claim result.first() == start and result.last() == shed
+  claim every junction in result { junction < @size() }
+  claim every i in 1..result.size { result[i] == @next(result[i - 1]) }
+
+  var way: List<Size> = [start], here = start
+  while here != shed {
+    invariant way.last() == here
+
+    here = @next(here)
+    way.push(here)
+  }
+
+  way
+}
+
 // Lays a span out from a junction, and returns the new junction at its far end.
 pub fn Cableway.extend(edit self, from: Size, at: Point) -> Size {
   require from < @size()

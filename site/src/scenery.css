@@ -1,0 +1,22 @@
+.field { fill: #dcd9a2 }
+.tuft { fill: none; stroke: #b9bd78; stroke-width: 12; stroke-linecap: round }
+.pebble { stroke: #c8c088; stroke-width: 34; stroke-linecap: round }
+.soil { stroke: #cbb984; stroke-opacity: 0.6; stroke-width: 680; stroke-linecap: round }
+.road { stroke: #e9d8ae; stroke-width: 340 }
+.ruts { stroke: #d3bd8c; stroke-width: 36 }
+
+.bank, .water, .ripples { fill: none; stroke-linecap: round }
+.bank { stroke: #8f7d52; stroke-width: 210 }
+.water { stroke: #4fa6bd; stroke-width: 140 }
+.ripples { stroke: #bfe9f0; stroke-width: 18; stroke-dasharray: 0 120 150 260 70 300 }
+
+.shade { fill: #2b3a12; fill-opacity: 0.16 }
+.plant { color: #93a05a }
+.plant.reached { color: #2c8a45 }
+.waiting { fill: #e4572e; stroke: #fff8e6; stroke-width: 20 }
+
+.yard { fill: #e9d8ae }
+.roof { fill: #cf5b3c }
+.roof-shaded { fill: #b0462e }
+.ribs { stroke: #5c1f12; stroke-opacity: 0.22; stroke-width: 740; stroke-dasharray: 14 66 }
+.ridge { stroke: #f0a488; stroke-width: 26 }

@@ -1,0 +1,85 @@
+// The parts of the map that the player doesn't build.
+import ./farm { Farm, height, width }
+import ./geometry { Point }
+import ./paths { place, segments }
+
+// Drawings that are used many times. Each is centered on the origin.
+pub view Shapes() {
+  <defs>
+    <pattern id="grass" width="1130" height="870" patternUnits="userSpaceOnUse">
+      <path
+        class="tuft"
+        d="M180 260l-26-50m26 50v-66m0 66l30-48M760 700l-26-50m26 50v-66m0 66l30-48M900 190l-20-40m20 40l22-44"
+      />
+      <path class="pebble" d="M420 560h1M470 590h1M1040 480h1M560 90h1M120 780h1"/>
+    </pattern>
+    <g id="leaf">
+      <path
+        fill="currentColor"
+        d="M14 0C40-50 120-56 150-46l-8 26 22-22C204-34 232-14 244 0 226 26 170 52 112 50l6-28-22 27C56 44 30 28 14 0Z"
+      />
+      <path
+        fill="#fff"
+        fill-opacity="0.14"
+        d="M14 0C40-50 120-56 150-46l-8 26 22-22C204-34 232-14 244 0Z"
+      />
+      <path stroke="#f4ffc9" stroke-opacity="0.6" stroke-width="7" d="M10 0H226"/>
+    </g>
+    <g id="crown">
+      for angle in [0, 88, 175, 268] {
+        <use href="#leaf" transform="rotate({angle})"/>
+      }
+      for angle in [42, 135, 220, 312] {
+        <use href="#leaf" transform="rotate({angle}) scale(0.8)"/>
+      }
+    </g>
+    <g id="bunch" fill="#ffd83d" stroke="#7a5200" stroke-width="9" stroke-linejoin="round">
+      for angle in [-34, 0, 34] {
+        <path
+          transform="translate(-14 -66) rotate({angle})"
+          d="M0 0C54 22 68 96 12 142 22 92 12 48-10 10Z"
+        />
+      }
+    </g>
+  </defs>
+}
+
+pub view Ground(farm: Farm) {
+  <rect class="field" width={width} height={height}/>
+  <rect fill="url(#grass)" width={width} height={height}/>
+  <path class="soil" d={farm.plants.map(plant => "M{plant.x} {plant.y}h1").join("")}/>
+  <path class="road" d="M230 0V{height}"/>
+  <path class="ruts" d="M150 0V{height}M310 0V{height}"/>
+}
+
+pub view Ditches(farm: Farm) {
+  live course = segments(farm.ditches)
+
+  <path class="bank" d={@course}/>
+  <path class="water" d={@course}/>
+  <path class="ripples" d={@course}/>
+}
+
+pub view Plant(at: Point, is_reached: Bool, has_bunch: Bool) {
+  <g class="plant" class.reached={is_reached} transform={place(at)}>
+    <circle class="shade" cx="36" cy="48" r="190"/>
+    <use href="#crown" transform="rotate({(at.x * 7 + at.y) % 360})"/>
+    if has_bunch and is_reached {
+      <use class="fruit" href="#bunch" transform="scale(0.85)"/>
+    } else if has_bunch {
+      <circle class="waiting" r="52"/>
+    }
+  </g>
+}
+
+// The cable ends at the loading dock, which is at the origin.
+pub view Shed(at: Point) {
+  <g class="shed" transform={place(at)}>
+    <rect class="yard" x="-1000" y="-760" width="1130" height="1520" rx="120"/>
+    <rect class="shade" x="-810" y="-470" width="740" height="1060" rx="30"/>
+    <rect class="roof" x="-860" y="-530" width="740" height="1060" rx="24"/>
+    <rect class="roof-shaded" x="-490" y="-530" width="370" height="1060" rx="24"/>
+    <path class="ribs" d="M-490-490V500"/>
+    <path class="ridge" d="M-490-530V530"/>
+  </g>
+}

@@ -25,7 +25,7 @@ table ditch_count(number: FarmNumber) -> Int {
   else  => 3
 }
 
-fn grove_count(number: FarmNumber) -> Int { min(number + 2, 10) }
+fn grove_count(number: FarmNumber) -> Int { min(5 + number * 2 / 3, 10) }
 
 pub fn generate(number: FarmNumber) -> Farm {
   var rng = random.new(number)

@@ -10,9 +10,9 @@
 .water { stroke: #4fa6bd; stroke-width: 140 }
 .ripples { stroke: #bfe9f0; stroke-width: 18; stroke-dasharray: 0 120 150 260 70 300 }
 
-.shade { fill: #2b3a12; fill-opacity: 0.16 }
-.plant { color: #93a05a }
-.plant.reached { color: #2c8a45 }
+.shade { fill: #2b3a12; fill-opacity: 0.12 }
+.plant { color: #7ba047 }
+.plant.reached { color: #1d7d3d }
 .waiting { fill: #e4572e; stroke: #fff8e6; stroke-width: 20 }
 
 .yard { fill: #e9d8ae }

@@ -16,21 +16,21 @@ pub view Shapes() {
     <g id="leaf">
       <path
         fill="currentColor"
-        d="M14 0C40-50 120-56 150-46l-8 26 22-22C204-34 232-14 244 0 226 26 170 52 112 50l6-28-22 27C56 44 30 28 14 0Z"
+        d="M20 0C50-44 110-56 160-54l-8 30 24-29C226-48 256-24 262 0 254 34 200 58 128 54l8-30-24 28C70 46 40 28 20 0Z"
       />
       <path
         fill="#fff"
         fill-opacity="0.14"
-        d="M14 0C40-50 120-56 150-46l-8 26 22-22C204-34 232-14 244 0Z"
+        d="M20 0C50-44 110-56 160-54l-8 30 24-29C226-48 256-24 262 0Z"
       />
-      <path stroke="#f4ffc9" stroke-opacity="0.6" stroke-width="7" d="M10 0H226"/>
+      <path stroke="#f4ffc9" stroke-opacity="0.6" stroke-width="7" d="M10 0H246"/>
     </g>
     <g id="crown">
-      for angle in [0, 88, 175, 268] {
+      for angle in [0, 124, 238] {
         <use href="#leaf" transform="rotate({angle})"/>
       }
-      for angle in [42, 135, 220, 312] {
-        <use href="#leaf" transform="rotate({angle}) scale(0.8)"/>
+      for angle in [58, 180, 302] {
+        <use href="#leaf" transform="rotate({angle}) scale(0.86)"/>
       }
     </g>
     <g id="bunch" fill="#ffd83d" stroke="#7a5200" stroke-width="9" stroke-linejoin="round">

@@ -1,0 +1,85 @@
+// The cableway on the map.
+import ./cableway { shed }
+import ./farm
+import ./game
+import ./geometry { Line, Point, turn_degrees }
+import ./paths { place, segment }
+import ./track { Fault }
+
+// A dotted line from each plant to the place where its bunch is hung.
+pub view Carries() {
+  for i, pickup in game.pickups key i {
+    if pickup is some(found) {
+      <path class="carry" d={segment(Line { from: game.farm.plants[i], to: found.at })}/>
+    }
+  }
+}
+
+pub view Cables() {
+  for span in 1..game.cableway.size() {
+    <Span line={game.cableway.line(span)} is_open={game.open[span]}/>
+  }
+  for junction in 0..game.cableway.size() {
+    <g
+      class="junction"
+      class.dock={junction == shed}
+      class.selected={junction == game.selected}
+      transform={place(game.cableway.at(junction))}
+    >
+      <circle class="halo" r="150"/>
+      <circle class="post" r={if junction == shed { 100 } else { 68 }}/>
+    </g>
+  }
+}
+
+view Span(line: Line, is_open: Bool) {
+  live middle = line.stop(line.last_stop() / 2)
+  live heading = F64(line.dy()).atan2(F64(line.dx())).to_degrees()
+
+  <g class="span" class.closed={not is_open}>
+    <path class="shadow" d={segment(line)} transform="translate(40 60)"/>
+    <path class="casing" d={segment(line)}/>
+    <path class="cable" d={segment(line)}/>
+    if line.length() > 700 {
+      <path class="arrow" d="M-50-62L60 0-50 62Z" transform="{place(@middle)} rotate({@heading})"/>
+    }
+  </g>
+}
+
+pub view Faults() {
+  for span, fault in game.faults key span {
+    if fault is some(kind) { <FaultTag span={span} kind={kind}/> }
+  }
+}
+
+view FaultTag(span: Int, kind: Fault) {
+  live line = game.cableway.line(span)
+  live onward = game.cableway.line(game.cableway.next(span))
+
+  <Tag
+    at={if kind == :sharp { @line.to } else { @line.from }}
+    text={describe(kind, @line, @onward)}
+    is_bad={true}
+  />
+}
+
+// The angle is rounded up, so that a turn that's too sharp never reads as 60°.
+pub fn describe(kind: Fault, line: Line, onward: Line) -> Text {
+  match kind {
+    :sharp => "Too sharp: {turn_degrees(line, onward).ceil().to_fixed(0)}°"
+    :short => "Under 4 m"
+    :wet => "In the ditch"
+  }
+}
+
+// A label above a point, which moves aside to stay on the map.
+pub view Tag(at: Point, text: Str, is_bad: Bool = false) {
+  live half = text.char_count() * 54 + 100
+  live x = at.x.clamp(@half, farm.width - @half)
+  live y = if at.y < 700 { at.y + 420 } else { at.y - 420 }
+
+  <g class="tag" class.bad={is_bad} transform="translate({@x} {@y})">
+    <rect x={-@half} y="-160" width={2 * @half} height="320" rx="160"/>
+    <text y="66">{text}</text>
+  </g>
+}

@@ -1,0 +1,34 @@
+// The buttons that change the cableway.
+import icons { Icon }
+import ./cableway { shed }
+import ./game
+
+pub view Tools() {
+  <div class="tools" role="group" aria-label="Edit the cableway">
+    <button class="ghost" disabled={not game.can_undo} on.click={game.step_back()}>
+      <Icon name={icons.undo_2}/>"Undo"
+    </button>
+    <button class="ghost" disabled={not game.can_redo} on.click={game.step_forward()}>
+      <Icon name={icons.redo_2}/>"Redo"
+    </button>
+    <button
+      class="ghost"
+      data-tip="Take out the selected junction"
+      disabled={game.selected == shed}
+      on.click={game.remove_junction()}
+    >
+      <Icon name={icons.circle_minus}/>"Remove"
+    </button>
+    <button
+      class="ghost"
+      data-tip="Take out the selected junction and everything beyond it"
+      disabled={game.selected == shed}
+      on.click={game.cut_branch()}
+    >
+      <Icon name={icons.scissors}/>"Cut"
+    </button>
+    <button class="ghost" disabled={game.cableway.is_bare()} on.click={game.clear()}>
+      <Icon name={icons.trash_2}/>"Clear"
+    </button>
+  </div>
+}

@@ -1,0 +1,27 @@
+import ./samples { ditched_farm, laid, spot }
+
+fn target(x: Int, y: Int) -> Target {
+  Draft { cableway: laid([(0, 20, 40), (1, 40, 40)]) }.target_at(ditched_farm([]), spot(x, y), 200)
+}
+
+test "a click finds a junction, or else a span, or else the ground" {
+  expect target(21, 40) == :junction(1) and target(-4, 43) == :junction(shed)
+  expect target(30, 41) == :span(2, spot(30, 40))
+  expect target(30, 42) == :ground(spot(30, 42))
+}
+
+test "a post that's aimed at a ditch goes on the nearer bank" {
+  farm = ditched_farm([])
+  expect dry_spot(farm, spot(30, 40)) == spot(30, 40)
+  expect 5100 < dry_spot(farm, spot(51, 40)).x <= 5120
+  expect 4880 <= dry_spot(farm, spot(49, 40)).x < 4900
+}
+
+test "after a removal, the junction that's selected is the next toward the shed" {
+  var draft = Draft { cableway: laid([(0, 20, 40), (0, 20, 60), (1, 40, 40)]), selected: 3 }
+  draft.remove_selected()
+  expect draft.cableway.at(draft.selected) == spot(20, 40)
+  draft.cut_selected()
+  draft.remove_selected()
+  expect draft == Draft { cableway: laid([(0, 20, 60)]) }
+}

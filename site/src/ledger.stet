@@ -1,0 +1,28 @@
+// The figures beside the map.
+import ./cost { money }
+import ./game
+
+pub view Ledger() {
+  live plants = game.farm.plants.size
+  live meters = (F64(game.bill.length) / 100.0).to_fixed(1)
+
+  <section class="ledger" aria-label="The bill">
+    <p class="line">
+      <span>"Plants in reach"</span>
+      <strong id="reached">"{game.reached} of {@plants}"</strong>
+    </p>
+    <progress aria-label="Plants in reach" max={@plants} value={game.reached}></progress>
+    <p class="line item">
+      <span>"{@meters} m of cable"</span>
+      <span>{money(game.bill.cable_cost())}</span>
+    </p>
+    <p class="line item">
+      <span>{game.bill.crossings.with_noun("ditch crossing")}</span>
+      <span>{money(game.bill.crossing_cost())}</span>
+    </p>
+    <p class="line total">
+      <span>"Cost"</span>
+      <strong id="cost">{money(game.bill.total())}</strong>
+    </p>
+  </section>
+}

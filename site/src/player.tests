@@ -1,0 +1,31 @@
+// What a player does and sees, for the page's tests. Positions are in meters.
+import test_tabs { BrowserTab, css, open_blank_tab }
+
+pub const map = ".map"
+
+// At this size the map is 1200 pixels wide, so a pixel is exactly a tenth of a meter.
+pub fn open_game(address: Str = "/") -> BrowserTab {
+  tab = open_blank_tab()
+  tab.resize(1800, 932)
+  tab.visit(address)
+  tab
+}
+
+pub fn aim(tab: BrowserTab, x: Int, y: Int) { tab.point_at(css(map), F64(x * 100), F64(y * 100)) }
+
+pub fn click_at(tab: BrowserTab, places: [(Int, Int)]) {
+  for (x, y) in places {
+    aim(tab, x, y)
+    tab.pointer_down()
+    tab.pointer_up()
+  }
+}
+
+pub fn text(tab: BrowserTab, selector: Str) -> Text { tab.texts(css(selector)).join(" | ") }
+
+// The path of each span that's drawn, from its upper end to its lower, in centimeters.
+pub fn cables(tab: BrowserTab) -> List<Text> {
+  List.filled_by(tab.count(css(".span")), i => {
+    tab.attribute(css(".span:nth-child({i + 1} of .span) .cable"), "d") else "no path"
+  })
+}

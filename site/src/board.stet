@@ -1,23 +1,22 @@
 // The map, in layers from the ground up.
+import extra/zoomable/buttons { Buttons }
 import ./cables
-import ./farm { height, point_near, width }
 import ./game
+import ./pointer
 import ./scenery
-
-fn click(event: PointerEvent) {
-  scale = F64(width) / event.width
-  point = point_near(event.x * scale, event.y * scale)
-  game.click(game.draft.target_at(game.farm, point, (14.0 * scale).to_int_clamped()))
-}
 
 pub view Board() {
   <div class="stage">
     <svg
       class="map"
-      viewBox="0 0 {width} {height}"
+      viewBox={pointer.view_box}
       role="img"
       aria-label="The farm"
-      on.pointerup={click(event)}
+      on.pointerdown={pointer.press(event)}
+      on.pointermove={pointer.move(event)}
+      on.pointerup={pointer.lift(event)}
+      on.pointercancel={pointer.cancel(event)}
+      on.wheel={pointer.turn_wheel(event)}
     >
       <scenery.Shapes/>
       <scenery.Ground farm={game.farm}/>
@@ -30,5 +29,10 @@ pub view Board() {
       <cables.Cables/>
       <cables.Faults/>
     </svg>
+    <Buttons
+      can_zoom_in={pointer.can_zoom_in}
+      can_zoom_out={pointer.is_zoomed}
+      on.zoom={pointer.zoom_by(value)}
+    />
   </div>
 }

@@ -11,8 +11,7 @@ pub type Target = junction(Size) | span(Size, Point) | ground(Point)
 
 // Whatever is within `slack` centimeters of a point. A junction comes before the spans round it.
 pub fn Draft.target_at(self, farm: Farm, point: Point, slack: Int) -> Target {
-  if nearest_junction(@cableway, point, slack) is some(junction) { return :junction(junction) }
-  if is_on_shed(farm, point) { return :junction(shed) }
+  if @junctions_near(farm, point, slack).first() is some(junction) { return :junction(junction) }
 
   spans = List.filled_by(@cableway.size() - 1, i => i + 1)
   span = spans
@@ -22,11 +21,12 @@ pub fn Draft.target_at(self, farm: Farm, point: Point, slack: Int) -> Target {
   :span(span, @cableway.line(span).stop_beside(point))
 }
 
-fn nearest_junction(cableway: Cableway, point: Point, slack: Int) -> Size? {
-  List
-    .filled_by(cableway.size(), junction => junction)
-    .filter(junction => distance(point, cableway.at(junction)) <= slack)
-    .min_by(junction => distance(point, cableway.at(junction)))
+// The nearest come first. The whole building counts as the shed's junction.
+fn Draft.junctions_near(self, farm: Farm, point: Point, slack: Int) -> List<Size> {
+  all: List<Size> = List.filled_by(@cableway.size(), junction => junction)
+  near = all.filter(junction => distance(point, @cableway.at(junction)) <= slack)
+  if near.is_empty() and is_on_shed(farm, point) { return [shed] }
+  near.sorted_by(junction => distance(point, @cableway.at(junction)))
 }
 
 fn is_on_shed(farm: Farm, point: Point) -> Bool {
@@ -56,6 +56,34 @@ pub fn Draft.click(edit self, farm: Farm, target: Target) {
       @selected = span
     }
   }
+}
+
+// The draft that a drag from `held` to `point` would leave. From the shed or the ground, it lays a
+// span. Anything else moves, and joins the junction that it's dropped on, if there's one.
+pub fn Draft.dragged(self, farm: Farm, held: Target, point: Point, slack: Int) -> Draft {
+  var draft = copy self
+  if held is not :ground(_) { draft.click(farm, held) }
+  if held is :ground(_) or draft.selected == shed {
+    if distance(point, draft.cableway.at(draft.selected)) > slack {
+      draft.click(farm, :ground(point))
+    }
+
+    return draft
+  }
+
+  moving = draft.selected
+  near = draft.junctions_near(farm, point, slack)
+  if near.first_where(other => draft.cableway.can_join(moving, other)) is some(other) {
+    joint = draft.cableway.at(other)
+    draft.cableway.join(moving, other)
+
+    // Joining renumbers the junctions.
+    draft.selected = draft.junctions_near(farm, joint, 0)[0]
+  } else {
+    draft.cableway.move(moving, dry_spot(farm, point))
+  }
+
+  draft
 }
 
 pub fn Draft.remove_selected(edit self) {

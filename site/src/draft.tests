@@ -25,3 +25,22 @@ test "after a removal, the junction that's selected is the next toward the shed"
   draft.remove_selected()
   expect draft == Draft { cableway: laid([(0, 20, 60)]) }
 }
+
+fn dragged(held: Target, x: Int, y: Int) -> Draft {
+  draft = Draft { cableway: laid([(0, 20, 40), (1, 40, 40), (0, 20, 60)]), selected: 3 }
+  draft.dragged(ditched_farm([]), held, spot(x, y), 200)
+}
+
+test "a junction that's dropped on another hands its branches over" {
+  expect dragged(:junction(1), 21, 60)
+    == Draft { cableway: laid([(0, 20, 60), (1, 40, 40)]), selected: 1 }
+}
+
+test "a junction that's dropped on its own branch only moves" {
+  expect dragged(:junction(1), 39, 40).cableway == laid([(0, 39, 40), (1, 40, 40), (0, 20, 60)])
+}
+
+test "a drag from the shed that comes back to it lays nothing" {
+  expect dragged(:junction(shed), 1, 40).cableway.size() == 4
+  expect dragged(:junction(shed), 10, 20).cableway.line(4).to == spot(0, 40)
+}

@@ -4,6 +4,7 @@ import ./cableway { Cableway }
 import ./cost
 import ./draft { Draft, Target }
 import ./generator { FarmNumber, generate }
+import ./geometry { Point }
 import ./pickups { find_pickups }
 import ./track { fault, open_spans }
 
@@ -13,8 +14,23 @@ pub live farm = generate(@number)
 pub var draft = Draft { cableway: Cableway(@farm.shed) }
 var history = undo.History<Draft>.new()
 
-pub live cableway = @draft.cableway
-pub live selected = @draft.selected
+// What's pressed on the map, and the draft that letting go would leave, once it has been dragged.
+data Hold { target: Target, dragged: Draft? = none }
+
+// Only one thing happens to the cableway at a time.
+type Activity = idle | holding(Hold)
+
+var activity = Activity.idle
+
+// The page shows an activity's work as it goes, though that's only kept when the activity ends.
+live shown = match @activity {
+  :holding(hold) => hold.dragged else @draft
+  :idle => @draft
+}
+
+pub live held: Target? = if @activity is :holding(hold) { hold.target } else { none }
+pub live cableway = @shown.cableway
+pub live selected = @shown.selected
 pub live open = open_spans(@farm, @cableway)
 pub live pickups = find_pickups(@farm, @cableway)
 pub live reached = @pickups.count(pickup => pickup is not none)
@@ -33,15 +49,52 @@ fn commit(next: Draft) {
   @draft = next
 }
 
+// Ends whatever is going on. Everything that changes the draft calls this first.
+pub fn interrupt() { @activity = :idle }
+
 fn change(make_change: fn(edit Draft)) {
+  interrupt()
   var next = copy @draft
   make_change(edit next)
   commit(next)
 }
 
-pub fn click(target: Target) { change(draft => draft.click(@farm, target)) }
 pub fn remove_junction() { change(draft => draft.remove_selected()) }
 pub fn cut_branch() { change(draft => draft.cut_selected()) }
-pub fn clear() { commit(Draft { cableway: Cableway(@farm.shed) }) }
-pub fn step_back() { @history.undo(edit @draft) }
-pub fn step_forward() { @history.redo(edit @draft) }
+
+pub fn clear() {
+  change(draft => draft = Draft { cableway: Cableway(@farm.shed) })
+}
+
+pub fn step_back() {
+  interrupt()
+  @history.undo(edit @draft)
+}
+
+pub fn step_forward() {
+  interrupt()
+  @history.redo(edit @draft)
+}
+
+pub fn press(point: Point, slack: Int) {
+  interrupt()
+  @activity = :holding(Hold { target: @draft.target_at(@farm, point, slack) })
+}
+
+pub fn drag(point: Point, slack: Int) {
+  target = @held else return
+  @activity = :holding(Hold { target, dragged: @draft.dragged(@farm, target, point, slack) })
+}
+
+// A press that was never dragged is a click.
+pub fn release() {
+  :holding(hold) = copy @activity else return
+  change(draft => match hold.dragged {
+    some(dragged) => draft = dragged
+    none => draft.click(@farm, hold.target)
+  })
+}
+
+pub fn cancel_press() {
+  if @held is not none { interrupt() }
+}

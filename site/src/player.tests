@@ -21,6 +21,13 @@ pub fn click_at(tab: BrowserTab, places: [(Int, Int)]) {
   }
 }
 
+pub fn drag(tab: BrowserTab, from: (Int, Int), to: (Int, Int)) {
+  aim(tab, from.0, from.1)
+  tab.pointer_down()
+  aim(tab, to.0, to.1)
+  tab.pointer_up()
+}
+
 pub fn text(tab: BrowserTab, selector: Str) -> Text { tab.texts(css(selector)).join(" | ") }
 
 // The path of each span that's drawn, from its upper end to its lower, in centimeters.

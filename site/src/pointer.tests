@@ -1,0 +1,68 @@
+import test_tabs { css }
+import ./player { aim, cables, click_at, drag, map, open_game, text }
+
+with test_tabs
+
+test "the bill follows a drag, and the whole drag is one step to undo" {
+  tab = open_game()
+  click_at(tab, [(30, 53), (60, 53)])
+  tab.pointer_down()
+  aim(tab, 50, 60)
+  aim(tab, 70, 23)
+  expect text(tab, "#cost") == "$670"
+  tab.pointer_up()
+  expect cables(tab) == ["M3000 5300L1300 5311", "M7000 2300L3000 5300"]
+  tab.click("Undo")
+  expect cables(tab) == ["M3000 5300L1300 5311", "M6000 5300L3000 5300"]
+}
+
+test "dragging from the shed or the ground lays a span, and dragging a span bends it" {
+  tab = open_game()
+  drag(tab, (8, 53), (30, 53))
+  drag(tab, (50, 20), (60, 53))
+  drag(tab, (45, 53), (45, 48))
+  expect cables(tab) == ["M3000 5300L1300 5311", "M4500 4800L3000 5300", "M6000 5300L4500 4800"]
+}
+
+test "a junction that's dropped on another joins it" {
+  tab = open_game()
+  click_at(tab, [(30, 45), (60, 30), (13, 53), (40, 53)])
+  drag(tab, (30, 45), (40, 54))
+  expect cables(tab) == ["M4000 5300L1300 5311", "M6000 3000L4000 5300"]
+}
+
+test "a drag that's interrupted changes nothing" {
+  tab = open_game()
+  click_at(tab, [(30, 53)])
+  tab.finger_down(css(map), 3000.0, 5300.0)
+  tab.finger_move(css(map), 4000.0, 3000.0)
+  expect cables(tab) == ["M4000 3000L1300 5311"]
+  tab.cancel_touch()
+  expect cables(tab) == ["M3000 5300L1300 5311"]
+}
+
+test "a pinch zooms, and lays nothing" {
+  tab = open_game()
+  tab.finger_down(css(map), 5000.0, 4500.0)
+  tab.finger_down(css(map), 7000.0, 4500.0, finger: 2)
+  tab.finger_move(css(map), 9000.0, 4500.0, finger: 2)
+  tab.finger_up(finger: 2)
+  tab.finger_up()
+  expect cables(tab).is_empty() and tab.is_enabled("Zoom out")
+}
+
+test "when the map is zoomed, a click lands where it points, and a drag on the ground pans" {
+  tab = open_game()
+  tab.click("Zoom in")
+  expect tab.attribute(css(map), "viewBox") == "3000 2250 6000 4500"
+  click_at(tab, [(40, 30)])
+  drag(tab, (50, 50), (60, 50))
+  expect cables(tab) == ["M4000 3000L1300 5311"]
+  expect tab.attribute(css(map), "viewBox") == "2000 2250 6000 4500"
+}
+
+test "the right button lays nothing" {
+  tab = open_game()
+  tab.right_click(css(map))
+  expect cables(tab).is_empty()
+}

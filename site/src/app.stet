@@ -2,6 +2,7 @@
 import widgets/tooltips { Tooltips }
 import ./board { Board }
 import ./controls { Tools }
+import ./hint { Hint }
 import ./ledger { Ledger }
 
 view Page() {
@@ -12,6 +13,7 @@ view Page() {
     <Board/>
     <aside class="panel light">
       <Ledger/>
+      <Hint/>
       <Tools/>
     </aside>
     <Tooltips/>

@@ -1,5 +1,6 @@
 // The map, in layers from the ground up.
 import extra/zoomable/buttons { Buttons }
+import ./aiming
 import ./cables
 import ./game
 import ./pointer
@@ -9,6 +10,7 @@ pub view Board() {
   <div class="stage">
     <svg
       class="map"
+      class.over-cable={aiming.target is some(:junction(_) | :span(_, _))}
       viewBox={pointer.view_box}
       role="img"
       aria-label="The farm"
@@ -16,11 +18,14 @@ pub view Board() {
       on.pointermove={pointer.move(event)}
       on.pointerup={pointer.lift(event)}
       on.pointercancel={pointer.cancel(event)}
+      on.pointerleave={aiming.point_away()}
       on.wheel={pointer.turn_wheel(event)}
     >
       <scenery.Shapes/>
       <scenery.Ground farm={game.farm}/>
+      <cables.Reach/>
       <scenery.Ditches farm={game.farm}/>
+      <aiming.Fan/>
       <cables.Carries/>
       for i, plant in game.farm.plants key i {
         <scenery.Plant at={plant} is_reached={game.pickups[i] is not none} has_bunch={true}/>
@@ -28,6 +33,7 @@ pub view Board() {
       <scenery.Shed at={game.farm.shed}/>
       <cables.Cables/>
       <cables.Faults/>
+      <aiming.Aim/>
     </svg>
     <Buttons
       can_zoom_in={pointer.can_zoom_in}

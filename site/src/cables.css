@@ -1,3 +1,4 @@
+.reach { fill: #8fd060; opacity: 0.55 }
 .carry { stroke: #5b3d14; stroke-opacity: 0.55; stroke-width: 22; stroke-linecap: round; stroke-dasharray: 0 58 }
 
 .span { --steel: #26313a; stroke-linecap: round }
@@ -6,6 +7,8 @@
 .casing { stroke: #fffbea; stroke-width: 84 }
 .cable { stroke: var(--steel); stroke-width: 42 }
 .closed .cable { stroke-dasharray: 110 110 }
+.trestle rect { fill: #c98f4a; stroke: #6b4318; stroke-width: 22 }
+.trestle path { stroke: #6b4318; stroke-width: 200; stroke-linecap: butt; stroke-dasharray: 10 52 }
 .arrow { fill: var(--steel); stroke: #fffbea; stroke-width: 34; stroke-linejoin: round; paint-order: stroke }
 
 .post { fill: #fffbea; stroke: #26313a; stroke-width: 36 }

@@ -4,7 +4,21 @@ import ./farm
 import ./game
 import ./geometry { Line, Point, turn_degrees }
 import ./paths { place, segment }
+import ./reach
 import ./track { Fault }
+
+// The ground that's within a carry of an open span.
+pub view Reach() {
+  <g class="reach">
+    for span in 1..game.cableway.size() {
+      if game.open[span] { <SpanReach line={game.cableway.line(span)}/> }
+    }
+  </g>
+}
+
+view SpanReach(line: Line) {
+  <path d={reach.outline(game.farm, line)}/>
+}
 
 // A dotted line from each plant to the place where its bunch is hung.
 pub view Carries() {
@@ -37,6 +51,12 @@ view Span(line: Line, is_open: Bool) {
   live heading = F64(line.dy()).atan2(F64(line.dx())).to_degrees()
 
   <g class="span" class.closed={not is_open}>
+    for i, crossing in reach.crossing_points(game.farm, line) key i {
+      <g class="trestle" transform="{place(crossing)} rotate({@heading})">
+        <rect x="-200" y="-105" width="400" height="210" rx="20"/>
+        <path d="M-160 0H170"/>
+      </g>
+    }
     <path class="shadow" d={segment(line)} transform="translate(40 60)"/>
     <path class="casing" d={segment(line)}/>
     <path class="cable" d={segment(line)}/>

@@ -28,6 +28,7 @@ live shown = match @activity {
   :idle => @draft
 }
 
+pub live is_idle = @activity is :idle
 pub live held: Target? = if @activity is :holding(hold) { hold.target } else { none }
 pub live cableway = @shown.cableway
 pub live selected = @shown.selected

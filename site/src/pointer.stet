@@ -1,6 +1,7 @@
 // Turns the mouse and fingers into presses on the map, and into panning and zooming it.
 import extra/gestures { Motion, Pointers }
 import extra/zoomable/zoom { Extent, Zoom }
+import ./aiming
 import ./farm { height, point_near, width }
 import ./game
 import ./geometry { Point }
@@ -49,6 +50,7 @@ pub fn press(event: PointerEvent) {
 }
 
 pub fn move(event: PointerEvent) {
+  if not event.touch { aiming.point_at(point_under(event), slack(event)) }
   motion = @pointers.move(event) else return
   if @is_zoomed and game.held is some(:ground(_)) { game.cancel_press() }
   if game.held is none {

@@ -1,0 +1,78 @@
+// Shows what a click would do, before it's made.
+import ./cables { Tag, describe }
+import ./cableway { Cableway, shed }
+import ./cost { money, span_cost }
+import ./draft { Target }
+import ./game
+import ./geometry { Point }
+import ./paths { place, segment }
+import ./pickups { passes_close_enough }
+import ./track { fault }
+
+var pointed_at: (Point, Int)? = none
+
+pub fn point_at(point: Point, slack: Int) { @pointed_at = (point, slack) }
+pub fn point_away() { @pointed_at = none }
+
+pub live target: Target? = if game.is_idle and @pointed_at is some((point, slack)) {
+  game.draft.target_at(game.farm, point, slack)
+} else {
+  none
+}
+
+// The cableway that a click on the ground would leave. Its last span is the new one.
+live proposal: Cableway? = if @target is some(:ground(point)) { with_span_to(point) } else { none }
+
+fn with_span_to(point: Point) -> Cableway {
+  var draft = copy game.draft
+  draft.click(game.farm, :ground(point))
+  draft.cableway
+}
+
+// Which way the cable leaves the shed behind at the selected junction, in degrees.
+live outward = {
+  line = game.cableway.line(game.selected)
+  F64(-line.dy()).atan2(F64(-line.dx())).to_degrees()
+}
+
+// A fan of the directions in which a new span would merge gently.
+pub view Fan() {
+  if game.is_idle and game.selected != shed {
+    <path
+      class="fan"
+      d="M0 0L450-779A900 900 0 0 1 450 779Z"
+      transform="{place(game.cableway.at(game.selected))} rotate({@outward})"
+    />
+  }
+}
+
+pub view Aim() {
+  if @proposal is some(cableway) { <ProposedSpan cableway={cableway}/> }
+  if @target is some(:span(_, point)) {
+    <circle class="ghost-post" r="68" transform={place(point)}/>
+  }
+}
+
+view ProposedSpan(cableway: Cableway) {
+  live span = cableway.size() - 1
+  live line = cableway.line(@span)
+  live problem = fault(game.farm, cableway, @span)
+  live is_open = @problem is none and game.open.get(cableway.next(@span)) == true
+
+  <path class="ghost-cable" class.bad={not @is_open} d={segment(@line)}/>
+  for i, plant in game.farm.plants key i {
+    if @is_open and game.pickups[i] is none and passes_close_enough(game.farm, @line, plant) {
+      <circle class="gained" r="120" transform={place(plant)}/>
+    }
+  }
+  <circle class="ghost-post" r="68" transform={place(@line.from)}/>
+  if @problem is some(kind) {
+    <Tag
+      at={@line.from}
+      text={describe(kind, @line, cableway.line(cableway.next(@span)))}
+      is_bad={true}
+    />
+  } else {
+    <Tag at={@line.from} text="+{money(span_cost(game.farm, @line))}"/>
+  }
+}

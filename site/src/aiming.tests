@@ -1,0 +1,40 @@
+import test_tabs { css }
+import ./player { aim, click_at, open_game, text }
+
+with test_tabs
+
+test "before a click, the map shows its price and the plants that it would reach" {
+  tab = open_game()
+  click_at(tab, [(40, 50)])
+  aim(tab, 65, 25)
+  expect text(tab, ".tag") == "+$354" and tab.count(css(".gained")) == 13
+  expect text(tab, "#cost") == "$272"
+
+  tab.hover("Clear")
+  expect tab.count(css(".ghost-cable")) == 0
+}
+
+test "it warns of a span that would be too sharp or too short" {
+  tab = open_game()
+  click_at(tab, [(30, 53), (65, 53)])
+  aim(tab, 65, 25)
+  expect text(tab, ".tag") == "Too sharp: 90°" and tab.count(css(".gained")) == 0
+  aim(tab, 68, 53)
+  expect text(tab, ".tag") == "Under 4 m"
+}
+
+test "the fan opens away from the shed" {
+  tab = open_game()
+  expect tab.count(css(".fan")) == 0
+  click_at(tab, [(30, 53), (50, 73)])
+  expect tab.attribute(css(".fan"), "transform") == "translate(5000 7300) rotate(45)"
+}
+
+test "the hint follows the cableway, and only open spans light the ground" {
+  tab = open_game()
+  expect tab.has_text(css(".hint"), "Click the field")
+  click_at(tab, [(40, 50), (65, 25)])
+  expect text(tab, ".hint").starts_with("57 plants to go.")
+  click_at(tab, [(40, 10)])
+  expect tab.has_text(css(".hint"), "a turn of over 60°") and tab.count(css(".reach path")) == 2
+}

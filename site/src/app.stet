@@ -1,7 +1,8 @@
 // A game about laying the cheapest cableway through a banana farm.
+import widgets/toasts { ToastList }
 import widgets/tooltips { Tooltips }
 import ./board { Board }
-import ./controls { Tools }
+import ./controls { Actions, Tools }
 import ./hint { Hint }
 import ./ledger { Ledger }
 
@@ -14,8 +15,10 @@ view Page() {
     <aside class="panel light">
       <Ledger/>
       <Hint/>
+      <Actions/>
       <Tools/>
     </aside>
     <Tooltips/>
+    <ToastList/>
   </main>
 }

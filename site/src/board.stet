@@ -31,6 +31,7 @@ pub view Board() {
         <scenery.Plant at={plant} is_reached={game.pickups[i] is not none} has_bunch={true}/>
       }
       <scenery.Shed at={game.farm.shed}/>
+      if game.before_tightening is some(before) { <cables.Tracing traced={before}/> }
       <cables.Cables/>
       <cables.Faults/>
       <aiming.Aim/>

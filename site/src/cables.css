@@ -20,3 +20,5 @@
 .tag { fill: #26313a }
 .tag.bad { fill: #c62f22 }
 .tag text { fill: #fff; font-size: 185px; font-weight: 600; text-anchor: middle }
+
+.tracing { stroke: var(--tracing, #26313a66); stroke-width: 56; stroke-linecap: round; stroke-dasharray: 0 110 }

@@ -1,9 +1,9 @@
 // The cableway on the map.
-import ./cableway { shed }
+import ./cableway { Cableway, shed }
 import ./farm
 import ./game
 import ./geometry { Line, Point, turn_degrees }
-import ./paths { place, segment }
+import ./paths { place, segment, segments }
 import ./reach
 import ./track { Fault }
 
@@ -27,6 +27,13 @@ pub view Carries() {
       <path class="carry" d={segment(Line { from: game.farm.plants[i], to: found.at })}/>
     }
   }
+}
+
+// Another cableway, drawn faintly for comparison.
+pub view Tracing(traced: Cableway) {
+  live lines = List.filled_by(traced.size() - 1, i => traced.line(i + 1))
+
+  <path class="tracing" d={segments(@lines)}/>
 }
 
 pub view Cables() {

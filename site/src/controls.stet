@@ -32,3 +32,19 @@ pub view Tools() {
     </button>
   </div>
 }
+
+pub view Actions() {
+  <div class="actions">
+    <button
+      data-tip="Slide the junctions to save cable"
+      disabled={game.cableway.is_bare()}
+      on.click={game.toggle_tightening()}
+    >
+      if game.is_tightening {
+        <Icon name={icons.square}/>"Stop"
+      } else {
+        <Icon name={icons.shrink}/>"Tighten"
+      }
+    </button>
+  </div>
+}

@@ -1,11 +1,13 @@
 // The farm that's being played, and the player's cableway on it.
 import extra/undo
+import widgets/toasts
 import ./cableway { Cableway }
 import ./cost
 import ./draft { Draft, Target }
 import ./generator { FarmNumber, generate }
 import ./geometry { Point }
 import ./pickups { find_pickups }
+import ./tightening { Tightening }
 import ./track { fault, open_spans }
 
 pub var number: FarmNumber = 1
@@ -18,18 +20,27 @@ var history = undo.History<Draft>.new()
 data Hold { target: Target, dragged: Draft? = none }
 
 // Only one thing happens to the cableway at a time.
-type Activity = idle | holding(Hold)
+type Activity = idle | holding(Hold) | tightening(Tightening)
 
 var activity = Activity.idle
 
 // The page shows an activity's work as it goes, though that's only kept when the activity ends.
 live shown = match @activity {
   :holding(hold) => hold.dragged else @draft
+  :tightening(work) => Draft { ..@draft, cableway: work.now }
   :idle => @draft
 }
 
 pub live is_idle = @activity is :idle
+pub live is_tightening = @activity is :tightening(_)
 pub live held: Target? = if @activity is :holding(hold) { hold.target } else { none }
+
+pub live before_tightening: Cableway? = if @activity is :tightening(work) {
+  work.before
+} else {
+  none
+}
+
 pub live cableway = @shown.cableway
 pub live selected = @shown.selected
 pub live open = open_spans(@farm, @cableway)
@@ -50,8 +61,13 @@ fn commit(next: Draft) {
   @draft = next
 }
 
-// Ends whatever is going on. Everything that changes the draft calls this first.
-pub fn interrupt() { @activity = :idle }
+// Ends whatever is going on. A drag is dropped, but tightening keeps what it has saved so far.
+// Everything that changes the draft calls this first.
+pub fn interrupt() {
+  if replace(edit @activity, :idle) is :tightening(work) {
+    commit(Draft { ..@draft, cableway: work.now })
+  }
+}
 
 fn change(make_change: fn(edit Draft)) {
   interrupt()
@@ -98,4 +114,34 @@ pub fn release() {
 
 pub fn cancel_press() {
   if @held is not none { interrupt() }
+}
+
+pub fn toggle_tightening() {
+  was_tightening = @is_tightening
+  interrupt()
+  if not was_tightening and not @draft.cableway.is_bare() {
+    @activity = :tightening(Tightening(@farm, @draft.cableway))
+  }
+}
+
+task tighten {
+  run while @is_tightening
+
+  loop {
+    _ = await Window.next_frame()
+    if edit @activity is :tightening(work) { work.advance() }
+    if @activity is :tightening(work) and work.is_done() {
+      report_saving(work)
+      interrupt()
+    }
+  }
+}
+
+fn report_saving(work: Tightening) {
+  saved = cost.dollars(cost.cost(@farm, work.before)) - cost.dollars(cost.cost(@farm, work.now))
+  if saved > 0 {
+    toasts.show("Tightening saved ${saved.with_commas()}.", kind: :success)
+  } else {
+    toasts.show("Tightening found nothing to save. Try joining the branches another way.")
+  }
 }

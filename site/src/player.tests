@@ -36,3 +36,15 @@ pub fn cables(tab: BrowserTab) -> List<Text> {
     tab.attribute(css(".span:nth-child({i + 1} of .span) .cable"), "d") else "no path"
   })
 }
+
+pub fn dollars(tab: BrowserTab, selector: Str) -> Int {
+  text(tab, selector).replace("$", "").replace(",", "").to_int() else panic("it isn't a price")
+}
+
+// A cableway that reaches all of the first farm, with plenty of slack.
+pub fn lay_whole_farm(tab: BrowserTab) {
+  click_at(tab, [
+    (30, 55), (50, 53), (85, 52), (108, 77), (30, 55), (52, 73), (50, 53), (65, 25), (97, 10),
+  ])
+  click_at(tab, [(85, 52), (104, 22)])
+}

@@ -39,6 +39,10 @@ body { background: var(--forest) }
   color: var(--foreground);
 }
 
+.notice { margin: 0; min-height: 5.2rem; padding: 0.6rem 0.75rem; border-radius: 10px; background: #f3ecc8; line-height: 1.4 }
+.notice.bad { background: #fbe0d6; color: #8a1c12 }
+.notice.good { background: #dcf0c8 }
+
 @media (max-width: 820px) and (orientation: portrait) {
   .game { grid-template: "masthead" "map" "panel" / minmax(0, 1fr); padding: 0.5rem; gap: 0.5rem }
 }

@@ -3,8 +3,10 @@ import widgets/toasts { ToastList }
 import widgets/tooltips { Tooltips }
 import ./board { Board }
 import ./controls { Actions, Tools }
+import ./game
 import ./hint { Hint }
 import ./ledger { Ledger }
+import ./outcome { Outcome }
 
 view Page() {
   <main class="game">
@@ -14,7 +16,7 @@ view Page() {
     <Board/>
     <aside class="panel light">
       <Ledger/>
-      <Hint/>
+      if game.harvest is some(harvest) { <Outcome harvest={harvest}/> } else { <Hint/> }
       <Actions/>
       <Tools/>
     </aside>

@@ -1,4 +1,6 @@
 .stage { position: relative; overflow: hidden; border-radius: 14px; box-shadow: 0 6px 30px #0005 }
 .map { display: block; width: 100%; touch-action: none; user-select: none; cursor: crosshair }
-.map > :global(*) { pointer-events: none }
+
+/* With a cursor of their own, the shapes aren't all restyled whenever the map's cursor changes. */
+.map > :global(*) { pointer-events: none; cursor: auto }
 .over-cable { cursor: grab }

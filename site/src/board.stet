@@ -1,6 +1,7 @@
 // The map, in layers from the ground up.
 import extra/zoomable/buttons { Buttons }
 import ./aiming
+import ./bunches
 import ./cables
 import ./game
 import ./pointer
@@ -28,12 +29,17 @@ pub view Board() {
       <aiming.Fan/>
       <cables.Carries/>
       for i, plant in game.farm.plants key i {
-        <scenery.Plant at={plant} is_reached={game.pickups[i] is not none} has_bunch={true}/>
+        <scenery.Plant
+          at={plant}
+          is_reached={game.pickups[i] is not none}
+          has_bunch={bunches.is_on_plant[i]}
+        />
       }
       <scenery.Shed at={game.farm.shed}/>
       if game.before_tightening is some(before) { <cables.Tracing traced={before}/> }
       <cables.Cables/>
       <cables.Faults/>
+      if game.harvest is some(harvest) { <bunches.Bunches harvest={harvest}/> }
       <aiming.Aim/>
     </svg>
     <Buttons

@@ -46,5 +46,16 @@ pub view Actions() {
         <Icon name={icons.shrink}/>"Tighten"
       }
     </button>
+    <button
+      class="primary"
+      disabled={game.cableway.is_bare()}
+      on.click={if game.is_harvest_running { game.skip_harvest() } else { game.start_harvest() }}
+    >
+      if game.is_harvest_running {
+        <Icon name={icons.fast_forward}/>"Skip"
+      } else {
+        <Icon name={icons.banana}/>"Harvest"
+      }
+    </button>
   </div>
 }

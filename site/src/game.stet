@@ -6,6 +6,7 @@ import ./cost
 import ./draft { Draft, Target }
 import ./generator { FarmNumber, generate }
 import ./geometry { Point }
+import ./harvest { Harvest }
 import ./pickups { find_pickups }
 import ./tightening { Tightening }
 import ./track { fault, open_spans }
@@ -20,7 +21,7 @@ var history = undo.History<Draft>.new()
 data Hold { target: Target, dragged: Draft? = none }
 
 // Only one thing happens to the cableway at a time.
-type Activity = idle | holding(Hold) | tightening(Tightening)
+type Activity = idle | holding(Hold) | tightening(Tightening) | harvesting(Harvest)
 
 var activity = Activity.idle
 
@@ -28,11 +29,13 @@ var activity = Activity.idle
 live shown = match @activity {
   :holding(hold) => hold.dragged else @draft
   :tightening(work) => Draft { ..@draft, cableway: work.now }
-  :idle => @draft
+  :idle | :harvesting(_) => @draft
 }
 
 pub live is_idle = @activity is :idle
 pub live is_tightening = @activity is :tightening(_)
+pub live harvest: Harvest? = if @activity is :harvesting(harvest) { harvest } else { none }
+pub live is_harvest_running = @harvest is some(harvest) and not harvest.is_over()
 pub live held: Target? = if @activity is :holding(hold) { hold.target } else { none }
 
 pub live before_tightening: Cableway? = if @activity is :tightening(work) {
@@ -93,7 +96,9 @@ pub fn step_forward() {
   @history.redo(edit @draft)
 }
 
+// A stray click doesn't cut a harvest short.
 pub fn press(point: Point, slack: Int) {
+  if @is_harvest_running { return }
   interrupt()
   @activity = :holding(Hold { target: @draft.target_at(@farm, point, slack) })
 }
@@ -143,5 +148,28 @@ fn report_saving(work: Tightening) {
     toasts.show("Tightening saved ${saved.with_commas()}.", kind: :success)
   } else {
     toasts.show("Tightening found nothing to save. Try joining the branches another way.")
+  }
+}
+
+pub fn start_harvest() {
+  interrupt()
+  @activity = :harvesting(Harvest(@farm, @draft.cableway))
+}
+
+pub fn skip_harvest() {
+  if edit @activity is :harvesting(harvest) { harvest.finish() }
+}
+
+task bring_in_harvest {
+  run while @is_harvest_running
+
+  var last_frame = await Window.next_frame()
+  loop {
+    now = await Window.next_frame()
+
+    // A hidden tab gets no frames, so a long gap counts as a short one.
+    elapsed = (now - last_frame).round().to_int_clamped(0, 250)
+    last_frame = now
+    if edit @activity is :harvesting(harvest) { harvest.advance(elapsed) }
   }
 }

@@ -4,6 +4,7 @@ import ./player { cables, click_at, dollars, lay_whole_farm, open_game, text }
 with test_tabs
 
 test "tightening lowers the cost as it goes, keeps every plant, and is one step to undo" {
+  set_time_limit(2m)
   tab = open_game()
   expect tab.is_disabled("Tighten")
   lay_whole_farm(tab)

@@ -16,5 +16,5 @@ live advice: Text = match @first_fault {
 }
 
 pub view Hint() {
-  <p class="hint" class.bad={@first_fault is not none} role="status">{@advice}</p>
+  <p class="hint notice" class.bad={@first_fault is not none} role="status">{@advice}</p>
 }

@@ -75,7 +75,7 @@ pub view Plant(at: Point, is_reached: Bool, has_bunch: Bool) {
 // The cable ends at the loading dock, which is at the origin.
 pub view Shed(at: Point) {
   <g class="shed" transform={place(at)}>
-    <rect class="yard" x="-1000" y="-760" width="1130" height="1520" rx="120"/>
+    <rect class="yard" x="-1000" y="-760" width="1130" height="2160" rx="120"/>
     <rect class="shade" x="-810" y="-470" width="740" height="1060" rx="30"/>
     <rect class="roof" x="-860" y="-530" width="740" height="1060" rx="24"/>
     <rect class="roof-shaded" x="-490" y="-530" width="370" height="1060" rx="24"/>

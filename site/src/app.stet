@@ -7,6 +7,7 @@ import ./game
 import ./hint { Hint }
 import ./ledger { Ledger }
 import ./outcome { Outcome }
+import ./rival { Targets }
 
 view Page() {
   <main class="game">
@@ -16,6 +17,7 @@ view Page() {
     <Board/>
     <aside class="panel light">
       <Ledger/>
+      <Targets/>
       if game.harvest is some(harvest) { <Outcome harvest={harvest}/> } else { <Hint/> }
       <Actions/>
       <Tools/>

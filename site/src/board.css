@@ -4,3 +4,4 @@
 /* With a cursor of their own, the shapes aren't all restyled whenever the map's cursor changes. */
 .map > :global(*) { pointer-events: none; cursor: auto }
 .over-cable { cursor: grab }
+.foreman { --tracing: #7a2bd1 }

@@ -5,6 +5,7 @@ import ./bunches
 import ./cables
 import ./game
 import ./pointer
+import ./rival
 import ./scenery
 
 pub view Board() {
@@ -37,6 +38,9 @@ pub view Board() {
       }
       <scenery.Shed at={game.farm.shed}/>
       if game.before_tightening is some(before) { <cables.Tracing traced={before}/> }
+      if rival.is_plan_shown and rival.plan is some(plan) {
+        <g class="foreman"><cables.Tracing traced={plan}/></g>
+      }
       <cables.Cables/>
       <cables.Faults/>
       if game.harvest is some(harvest) { <bunches.Bunches harvest={harvest}/> }

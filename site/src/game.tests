@@ -1,5 +1,5 @@
 import test_tabs { css, wait }
-import ./player { cables, click_at, dollars, lay_whole_farm, open_game, text }
+import ./player { cables, click_at, lay_whole_farm, open_game, price, text }
 
 with test_tabs
 
@@ -8,13 +8,13 @@ test "tightening lowers the cost as it goes, keeps every plant, and is one step 
   tab = open_game()
   expect tab.is_disabled("Tighten")
   lay_whole_farm(tab)
-  (laid, before) = (cables(tab), dollars(tab, "#cost"))
+  (laid, before) = (cables(tab), price(tab, "#cost"))
   tab.click("Tighten")
   var cost = before
   for _ in 0..12 {
     wait(200ms)
-    expect dollars(tab, "#cost") <= cost and text(tab, "#reached") == "70 of 70"
-    cost = dollars(tab, "#cost")
+    expect price(tab, "#cost") <= cost and text(tab, "#reached") == "70 of 70"
+    cost = price(tab, "#cost")
   }
 
   expect cost < before - 300 and cables(tab).size == laid.size
@@ -31,7 +31,7 @@ test "Stop keeps what has been saved so far" {
   tab.click("Stop")
   stopped = cables(tab)
   wait(3s)
-  expect cables(tab) == stopped and dollars(tab, "#cost") < 625
+  expect cables(tab) == stopped and price(tab, "#cost") < 625
 }
 
 test "an edit in the middle of tightening stops it, and isn't lost" {

@@ -1,6 +1,9 @@
 // How the harvest is going, and how it ended.
+import ./cost { dollars }
 import ./game
 import ./harvest { Harvest }
+import ./rival { Stars }
+import ./stars { stars_for, three_star_price, two_star_price }
 
 pub view Outcome(harvest: Harvest) {
   live stranded = harvest.stranded_count()
@@ -19,6 +22,30 @@ pub view Outcome(harvest: Harvest) {
       <p>"Each cross marks a plant with no open cable within 10 m on its side of the ditches."</p>
     } else {
       <h2>"All {harvest.packed.size} bunches packed"</h2>
+      if rival.quote is some(quote) {
+        <Verdict price={dollars(game.bill.total())} quote={quote}/>
+      }
     }
   </div>
 }
+
+view Verdict(price: Int, quote: Int) {
+  <p class="rating"><Stars count={stars_for(price, quote)}/></p>
+  <p>{remark(price, quote)}</p>
+}
+
+fn remark(price: Int, quote: Int) -> Text {
+  match stars_for(price, quote) {
+    1 => "Save ${(price - two_star_price(quote)).with_commas()} for another star."
+    2 => "Save ${(price - three_star_price(quote)).with_commas()} for another star."
+    _ if price < quote => "You beat the foreman by ${quote - price}!"
+    _ if price == quote => "You matched the foreman to the dollar."
+    else => "That's only ${price - quote} over the foreman's price."
+  }
+}
+
+expect remark(1101, 1000) == "Save $1 for another star."
+expect remark(1100, 1000) == "Save $80 for another star."
+expect remark(1020, 1000) == "That's only $20 over the foreman's price."
+expect remark(1000, 1000) == "You matched the foreman to the dollar."
+expect remark(993, 1000) == "You beat the foreman by $7!"

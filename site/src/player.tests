@@ -37,7 +37,7 @@ pub fn cables(tab: BrowserTab) -> List<Text> {
   })
 }
 
-pub fn dollars(tab: BrowserTab, selector: Str) -> Int {
+pub fn price(tab: BrowserTab, selector: Str) -> Int {
   text(tab, selector).replace("$", "").replace(",", "").to_int() else panic("it isn't a price")
 }
 

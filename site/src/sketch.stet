@@ -35,19 +35,30 @@ pub fn complete(farm: Farm, cableway: Cableway, widest_turn: F64, edit rng: Rng)
   draft.cableway
 }
 
-fn best_idea(farm: Farm, cableway: Cableway, stranded: [Point], widest_turn: F64, edit rng: Rng) -> Idea? {
+fn best_idea(
+  farm: Farm,
+  cableway: Cableway,
+  stranded: [Point],
+  widest_turn: F64,
+  edit rng: Rng,
+) -> Idea? {
   starts = anchors(farm, cableway)
   var ideas = List<Idea>()
   for _ in 0..ideas_per_span {
     plant = try rng.choice(stranded)
     end = point_near(F64(plant.x) + 300.0 * rng.normal(), F64(plant.y) + 300.0 * rng.normal())
     if not farm.is_dry(end) or not farm.can_carry(plant, end) { continue }
-    anchor = starts.filter(start => start.allows(end, widest_turn))
-      .min_by(start => span_cost(farm, Line { from: end, to: start.at }))
+    anchor = starts
+        .filter(start => start.allows(end, widest_turn))
+        .min_by(start => span_cost(farm, Line { from: end, to: start.at }))
       else continue
     line = Line { from: end, to: anchor.at }
     gained = stranded.count(other => passes_close_enough(farm, line, other))
-    ideas.push(Idea { anchor, end, price_per_plant: F64(span_cost(farm, line)) / F64(gained).sqrt() })
+    ideas.push(Idea {
+      anchor,
+      end,
+      price_per_plant: F64(span_cost(farm, line)) / F64(gained).sqrt(),
+    })
   }
 
   ideas.min_by(idea => idea.price_per_plant)
@@ -55,7 +66,8 @@ fn best_idea(farm: Farm, cableway: Cableway, stranded: [Point], widest_turn: F64
 
 fn Anchor.allows(self, end: Point, widest_turn: F64) -> Bool {
   line = Line { from: end, to: @at }
-  line.length() >= shortest_span and (@onward is not some(onward) or turn_degrees(line, onward) <= widest_turn)
+  line.length() >= shortest_span
+    and (@onward is not some(onward) or turn_degrees(line, onward) <= widest_turn)
 }
 
 // Every junction, and points along each span that leave room on both sides.
@@ -67,7 +79,9 @@ fn anchors(farm: Farm, cableway: Cableway) -> List<Anchor> {
     pieces = line.length() / (shortest_span + 60)
     for piece in 1..pieces {
       at = line.stop(line.last_stop() * piece / pieces)
-      if farm.is_dry(at) { found.push(Anchor { target: :span(span, at), at, onward: line }) }
+      if farm.is_dry(at) {
+        found.push(Anchor { target: :span(span, at), at, onward: line })
+      }
     }
   }
 

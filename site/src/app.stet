@@ -7,6 +7,7 @@ import ./game
 import ./hint { Hint }
 import ./ledger { Ledger }
 import ./outcome { Outcome }
+import ./picker { FarmButton }
 import ./rival { Targets }
 
 view Page() {
@@ -16,6 +17,7 @@ view Page() {
     </header>
     <Board/>
     <aside class="panel light">
+      <FarmButton/>
       <Ledger/>
       <Targets/>
       if game.harvest is some(harvest) { <Outcome harvest={harvest}/> } else { <Hint/> }

@@ -31,9 +31,7 @@ pub view Carries() {
 
 // Another cableway, drawn faintly for comparison.
 pub view Tracing(traced: Cableway) {
-  live lines = List.filled_by(traced.size() - 1, i => traced.line(i + 1))
-
-  <path class="tracing" d={segments(@lines)}/>
+  <path class="tracing" d={segments(traced.lines())}/>
 }
 
 pub view Cables() {

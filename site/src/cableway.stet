@@ -1,4 +1,5 @@
 // The cable that a player lays: a tree of junctions, whose root is the packing shed.
+import json { Json }
 import ./geometry { Line, Point }
 
 // The shed is the first junction of every cableway.
@@ -14,6 +15,9 @@ pub type Cableway { pub readonly junctions: List<Junction> }
   claim @junctions.size >= 1
   claim every span in 1..@junctions.size { @junctions[span].next < span }
 
+pub Junction is Json
+pub Cableway is Json
+
 pub fn Cableway.new(shed_at: Point) -> Cableway {
   Cableway { junctions: [Junction { at: shed_at, next: shed }] }
 }
@@ -25,6 +29,8 @@ pub fn Cableway.next(self, junction: Int) -> Size { @junctions[junction].next }
 
 // A span's line points the way that bunches ride.
 pub fn Cableway.line(self, span: Int) -> Line { Line { from: @at(span), to: @at(@next(span)) } }
+
+pub fn Cableway.lines(self) -> List<Line> { List.filled_by(@size() - 1, i => @line(i + 1)) }
 
 // Whether a bunch that starts at `start` passes `junction`, or is there already.
 pub fn Cableway.leads_through(self, start: Size, junction: Size) -> Bool {

@@ -1,4 +1,5 @@
 // The farm that's being played, and the player's cableway on it.
+import router
 import extra/undo
 import widgets/toasts
 import ./cableway { Cableway }
@@ -7,14 +8,16 @@ import ./draft { Draft, Target }
 import ./generator { FarmNumber, generate }
 import ./geometry { Point }
 import ./harvest { Harvest }
+import ./logbook { Best, fitted_to }
 import ./pickups { find_pickups }
+import ./saves
 import ./tightening { Tightening }
 import ./track { fault, open_spans }
 
-pub var number: FarmNumber = 1
+pub var number: FarmNumber = linked_farm() else saves.book.last_farm
 pub live farm = generate(@number)
 
-pub var draft = Draft { cableway: Cableway(@farm.shed) }
+pub var draft = saved_draft()
 var history = undo.History<Draft>.new()
 
 // What's pressed on the map, and the draft that letting go would leave, once it has been dragged.
@@ -58,10 +61,30 @@ pub live faults = List.filled_by(@cableway.size(), span => {
 pub live can_undo = @history.can_undo()
 pub live can_redo = @history.can_redo()
 
+fn linked_farm() -> FarmNumber? { FarmNumber.of(try (try router.query("farm")).to_int()) }
+
+fn saved_draft() -> Draft {
+  Draft { cableway: fitted_to(@farm, saves.book.entry(@number).cableway) }
+}
+
+fn save() { saves.keep_cableway(@number, @draft.cableway) }
+
+pub fn open_farm(chosen: FarmNumber) {
+  if chosen == @number { return }
+  interrupt()
+  @number = chosen
+  @draft = saved_draft()
+  @history.clear()
+  saves.keep_place(chosen)
+  router.replace("?farm={chosen}")
+}
+
 // Selecting a junction changes no cable, so it isn't a step to undo.
 fn commit(next: Draft) {
-  if next.cableway != @draft.cableway { @history.record(@draft) }
-  @draft = next
+  before = replace(edit @draft, next)
+  if before.cableway == next.cableway { return }
+  @history.record(before)
+  save()
 }
 
 // Ends whatever is going on. A drag is dropped, but tightening keeps what it has saved so far.
@@ -86,14 +109,18 @@ pub fn clear() {
   change(draft => draft = Draft { cableway: Cableway(@farm.shed) })
 }
 
+pub fn restore(best: Best) {
+  change(draft => draft = Draft { cableway: fitted_to(@farm, best.cableway) })
+}
+
 pub fn step_back() {
   interrupt()
-  @history.undo(edit @draft)
+  if @history.undo(edit @draft) { save() }
 }
 
 pub fn step_forward() {
   interrupt()
-  @history.redo(edit @draft)
+  if @history.redo(edit @draft) { save() }
 }
 
 // A stray click doesn't cut a harvest short.
@@ -158,6 +185,13 @@ pub fn start_harvest() {
 
 pub fn skip_harvest() {
   if edit @activity is :harvesting(harvest) { harvest.finish() }
+  record_if_complete()
+}
+
+fn record_if_complete() {
+  if @harvest is some(harvest) and harvest.is_over() and harvest.stranded_count() == 0 {
+    saves.keep_harvest(@number, Best { price: cost.dollars(@bill.total()), cableway: @cableway })
+  }
 }
 
 task bring_in_harvest {
@@ -171,5 +205,6 @@ task bring_in_harvest {
     elapsed = (now - last_frame).round().to_int_clamped(0, 250)
     last_frame = now
     if edit @activity is :harvesting(harvest) { harvest.advance(elapsed) }
+    record_if_complete()
   }
 }

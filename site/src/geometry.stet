@@ -1,5 +1,6 @@
 // Points and lines on the ground. Everything is in whole centimeters, so the rules that rest on
 // these answers never depend on how a fraction was rounded.
+import json { Json }
 
 pub const meter = 100
 
@@ -10,6 +11,8 @@ const stop_spacing = 35
 pub type Coordinate = Int where -5_000 <= it <= 20_000
 
 pub data Point { x: Coordinate, y: Coordinate }
+pub Point is Json
+
 pub data Line { from: Point, to: Point }
 
 pub fn squared_distance(a: Point, b: Point) -> Int {

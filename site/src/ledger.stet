@@ -1,6 +1,7 @@
 // The figures beside the map.
 import ./cost { money }
 import ./game
+import ./saves
 
 pub view Ledger() {
   live plants = game.farm.plants.size
@@ -24,5 +25,13 @@ pub view Ledger() {
       <span>"Cost"</span>
       <strong id="cost">{money(game.bill.total())}</strong>
     </p>
+    if saves.book.entry(game.number).best is some(best) {
+      <p class="line best">
+        <span id="best">"Your best is ${best.price.with_commas()}"</span>
+        if best.cableway != game.cableway {
+          <button class="link" on.click={game.restore(best)}>"Lay it again"</button>
+        }
+      </p>
+    }
   </section>
 }

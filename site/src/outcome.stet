@@ -1,6 +1,7 @@
 // How the harvest is going, and how it ended.
 import ./cost { dollars }
 import ./game
+import ./generator { last_farm }
 import ./harvest { Harvest }
 import ./rival { Stars }
 import ./stars { stars_for, three_star_price, two_star_price }
@@ -24,6 +25,9 @@ pub view Outcome(harvest: Harvest) {
       <h2>"All {harvest.packed.size} bunches packed"</h2>
       if rival.quote is some(quote) {
         <Verdict price={dollars(game.bill.total())} quote={quote}/>
+      }
+      if game.number < last_farm {
+        <button class="small" on.click={game.open_farm(game.number + 1)}>"Next farm"</button>
       }
     }
   </div>

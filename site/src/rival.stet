@@ -4,6 +4,7 @@ import ./cableway { Cableway }
 import ./cost { cost, dollars }
 import ./foreman { Foreman }
 import ./game
+import ./saves
 import ./stars { three_star_price, two_star_price }
 
 var finished: Foreman? = none
@@ -29,6 +30,7 @@ task plan_the_farm {
   }
 
   @finished = foreman
+  if @quote is some(quote) { saves.keep_quote(game.number, u32(quote)) }
 }
 
 pub view Stars(count: Int) {

@@ -1,7 +1,7 @@
 // The parts of the map that the player doesn't build.
 import ./farm { Farm, height, width }
 import ./geometry { Point }
-import ./paths { place, segments }
+import ./paths { dots, place, segments }
 
 // Drawings that are used many times. Each is centered on the origin.
 pub view Shapes() {
@@ -47,7 +47,7 @@ pub view Shapes() {
 pub view Ground(farm: Farm) {
   <rect class="field" width={width} height={height}/>
   <rect fill="url(#grass)" width={width} height={height}/>
-  <path class="soil" d={farm.plants.map(plant => "M{plant.x} {plant.y}h1").join("")}/>
+  <path class="soil" d={dots(farm.plants)}/>
   <path class="road" d="M230 0V{height}"/>
   <path class="ruts" d="M150 0V{height}M310 0V{height}"/>
 }

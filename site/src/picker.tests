@@ -1,0 +1,106 @@
+import test_tabs { BrowserTab, css, wait }
+import ./player { cables, click_at, lay_whole_farm, open_game, text }
+
+with test_tabs
+
+fn go_to(tab: BrowserTab, name: Str) {
+  tab.click(css(".current"))
+  tab.click(css(".tile", showing: name))
+}
+
+test "each farm keeps its own cableway, and Undo doesn't carry over" {
+  tab = open_game()
+  click_at(tab, [(40, 50)])
+  go_to(tab, "2. El Arroyo")
+  expect text(tab, "#farm") == "Farm 2: El Arroyo" and tab.address() == "/?farm=2"
+  expect cables(tab).is_empty() and tab.is_disabled("Undo")
+  click_at(tab, [(50, 30)])
+  tab.visit("/")
+  expect cables(tab) == ["M5000 3000L1300 2908"]
+  go_to(tab, "1. La Semilla")
+  expect cables(tab) == ["M4000 5000L1300 5311"]
+}
+
+test "a span over a ditch is drawn with a trestle, and costs $150 more" {
+  tab = open_game("/?farm=2")
+  click_at(tab, [(93, 29)])
+  expect text(tab, ".item span") == "80.0 m of cable | $800 | 1 ditch crossing | $150"
+  expect text(tab, "#cost") == "$950" and tab.count(css(".trestle")) == 1
+}
+
+test "leaving a farm in the middle of tightening keeps the work on that farm" {
+  tab = open_game()
+  click_at(tab, [(40, 50), (65, 25)])
+  tab.click("Tighten")
+  go_to(tab, "2. El Arroyo")
+  wait(200ms)
+  expect cables(tab).is_empty()
+  go_to(tab, "1. La Semilla")
+  expect cables(tab).size == 2 and text(tab, "#cost") != "$625"
+}
+
+test "a farm can be opened by its number, but not by one that's out of range" {
+  tab = open_game("/?farm=0")
+  expect text(tab, "#farm") == "Farm 1: La Semilla"
+  tab.click(css(".current"))
+  tab.type("Or any farm up to 9999", "10000")
+  expect tab.is_disabled("Go")
+  tab.type("Or any farm up to 9999", "27")
+  tab.click("Go")
+  expect text(tab, "#farm") == "Farm 27: La Semilla" and tab.count(css("dialog")) == 0
+}
+
+test "the cheapest full harvest is remembered, and can be laid again" {
+  set_time_limit(2m)
+  tab = open_game()
+  tab.set_frame_rate(4)
+  lay_whole_farm(tab)
+  laid = cables(tab)
+  tab.click("Harvest")
+  wait(12s)
+  expect text(tab, "#best") == "Your best is $2,372"
+
+  // One of these costs more, and the other strands some plants.
+  click_at(tab, [(110, 10)])
+  for _ in 0..2 {
+    tab.click("Harvest")
+    tab.click("Skip")
+    tab.click("Cut")
+    tab.click("Cut")
+  }
+
+  tab.reload()
+  tab.click("Lay it again")
+  expect cables(tab) == laid
+  tab.click("Harvest")
+  tab.click("Skip")
+  tab.click("Next farm")
+  expect text(tab, "#farm") == "Farm 2: El Arroyo" and tab.count(css("#best")) == 0
+  tab.click(css(".current"))
+  expect text(tab, ".tile small") == "$2,372" and tab.count(css(".tile .earned")) == 1
+}
+
+fn saved_with(junctions: Str) -> Text {
+  `{"entries":[{"number":1,"cableway":{"junctions":[` + junctions + `]}}]}`
+}
+
+test "a saved cableway that loops, or starts at the wrong shed, isn't loaded" {
+  tab = open_game()
+  (home, away) = (`{"at":{"x":1300,"y":5311},"next":0}`, `{"at":{"x":4000,"y":5000},"next":0}`)
+  looped = away.replace(`"next":0`, `"next":1`)
+  for (junctions, spans) in [("{home},{away}", 1), ("{home},{looped}", 0), ("{away},{home}", 0)] {
+    tab.store(:local, "cableway", saved_with(junctions))
+    tab.reload()
+    expect cables(tab).size == spans
+  }
+}
+
+test "two tabs on different farms don't erase each other's work" {
+  (first, second) = (open_game(), open_game("/?farm=2"))
+  click_at(first, [(40, 50)])
+  click_at(second, [(50, 30)])
+  click_at(first, [(65, 25)])
+  first.reload()
+  second.reload()
+  expect cables(first).size == 2 and cables(second).size == 1
+}

@@ -3,3 +3,4 @@
 .ghost-cable.bad { stroke: #c62f22 }
 .ghost-post { fill: #fffbea; stroke: #26313a; stroke-width: 30; opacity: 0.8 }
 .gained { fill: #ffd83d; fill-opacity: 0.55; stroke: #ffd83d; stroke-width: 34 }
+.ring { fill: none; stroke: #26313a; stroke-width: 22 }

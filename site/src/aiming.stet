@@ -14,6 +14,8 @@ var pointed_at: (Point, Int)? = none
 pub fn point_at(point: Point, slack: Int) { @pointed_at = (point, slack) }
 pub fn point_away() { @pointed_at = none }
 
+pub live aimed_at: Point? = @pointed_at.map(aimed => aimed.0)
+
 pub live target: Target? = if game.is_idle and @pointed_at is some((point, slack)) {
   game.draft.target_at(game.farm, point, slack)
 } else {
@@ -47,6 +49,9 @@ pub view Fan() {
 }
 
 pub view Aim() {
+  if @target is some(:junction(junction)) {
+    <circle class="ring" r="150" transform={place(game.cableway.at(junction))}/>
+  }
   if @proposal is some(cableway) { <ProposedSpan cableway={cableway}/> }
   if @target is some(:span(_, point)) {
     <circle class="ghost-post" r="68" transform={place(point)}/>

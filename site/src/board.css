@@ -5,3 +5,5 @@
 .map > :global(*) { pointer-events: none; cursor: auto }
 .over-cable { cursor: grab }
 .foreman { --tracing: #7a2bd1 }
+.stage:has(.map:focus-visible) { outline: 3px solid var(--banana) }
+.map { outline: none }

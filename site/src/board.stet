@@ -4,6 +4,7 @@ import ./aiming
 import ./bunches
 import ./cables
 import ./game
+import ./keys
 import ./pointer
 import ./rival
 import ./scenery
@@ -14,8 +15,10 @@ pub view Board() {
       class="map"
       class.over-cable={aiming.target is some(:junction(_) | :span(_, _))}
       viewBox={pointer.view_box}
-      role="img"
-      aria-label="The farm"
+      role="application"
+      aria-label="The farm. The arrow keys aim, and Enter lays cable."
+      tabindex="0"
+      on.keydown={keys.press_on_map(event)}
       on.pointerdown={pointer.press(event)}
       on.pointermove={pointer.move(event)}
       on.pointerup={pointer.lift(event)}
@@ -36,6 +39,7 @@ pub view Board() {
           has_bunch={bunches.is_on_plant[i]}
         />
       }
+      <scenery.ScaleBar/>
       <scenery.Shed at={game.farm.shed}/>
       if game.before_tightening is some(before) { <cables.Tracing traced={before}/> }
       if rival.is_plan_shown and rival.plan is some(plan) {
@@ -43,6 +47,9 @@ pub view Board() {
       }
       <cables.Cables/>
       <cables.Faults/>
+      if game.cableway.is_bare() and aiming.target is none {
+        <scenery.Invitation from={game.farm.shed}/>
+      }
       if game.harvest is some(harvest) { <bunches.Bunches harvest={harvest}/> }
       <aiming.Aim/>
     </svg>

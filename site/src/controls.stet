@@ -49,7 +49,7 @@ pub view Actions() {
     <button
       class="primary"
       disabled={game.cableway.is_bare()}
-      on.click={if game.is_harvest_running { game.skip_harvest() } else { game.start_harvest() }}
+      on.click={game.start_or_skip_harvest()}
     >
       if game.is_harvest_running {
         <Icon name={icons.fast_forward}/>"Skip"

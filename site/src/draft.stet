@@ -80,10 +80,14 @@ pub fn Draft.dragged(self, farm: Farm, held: Target, point: Point, slack: Int) -
     // Joining renumbers the junctions.
     draft.selected = draft.junctions_near(farm, joint, 0)[0]
   } else {
-    draft.cableway.move(moving, dry_spot(farm, point))
+    draft.move_selected(farm, point)
   }
 
   draft
+}
+
+pub fn Draft.move_selected(edit self, farm: Farm, to: Point) {
+  if @selected != shed { @cableway.move(@selected, dry_spot(farm, to)) }
 }
 
 pub fn Draft.remove_selected(edit self) {

@@ -102,6 +102,7 @@ fn change(make_change: fn(edit Draft)) {
   commit(next)
 }
 
+pub fn move_selected(to: Point) { change(draft => draft.move_selected(@farm, to)) }
 pub fn remove_junction() { change(draft => draft.remove_selected()) }
 pub fn cut_branch() { change(draft => draft.cut_selected()) }
 
@@ -110,7 +111,7 @@ pub fn clear() {
 }
 
 pub fn restore(best: Best) {
-  change(draft => draft = Draft { cableway: fitted_to(@farm, best.cableway) })
+  change(draft => draft = Draft { cableway: fitted_to(@farm, copy best.cableway) })
 }
 
 pub fn step_back() {
@@ -178,14 +179,14 @@ fn report_saving(work: Tightening) {
   }
 }
 
-pub fn start_harvest() {
-  interrupt()
-  @activity = :harvesting(Harvest(@farm, @draft.cableway))
-}
-
-pub fn skip_harvest() {
-  if edit @activity is :harvesting(harvest) { harvest.finish() }
-  record_if_complete()
+pub fn start_or_skip_harvest() {
+  if @is_harvest_running {
+    if edit @activity is :harvesting(harvest) { harvest.finish() }
+    record_if_complete()
+  } else {
+    interrupt()
+    if not @draft.cableway.is_bare() { @activity = :harvesting(Harvest(@farm, @draft.cableway)) }
+  }
 }
 
 fn record_if_complete() {

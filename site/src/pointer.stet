@@ -85,3 +85,9 @@ pub fn zoom_by(factor: F64) {
     follow(Motion { x: 2.0, y: 1.5, scale: factor }, 4.0, 3.0)
   }
 }
+
+// Comes as near to that as it can without showing what's beyond the farm.
+pub fn center_on(point: Point) {
+  @lens = Zoom.new(@lens.scale, F64(point.x) / F64(width), F64(point.y) / F64(height))
+  zoom_by(1.0)
+}

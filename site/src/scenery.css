@@ -20,3 +20,9 @@
 .roof-shaded { fill: #b0462e }
 .ribs { stroke: #5c1f12; stroke-opacity: 0.22; stroke-width: 740; stroke-dasharray: 14 66 }
 .ridge { stroke: #f0a488; stroke-width: 26 }
+
+.scale path { fill: none; stroke: #4c4a26; stroke-width: 22 }
+.scale text { fill: #4c4a26; font-size: 170px; text-anchor: middle }
+
+.invitation path { fill: none; stroke: #26313a; stroke-width: 42; stroke-linecap: round; stroke-linejoin: round }
+.invitation text { fill: #26313a; stroke: #fffbea; stroke-width: 60; stroke-linejoin: round; paint-order: stroke; font-size: 220px; font-weight: 700 }

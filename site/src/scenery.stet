@@ -1,5 +1,5 @@
 // The parts of the map that the player doesn't build.
-import ./farm { Farm, height, width }
+import ./farm { Farm, carry_limit, height, width }
 import ./geometry { Point }
 import ./paths { dots, place, segments }
 
@@ -81,5 +81,20 @@ pub view Shed(at: Point) {
     <rect class="roof-shaded" x="-490" y="-530" width="370" height="1060" rx="24"/>
     <path class="ribs" d="M-490-490V500"/>
     <path class="ridge" d="M-490-530V530"/>
+  </g>
+}
+
+pub view ScaleBar() {
+  <g class="scale" transform="translate(560 {height - 220})">
+    <path d="M0-70V0H{carry_limit}V-70"/>
+    <text x={carry_limit / 2} y="-110">"10 m carry"</text>
+  </g>
+}
+
+// Before there's any cable, this shows where it starts.
+pub view Invitation(from: Point) {
+  <g class="invitation" transform={place(from)}>
+    <path d="M220 0H1000m-150-110l150 110-150 110"/>
+    <text x="240" y="-200">"Click to lay cable"</text>
   </g>
 }

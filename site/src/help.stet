@@ -1,0 +1,62 @@
+// How to play.
+import icons { Icon }
+import widgets/dialog { Dialog }
+import widgets/shortcuts
+import ./cost { crossing_price, meter_price, money }
+import ./keys
+
+pub view HelpButton() {
+  var is_open = false
+
+  <button class="ghost opener" on.click={@is_open = true}>
+    <Icon name={icons.circle_question_mark}/>"How to play"
+  </button>
+  if @is_open { <Help on.close={@is_open = false}/> }
+}
+
+view Help(on.close) {
+  <Dialog class="help" aria-label="How to play" on.close={on.close()}>
+    <header>
+      <h2>"How to play"</h2>
+      <button class="ghost icon" aria-label="Close" on.click={on.close()}>
+        <Icon name={icons.x}/>
+      </button>
+    </header>
+    <p>
+      "A bunch of bananas is too heavy to carry far, so it rides to the shed on an overhead cable. "
+      "Lay the cheapest cableway that reaches every plant."
+    </p>
+    <div class="parts">
+      <section>
+        <h3>"The rules"</h3>
+        <ul>
+          <li><b>"Pass close."</b>" A bunch is carried 10 m at most, and never over a ditch."</li>
+          <li>
+            <b>"Merge gently."</b>
+            " Toward the shed, no turn may be over 60°, and no span under 4 m. Red cable carries nothing."
+          </li>
+          <li>
+            <b>"Spend little."</b>
+            " Cable is {money(meter_price)} a meter, and crossing a ditch is {money(crossing_price)}. Junctions are free."
+          </li>
+        </ul>
+        <h3>"Laying cable"</h3>
+        <ul>
+          <li>
+            "Click the ground to lay a span from the yellow junction. Its pale fan shows the gentle turns."
+          </li>
+          <li>"Click a junction or a span to branch from there."</li>
+          <li>"Drag a junction to move it, or drop it on another to join them."</li>
+          <li>"Tighten slides your junctions, but which branches join is up to you."</li>
+        </ul>
+      </section>
+      <section>
+        <h3>"Keys"</h3>
+        <p>
+          "On the map, the arrows aim and Enter clicks. With Shift, the arrows move the junction."
+        </p>
+        <shortcuts.Sheet commands={keys.commands}/>
+      </section>
+    </div>
+  </Dialog>
+}

@@ -1,0 +1,84 @@
+// Playing by the keyboard.
+import widgets/shortcuts { Command, Listener }
+import ./aiming
+import ./farm { point_near }
+import ./game
+import ./geometry { Point, meter }
+import ./pointer
+
+// The arrows move the aim in steps of 2 m, so this much slack lets it land on any junction.
+const aim_step = 2 * meter
+const slack = 150
+const nudge_step = meter / 2
+
+pub type Shortcut = tighten | harvest | undo | redo | remove | cut | cancel
+
+pub const commands: List<Command<Shortcut>> = [
+  Command { id: :tighten, label: "Tighten, or stop", keys: "t" },
+  Command { id: :harvest, label: "Harvest, or skip", keys: "h" },
+  Command { id: :undo, label: "Undo", keys: "mod+z" },
+  Command { id: :redo, label: "Redo", keys: "mod+shift+z" },
+  Command { id: :remove, label: "Remove the junction", keys: "backspace" },
+  Command { id: :cut, label: "Cut the branch", keys: "x" },
+  Command { id: :cancel, label: "Call off a drag or a harvest", keys: "escape" },
+]
+
+// These do the same as others, so the help leaves them out.
+const synonyms: List<Command<Shortcut>> = [
+  Command { id: :redo, label: "Redo", keys: "mod+y" },
+  Command { id: :remove, label: "Remove the junction", keys: "delete" },
+]
+
+var listener = Listener()
+
+pub fn press_anywhere(event: KeyEvent) {
+  shortcut = @listener.press(event, commands + synonyms) else return
+  if event.repeat and shortcut is not (:undo | :redo) { return }
+  match shortcut {
+    :tighten => game.toggle_tightening()
+    :harvest => game.start_or_skip_harvest()
+    :undo => game.step_back()
+    :redo => game.step_forward()
+    :remove => game.remove_junction()
+    :cut => game.cut_branch()
+    :cancel => game.interrupt()
+  }
+}
+
+table direction(key: Str) -> (Int, Int)? {
+  "ArrowLeft"  => (-1, 0)
+  "ArrowRight" => (1, 0)
+  "ArrowUp"    => (0, -1)
+  "ArrowDown"  => (0, 1)
+  else         => none
+}
+
+fn shifted(point: Point, way: (Int, Int), step: Int) -> Point {
+  point_near(F64(point.x + way.0 * step), F64(point.y + way.1 * step))
+}
+
+pub fn press_on_map(event: KeyEvent) {
+  if event.ctrl or event.meta or event.alt { return }
+  selected = game.cableway.at(game.selected)
+  aim = aiming.aimed_at else selected
+  if direction(event.key) is some(way) {
+    if event.shift {
+      game.move_selected(shifted(selected, way, nudge_step))
+    } else {
+      aim_at(shifted(aim, way, aim_step))
+    }
+  } else if event.key == "Enter" or event.key == " " {
+    game.press(aim, slack)
+    game.release()
+  } else {
+    return
+  }
+
+  event.prevent_default()
+}
+
+fn aim_at(point: Point) {
+  if not game.is_harvest_running { game.interrupt() }
+  aiming.point_at(point, slack)
+  pointer.center_on(point)
+}

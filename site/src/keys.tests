@@ -1,0 +1,58 @@
+import test_tabs { BrowserTab, css, open_tab }
+import ./player { aim, cables, click_at, map, open_game, text }
+
+with test_tabs
+
+fn press_times(tab: BrowserTab, key: Str, times: Int) {
+  for _ in 0..times { tab.press_in(css(map), key) }
+}
+
+test "a cableway can be laid, moved and harvested by the keyboard alone" {
+  tab = open_tab("/")
+  press_times(tab, "right", 10)
+  tab.press("enter")
+  press_times(tab, "right", 10)
+  press_times(tab, "down", 9)
+  tab.press("space")
+  tab.press("shift+left")
+  expect cables(tab) == ["M3300 5311L1300 5311", "M5250 7111L3300 5311"]
+
+  tab.press("h")
+  tab.press("h")
+  expect text(tab, ".outcome h2") == "12 packed, 58 stranded"
+  tab.press("delete")
+  expect cables(tab).size == 1
+  tab.press("ctrl+z")
+  expect cables(tab).size == 2
+}
+
+test "with no cable, the keys do nothing" {
+  tab = open_tab("/")
+  for key in ["t", "h", "x", "delete", "shift+up", "enter", "ctrl+z"] { press_times(tab, key, 1) }
+  expect cables(tab).is_empty() and tab.is_disabled("Undo") and tab.count(css(".outcome")) == 0
+}
+
+test "Escape or Undo in the middle of a drag drops it" {
+  tab = open_game()
+  click_at(tab, [(30, 53), (60, 53)])
+  laid = cables(tab)
+  for (key, spans) in [("escape", 2), ("ctrl+z", 1)] {
+    aim(tab, 60, 53)
+    tab.pointer_down()
+    aim(tab, 60, 30)
+    tab.press(key)
+    aim(tab, 70, 30)
+    tab.pointer_up()
+    expect cables(tab) == laid[..spans]
+  }
+}
+
+test "while the help is open, the shortcuts leave the cable alone" {
+  tab = open_game()
+  click_at(tab, [(30, 53)])
+  tab.click("How to play")
+  expect tab.has_text(css("dialog"), "Cable is $10 a meter, and crossing a ditch is $150.")
+  tab.press("x")
+  tab.press("escape")
+  expect cables(tab).size == 1 and tab.count(css("dialog")) == 0
+}

@@ -7,7 +7,7 @@ import ./game
 import ./help { HelpButton }
 import ./hint { Hint }
 import ./keys
-import ./ledger { Ledger }
+import ./ledger { Ledger, YourBest }
 import ./outcome { Outcome }
 import ./picker { FarmButton }
 import ./rival { Targets }
@@ -20,12 +20,14 @@ view Page() {
     </header>
     <Board/>
     <aside class="panel light">
+      // Whatever can change its height comes last, so that no button moves from under the pointer.
       <FarmButton/>
       <Ledger/>
-      <Targets/>
-      if game.harvest is some(harvest) { <Outcome harvest={harvest}/> } else { <Hint/> }
       <Actions/>
       <Tools/>
+      <Targets/>
+      if game.harvest is some(harvest) { <Outcome harvest={harvest}/> } else { <Hint/> }
+      <YourBest/>
     </aside>
     <Tooltips/>
     <ToastList/>

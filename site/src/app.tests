@@ -1,7 +1,7 @@
 // The figures here were worked out separately, from the positions of the plants. The first farm's
 // shed is at (13, 53.11).
 import test_tabs { css }
-import ./player { cables, click_at, open_game, text }
+import ./player { cables, click_at, lay_whole_farm, open_game, text }
 
 with test_tabs
 
@@ -51,4 +51,30 @@ test "Remove, Cut and Clear can each be undone and redone" {
   expect cables(tab) == laid
   tab.click("Redo")
   expect cables(tab) == ["M3000 5000L1300 5311"]
+}
+
+test "the page fits a phone, with the map and its buttons in view together" {
+  tab = open_game()
+  tab.resize(360, 640)
+  expect not tab.overflows_horizontally(css("html"))
+  button = tab.bounding_box("Harvest")
+  expect button.y + button.height < 640.0
+}
+
+test "no button moves when the harvest ends" {
+  tab = open_game()
+  tab.resize(1280, 640)
+  lay_whole_farm(tab)
+  tab.click("Harvest")
+  skip = tab.bounding_box("Skip")
+  tab.click("Skip")
+  expect tab.is_visible("Next farm") and tab.bounding_box("Harvest") == skip
+}
+
+test "nothing that's done at random breaks the page" {
+  set_time_limit(2m)
+  tab = open_game("/?farm=4")
+  tab.set_frame_rate(4)
+  click_at(tab, [(40, 40), (70, 30), (40, 40), (60, 70)])
+  tab.run_random_steps(60)
 }

@@ -5,16 +5,17 @@ import ./bunches
 import ./cables
 import ./game
 import ./keys
+import ./lens
 import ./pointer
 import ./rival
 import ./scenery
 
 pub view Board() {
-  <div class="stage">
+  <div class="stage light" class.whole={not lens.is_zoomed}>
     <svg
       class="map"
       class.over-cable={aiming.target is some(:junction(_) | :span(_, _))}
-      viewBox={pointer.view_box}
+      viewBox={lens.view_box}
       role="application"
       aria-label="The farm. The arrow keys aim, and Enter lays cable."
       tabindex="0"
@@ -41,6 +42,12 @@ pub view Board() {
       }
       <scenery.ScaleBar/>
       <scenery.Shed at={game.farm.shed}/>
+      <scenery.Truck
+        shed={game.farm.shed}
+        is_leaving={
+          game.harvest is some(harvest) and harvest.is_over() and not harvest.packed.is_empty()
+        }
+      />
       if game.before_tightening is some(before) { <cables.Tracing traced={before}/> }
       if rival.is_plan_shown and rival.plan is some(plan) {
         <g class="foreman"><cables.Tracing traced={plan}/></g>
@@ -48,15 +55,15 @@ pub view Board() {
       <cables.Cables/>
       <cables.Faults/>
       if game.cableway.is_bare() and aiming.target is none {
-        <scenery.Invitation from={game.farm.shed}/>
+        <scenery.Invitation from={game.farm.shed} scale={lens.mark_scale}/>
       }
       if game.harvest is some(harvest) { <bunches.Bunches harvest={harvest}/> }
       <aiming.Aim/>
     </svg>
     <Buttons
-      can_zoom_in={pointer.can_zoom_in}
-      can_zoom_out={pointer.is_zoomed}
-      on.zoom={pointer.zoom_by(value)}
+      can_zoom_in={lens.can_zoom_in}
+      can_zoom_out={lens.is_zoomed}
+      on.zoom={lens.zoom_by(value)}
     />
   </div>
 }

@@ -3,6 +3,7 @@ import ./cableway { Cableway, shed }
 import ./farm
 import ./game
 import ./geometry { Line, Point, turn_degrees }
+import ./lens
 import ./paths { place, segment, segments }
 import ./reach
 import ./track { Fault }
@@ -43,7 +44,7 @@ pub view Cables() {
       class="junction"
       class.dock={junction == shed}
       class.selected={junction == game.selected}
-      transform={place(game.cableway.at(junction))}
+      transform="{place(game.cableway.at(junction))} scale({lens.mark_scale})"
     >
       <circle class="halo" r="150"/>
       <circle class="post" r={if junction == shed { 100 } else { 68 }}/>
@@ -100,10 +101,12 @@ pub fn describe(kind: Fault, line: Line, onward: Line) -> Text {
 // A label above a point, which moves aside to stay on the map.
 pub view Tag(at: Point, text: Str, is_bad: Bool = false) {
   live half = text.char_count() * 54 + 100
-  live x = at.x.clamp(@half, farm.width - @half)
-  live y = if at.y < 700 { at.y + 420 } else { at.y - 420 }
+  live margin = F64(@half) * lens.mark_scale
+  live lift = 420.0 * lens.mark_scale
+  live x = F64(at.x).clamp(@margin, F64(farm.width) - @margin)
+  live y = if F64(at.y) < 1.5 * @lift { F64(at.y) + @lift } else { F64(at.y) - @lift }
 
-  <g class="tag" class.bad={is_bad} transform="translate({@x} {@y})">
+  <g class="tag" class.bad={is_bad} transform="translate({@x} {@y}) scale({lens.mark_scale})">
     <rect x={-@half} y="-160" width={2 * @half} height="320" rx="160"/>
     <text y="66">{text}</text>
   </g>

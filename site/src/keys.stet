@@ -4,7 +4,7 @@ import ./aiming
 import ./farm { point_near }
 import ./game
 import ./geometry { Point, meter }
-import ./pointer
+import ./lens
 
 // The arrows move the aim in steps of 2 m, so this much slack lets it land on any junction.
 const aim_step = 2 * meter
@@ -80,5 +80,5 @@ pub fn press_on_map(event: KeyEvent) {
 fn aim_at(point: Point) {
   if not game.is_harvest_running { game.interrupt() }
   aiming.point_at(point, slack)
-  pointer.center_on(point)
+  lens.center_on(point)
 }

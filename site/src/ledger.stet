@@ -5,7 +5,7 @@ import ./saves
 
 pub view Ledger() {
   live plants = game.farm.plants.size
-  live meters = (F64(game.bill.length) / 100.0).to_fixed(1)
+  live decimeters = (game.bill.length + 5) / 10
 
   <section class="ledger" aria-label="The bill">
     <p class="line">
@@ -14,7 +14,7 @@ pub view Ledger() {
     </p>
     <progress aria-label="Plants in reach" max={@plants} value={game.reached}></progress>
     <p class="line item">
-      <span>"{@meters} m of cable"</span>
+      <span>"{@decimeters / 10}.{@decimeters % 10} m of cable"</span>
       <span>{money(game.bill.cable_cost())}</span>
     </p>
     <p class="line item">
@@ -25,13 +25,16 @@ pub view Ledger() {
       <span>"Cost"</span>
       <strong id="cost">{money(game.bill.total())}</strong>
     </p>
-    if saves.book.entry(game.number).best is some(best) {
-      <p class="line best">
-        <span id="best">"Your best is ${best.price.with_commas()}"</span>
-        if best.cableway != game.cableway {
-          <button class="link" on.click={game.restore(best)}>"Lay it again"</button>
-        }
-      </p>
-    }
   </section>
+}
+
+pub view YourBest() {
+  if saves.book.entry(game.number).best is some(best) {
+    <p class="line best">
+      <span id="best">"Your best is ${best.price.with_commas()}"</span>
+      if best.cableway != game.cableway {
+        <button class="link" on.click={game.restore(best)}>"Lay it again"</button>
+      }
+    </p>
+  }
 }

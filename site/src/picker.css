@@ -16,3 +16,4 @@ h2 { margin: 0 }
 .shed { fill: #cf5b3c }
 
 form { display: flex; flex-flow: row wrap; align-items: end; gap: 0.5rem }
+form button { align-self: end }

@@ -26,3 +26,12 @@
 
 .invitation path { fill: none; stroke: #26313a; stroke-width: 42; stroke-linecap: round; stroke-linejoin: round }
 .invitation text { fill: #26313a; stroke: #fffbea; stroke-width: 60; stroke-linejoin: round; paint-order: stroke; font-size: 220px; font-weight: 700 }
+
+.cab { fill: #2f6fb0 }
+.windshield { stroke: #bfe9f0; stroke-width: 50; stroke-linecap: round }
+.trailer { fill: #fffbea; stroke: #b9ad88; stroke-width: 14 }
+.truck.leaving { translate: 0 -8000px; transition: translate 2.5s 0.3s ease-in }
+
+@media (prefers-reduced-motion: reduce) {
+  .truck.leaving { transition: none }
+}

@@ -84,6 +84,19 @@ pub view Shed(at: Point) {
   </g>
 }
 
+// It waits on the road, and drives off once the harvest is packed.
+pub view Truck(shed: Point, is_leaving: Bool) {
+  <g transform="translate(230 {shed.y + 900})">
+    <g class="truck" class.leaving={is_leaving}>
+      <rect class="shade" x="-100" y="-340" width="260" height="760" rx="50"/>
+      <rect class="cab" x="-115" y="-390" width="230" height="230" rx="60"/>
+      <path class="windshield" d="M-80-300H80"/>
+      <rect class="trailer" x="-130" y="-150" width="260" height="520" rx="24"/>
+      <use href="#bunch" y="110" transform="scale(1.05)"/>
+    </g>
+  </g>
+}
+
 pub view ScaleBar() {
   <g class="scale" transform="translate(560 {height - 220})">
     <path d="M0-70V0H{carry_limit}V-70"/>
@@ -92,8 +105,8 @@ pub view ScaleBar() {
 }
 
 // Before there's any cable, this shows where it starts.
-pub view Invitation(from: Point) {
-  <g class="invitation" transform={place(from)}>
+pub view Invitation(from: Point, scale: F64) {
+  <g class="invitation" transform="{place(from)} scale({scale})">
     <path d="M220 0H1000m-150-110l150 110-150 110"/>
     <text x="240" y="-200">"Click to lay cable"</text>
   </g>

@@ -12,7 +12,7 @@ pub data Junction { at: Point, next: Size }
 // Every span leads to a lower number. So there are no loops and no loose pieces, and from anywhere
 // there's exactly one way to the shed.
 pub type Cableway { pub readonly junctions: List<Junction> }
-  claim @junctions.size >= 1
+  claim @junctions.size >= 1 and @junctions[shed].next == shed
   claim every span in 1..@junctions.size { @junctions[span].next < span }
 
 pub Junction is Json
@@ -69,6 +69,7 @@ pub fn Cableway.extend(edit self, from: Size, at: Point) -> Size {
 
 pub fn Cableway.move(edit self, junction: Size, to: Point) {
   require shed < junction < @size()
+  claim @at(shed) == old @at(shed)
 
   @junctions[junction].at = to
 }
@@ -76,6 +77,7 @@ pub fn Cableway.move(edit self, junction: Size, to: Point) {
 // Puts a junction part of the way along a span. The new junction takes the span's number.
 pub fn Cableway.split(edit self, span: Size, at: Point) {
   require shed < span < @size()
+  claim @at(shed) == old @at(shed)
 
   next = @next(span)
   for edit junction in @junctions {
@@ -89,6 +91,7 @@ pub fn Cableway.split(edit self, span: Size, at: Point) {
 // Takes out one junction. The spans that led to it go straight on to the next.
 pub fn Cableway.remove(edit self, removed: Size) {
   require shed < removed < @size()
+  claim @at(shed) == old @at(shed)
 
   next = @next(removed)
   _ = @junctions.remove(removed)
@@ -104,6 +107,7 @@ pub fn Cableway.remove(edit self, removed: Size) {
 // Takes out a junction and everything that leads through it.
 pub fn Cableway.cut(edit self, branch: Size) {
   require shed < branch < @size()
+  claim @at(shed) == old @at(shed)
 
   for junction in reverse branch..@size() {
     if @leads_through(junction, branch) { @remove(junction) }
@@ -119,6 +123,7 @@ pub fn Cableway.can_join(self, junction: Size, target: Size) -> Bool {
 // end of the list, to keep each one after the junction that it leads to.
 pub fn Cableway.join(edit self, junction: Size, target: Size) {
   require @can_join(junction, target)
+  claim @at(shed) == old @at(shed)
 
   var relaid = Map<Size, Size>()
   relaid[junction] = target

@@ -32,7 +32,11 @@ pub fn bill(farm: Farm, cableway: Cableway) -> Bill {
   found
 }
 
-pub fn cost(farm: Farm, cableway: Cableway) -> Int { bill(farm, cableway).total() }
+pub fn cost(farm: Farm, cableway: Cableway) -> Int {
+  claim result == 10 * bill(farm, cableway).length + 150_00 * bill(farm, cableway).crossings
+
+  bill(farm, cableway).total()
+}
 
 // Prices are shown, and compared for stars, in whole dollars.
 pub fn dollars(cents: Int) -> Int { (cents + 50) / 100 }

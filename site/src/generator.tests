@@ -18,3 +18,10 @@ test "the first ditch can't be gone round" (number: FarmNumber) {
     expect farm.crossings(Line { from: Point { x: 0, y }, to: Point { x: width, y } }) >= 1
   }
 }
+
+// If this fails, everyone's saved cableways are now on a different farm.
+test "a number still gives the farm that it always has" {
+  farm = generate(8)
+  expect (farm.plants.size, farm.plants.sum(plant => plant.x + plant.y), farm.ditches.size)
+    == (115, 1297309, 14)
+}

@@ -47,6 +47,12 @@ pub fn Line.crosses(self, other: Line) -> Bool {
 // Whether going along `first` and then along `second` turns by 60 degrees or less, which is when
 // the turn's cosine is at least a half.
 pub fn is_gentle_turn(first: Line, second: Line) -> Bool {
+  // A gentle turn never doubles back: it ends farther from the start than either line is long.
+  claim if result and first.to == second.from {
+    squared_distance(first.from, second.to)
+      > squared_distance(first.from, first.to) + squared_distance(second.from, second.to)
+  }
+
   along = dot(first, second)
   along > 0 and 4 * along * along >= dot(first, first) * dot(second, second)
 }

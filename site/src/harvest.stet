@@ -28,8 +28,16 @@ pub fn Harvest.new(farm: Farm, cableway: Cableway) -> Harvest {
   claim every bunch, pickup in find_pickups(farm, cableway) {
     if result.trips[bunch] is some(trip) {
       trip.plant == farm.plants[bunch]
-        and trip.ride.first() == pickup?.at
+        and pickup is some(nearest)
+        and trip.ride == ride_from(cableway, nearest)
         and trip.ride.last() == cableway.at(shed)
+    }
+  }
+
+  // Nobody has to carry a bunch too far, or over a ditch.
+  claim every made in result.trips {
+    if made is some(trip) {
+      trip.ride.first() is some(hook) and farm.can_carry(trip.plant, hook)
     }
   }
 

@@ -88,7 +88,14 @@ test "a saved cableway that loops, or starts at the wrong shed, isn't loaded" {
   tab = open_game()
   (home, away) = (`{"at":{"x":1300,"y":5311},"next":0}`, `{"at":{"x":4000,"y":5000},"next":0}`)
   looped = away.replace(`"next":0`, `"next":1`)
-  for (junctions, spans) in [("{home},{away}", 1), ("{home},{looped}", 0), ("{away},{home}", 0)] {
+  leaking = home.replace(`"next":0`, `"next":7`)
+  cases = [
+    ("{home},{away}", 1),
+    ("{home},{looped}", 0),
+    ("{away},{home}", 0),
+    ("{leaking},{away}", 0),
+  ]
+  for (junctions, spans) in cases {
     tab.store(:local, "cableway", saved_with(junctions))
     tab.reload()
     expect cables(tab).size == spans

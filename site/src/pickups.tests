@@ -1,4 +1,4 @@
-import ./samples { ditched_farm, laid, spot }
+import ./samples { Place, ditched_farm, laid, scattered_cableway, scattered_farm, spot }
 
 fn pickup_for(x: Int, y: Int, cableway: Cableway) -> Pickup? {
   find_pickups(ditched_farm([(x, y)]), cableway)[0]
@@ -28,4 +28,43 @@ test "a bunch isn't carried over a ditch" { expect pickup_for(53, 40, laid([(0, 
 test "if the cable beside a plant is over a ditch, its bunch goes to the part on its own side" {
   pickup = pickup_for(52, 63, laid([(0, 30, 50), (1, 60, 80)]))
   expect pickup is some(found) and 5000 <= found.at.x <= 5035
+}
+
+// The shortest carry to any point of an open span, by walking the span in small steps.
+// It shares no geometry with the code, and knows only that the samples' ditch is at x = 50 m.
+fn shortest_carry(farm: Farm, cableway: Cableway, plant: Point) -> F64 {
+  var shortest = F64.infinity()
+  for span, is_usable in open_spans(farm, cableway) {
+    if span == 0 or not is_usable { continue }
+    line = cableway.line(span)
+    for step in 0..=2000 {
+      x = F64(line.from.x) + F64(line.to.x - line.from.x) * F64(step) / 2000.0
+      y = F64(line.from.y) + F64(line.to.y - line.from.y) * F64(step) / 2000.0
+      if (x < 5000.0) != (plant.x < 5000) { continue }
+      shortest = min(shortest, (x - F64(plant.x)).hypot(y - F64(plant.y)))
+    }
+  }
+
+  shortest
+}
+
+test "a pickup is within half a meter of the shortest carry to anywhere on the cable" (
+  place: Place,
+  spans: List<(u8, Place)>,
+) {
+  // No farm has a plant in the middle of a ditch, which is on neither side of it.
+  if place.x == 50 { return }
+  (farm, cableway) = (scattered_farm([place]), scattered_cableway(spans))
+  shortest = shortest_carry(farm, cableway, farm.plants[0])
+  match find_pickups(farm, cableway)[0] {
+    some(pickup) =>
+      expect F64(squared_distance(farm.plants[0], pickup.at)).sqrt().is_near(shortest, 50.0)
+    none => expect shortest > 950.0
+  }
+}
+
+test "the searches' quick test agrees with trying every stop" (place: Place, line: Line) {
+  farm = scattered_farm([place])
+  plant = farm.plants[0]
+  expect passes_close_enough(farm, line, plant) == (nearest_stop(farm, line, plant) is not none)
 }

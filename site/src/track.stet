@@ -11,6 +11,11 @@ pub type Fault = short | wet | sharp
 
 pub fn fault(farm: Farm, cableway: Cableway, span: Int) -> Fault? {
   require shed < span < cableway.size()
+  claim (result is none)
+    == (cableway.line(span).length() >= 400
+      and farm.is_dry(cableway.at(span))
+      and (cableway.next(span) == shed
+        or is_gentle_turn(cableway.line(span), cableway.line(cableway.next(span)))))
 
   line = cableway.line(span)
   next = cableway.next(span)

@@ -16,6 +16,14 @@ pub data Trip { plant: Point, ride: List<Point>, arrives_at: Int } where arrives
 pub fn ride_from(cableway: Cableway, pickup: Pickup) -> List<Point> {
   claim result.first() == pickup.at and result.last() == cableway.at(shed)
 
+  // From the end of its first span, a bunch goes only along whole spans, toward the shed.
+  claim result.size >= 2 and result[1] == cableway.line(pickup.span).to
+  claim every i in 2..result.size {
+    any span in 0..cableway.size() {
+      cableway.line(span) == Line { from: result[i - 1], to: result[i] }
+    }
+  }
+
   [pickup.at] + cableway.way_home(cableway.next(pickup.span)).map(junction => cableway.at(junction))
 }
 

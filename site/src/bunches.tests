@@ -1,5 +1,5 @@
 import test_tabs { css, wait }
-import ./player { cables, click_at, lay_whole_farm, open_game, text }
+import ./player { attributes, cables, click_at, lay_whole_farm, open_game, text }
 
 with test_tabs
 
@@ -50,4 +50,19 @@ test "Undo calls off a harvest, so that no bunch rides a cable that has gone" {
   expect tab.count(css(".riding")) > 0
   tab.click("Undo")
   expect tab.count(css(".riding")) == 0 and tab.is_enabled("Harvest")
+}
+
+test "bunches are carried to the nearest cable and ride along it, and the rest are marked" {
+  tab = open_game()
+  tab.set_frame_rate(5)
+  click_at(tab, [(30, 53), (65, 53)])
+  carries =
+    ["M7095 4879", "M6838 5263", "M7367 5313", "M7066 5692"].map(plant => "{plant}L6500 5300")
+  expect attributes(tab, ".carry", "d") == carries
+
+  tab.click("Harvest")
+  expect attributes(tab, ".stranded", "transform")[0] == "translate(11449 7593)"
+  wait(1600ms)
+  riding = attributes(tab, ".riding", "transform")
+  expect Set.of(riding).size == 4 and riding.all(place => place.ends_with(" 5300) scale(1.7)"))
 }

@@ -30,12 +30,15 @@ pub fn drag(tab: BrowserTab, from: (Int, Int), to: (Int, Int)) {
 
 pub fn text(tab: BrowserTab, selector: Str) -> Text { tab.texts(css(selector)).join(" | ") }
 
-// The path of each span that's drawn, from its upper end to its lower, in centimeters.
-pub fn cables(tab: BrowserTab) -> List<Text> {
-  List.filled_by(tab.count(css(".span")), i => {
-    tab.attribute(css(".span:nth-child({i + 1} of .span) .cable"), "d") else "no path"
+// An attribute of each shape that has this class, or of a part of it.
+pub fn attributes(tab: BrowserTab, class: Str, name: Str, part: Str = "") -> List<Text> {
+  List.filled_by(tab.count(css(class)), i => {
+    tab.attribute(css("{class}:nth-child({i + 1} of {class}) {part}"), name) else "missing"
   })
 }
+
+// The path of each span that's drawn, from its upper end to its lower, in centimeters.
+pub fn cables(tab: BrowserTab) -> List<Text> { attributes(tab, ".span", "d", part: ".cable") }
 
 pub fn price(tab: BrowserTab, selector: Str) -> Int {
   text(tab, selector).replace("$", "").replace(",", "").to_int() else panic("it isn't a price")

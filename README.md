@@ -12,7 +12,7 @@ It's written in Stet, whose pages are experimental. It has been tried only in Ch
 
 - Click the ground to lay a span from the yellow junction. Click a junction or a span to branch from there.
 - Drag a junction to move it, or drop it on another to join them.
-- **Tighten** slides the junctions to save cable, and eases a sharp turn if it can do that without raising the cost. **Harvest** sends the bunches in.
+- **Tighten** slides the junctions to save cable, and often eases a sharp turn as it does. **Harvest** sends the bunches in.
 - Fingers and the keyboard work too, and "How to play" lists the keys. `?farm=12` in the address opens that farm.
 
 ## The rules
@@ -33,7 +33,7 @@ These hold for every farm and cableway, for calls that return. It isn't proved t
 - **There's one way home.** No edit, and no saved cableway, can make a loop or a loose piece, and no edit moves the shed (cableway.stet).
 - **Each bunch goes to its nearest reachable cable.** It's hung at the nearest stop of an open span that it can be carried to, and is stranded exactly when there's none (pickups.stet, track.stet).
 - **It arrives exactly once.** Its ride starts at that stop and follows the spans to the shed. The shed's record has each bunch once from its time of arrival, and never has a stranded one. A harvest is over exactly when all the rest are in (harvest.stet, trip.stet).
-- **Tightening does no harm.** Wherever it's stopped, the cost hasn't risen, no plant has become stranded, no sound span has got a fault, and the same branches join. The search that slides the junctions isn't proved. Each of its proposals is checked as the page runs, by a proved check, and dropped if it fails (tightening.stet).
+- **Tightening does no harm.** Wherever it's stopped, compared with when it began, the cost hasn't risen, no plant has become stranded, no sound span has got a fault, and the same branches join. The search that slides the junctions isn't proved. Each of its proposals is checked as the page runs, by a proved check, and dropped if it fails (tightening.stet).
 - **The bill adds up** the length and the crossings of every span, at the prices above (cost.stet).
 - **The foreman doesn't cheat.** If he has a plan, it strands no plant. That too is by a check on each of his attempts (foreman.stet).
 

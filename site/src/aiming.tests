@@ -38,3 +38,10 @@ test "the hint follows the cableway, and only open spans light the ground" {
   click_at(tab, [(40, 10)])
   expect tab.has_text(css(".hint"), "a turn of over 60°") and tab.count(css(".reach path")) == 2
 }
+
+test "a span that would hang from a closed one promises no plants" {
+  tab = open_game()
+  click_at(tab, [(30, 53), (65, 53), (65, 43)])
+  aim(tab, 65, 25)
+  expect tab.count(css(".ghost-cable.bad")) == 1 and tab.count(css(".gained")) == 0
+}

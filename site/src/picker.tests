@@ -111,3 +111,16 @@ test "two tabs on different farms don't erase each other's work" {
   second.reload()
   expect cables(first).size == 2 and cables(second).size == 1
 }
+
+test "what's undone or redone stays that way after a reload" {
+  tab = open_game()
+  click_at(tab, [(40, 50), (65, 25)])
+  tab.click("Undo")
+  tab.reload()
+  expect cables(tab).size == 1
+  click_at(tab, [(40, 70)])
+  tab.click("Undo")
+  tab.click("Redo")
+  tab.reload()
+  expect cables(tab).size == 2
+}

@@ -1,5 +1,5 @@
 import test_tabs { BrowserTab, css, wait }
-import ./player { lay_whole_farm, open_game, price }
+import ./player { click_at, lay_whole_farm, open_game, price }
 
 with test_tabs
 
@@ -44,4 +44,21 @@ test "a loose cableway earns one star, and a stranded plant earns none" {
   tab.click("Cut")
   harvest(tab)
   expect tab.count(css(".outcome .stars")) == 0
+}
+
+test "a well joined cableway tightens to three stars, which stay with its farm" {
+  set_time_limit(2m)
+  tab = open_game()
+  click_at(tab, [(52, 70), (72, 56), (80, 50), (106, 75), (80, 50), (82, 35), (65, 25), (82, 35)])
+  click_at(tab, [(102, 22), (100, 10)])
+  tab.click("Tighten")
+  wait(3s)
+  harvest(tab)
+  expect tab.name_of(css(".outcome .stars")) == "3 of 3 stars"
+
+  // The next farm doesn't borrow this one's price while its own is worked out.
+  tab.click("Next farm")
+  expect tab.count(css("#quote")) == 0
+  tab.click(css(".current"))
+  expect tab.name_of(css(".tile:first-child .stars")) == "3 of 3 stars"
 }

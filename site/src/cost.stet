@@ -9,11 +9,23 @@ pub const crossing_price = 150_00
 // `length` is in centimeters.
 pub data Bill { length: Int = 0, crossings: Int = 0 }
 
-pub fn Bill.cable_cost(self) -> Int { @length * (meter_price / meter) }
-pub fn Bill.crossing_cost(self) -> Int { @crossings * crossing_price }
+pub fn Bill.cable_cost(self) -> Int {
+  claim result == 10 * @length
+
+  @length * (meter_price / meter)
+}
+
+pub fn Bill.crossing_cost(self) -> Int {
+  claim result == 150_00 * @crossings
+
+  @crossings * crossing_price
+}
+
 pub fn Bill.total(self) -> Int { @cable_cost() + @crossing_cost() }
 
 pub fn span_cost(farm: Farm, line: Line) -> Int {
+  claim result == 10 * line.length() + 150_00 * farm.crossings(line)
+
   Bill { length: line.length(), crossings: farm.crossings(line) }.total()
 }
 
@@ -39,6 +51,10 @@ pub fn cost(farm: Farm, cableway: Cableway) -> Int {
 }
 
 // Prices are shown, and compared for stars, in whole dollars.
-pub fn dollars(cents: Int) -> Int { (cents + 50) / 100 }
+pub fn dollars(cents: Int) -> Int {
+  claim if cents >= 0 { result * 100 - 50 <= cents < result * 100 + 50 }
+
+  (cents + 50) / 100
+}
 
 pub fn money(cents: Int) -> Text { "${dollars(cents).with_commas()}" }

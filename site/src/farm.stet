@@ -1,5 +1,5 @@
 // A farm: its shed, its plants and its ditches, and what they allow.
-import ./geometry { Line, Point, meter, squared_distance }
+import ./geometry { Line, Point, cuts_through, meter, squared_distance, touches }
 
 pub const width = 120 * meter
 pub const height = 90 * meter
@@ -23,6 +23,10 @@ pub fn point_near(x: F64, y: F64) -> Point {
 pub fn Farm.crossings(self, line: Line) -> Int {
   claim result >= 0
 
+  // Each part of a ditch that the line cuts through is counted, and none that it doesn't touch.
+  claim result >= @ditches.count(ditch => cuts_through(line, ditch))
+  claim result <= @ditches.count(ditch => touches(line, ditch))
+
   @ditches.count(ditch => line.crosses(ditch))
 }
 
@@ -35,6 +39,10 @@ pub fn Farm.can_carry(self, from: Point, to: Point) -> Bool {
   claim result
     == (squared_distance(from, to) <= 1000 * 1000
       and every ditch in @ditches { not Line { from, to }.crosses(ditch) })
+  claim if result {
+    every ditch in @ditches { not cuts_through(Line { from, to }, ditch) }
+  }
+
   claim if result {
     (from.x - to.x).abs() <= carry_limit and (from.y - to.y).abs() <= carry_limit
   }

@@ -2,6 +2,8 @@
 // these answers never depend on how a fraction was rounded.
 import json { Json }
 
+part proofs/geometry
+
 pub const meter = 100
 
 // A bunch can be hung at any of a line's stops, which are at most this far apart along each axis.
@@ -15,7 +17,11 @@ pub Point is Json
 
 pub data Line { from: Point, to: Point }
 
+spec fn square(number: Int) -> Int { number * number }
+
 pub fn squared_distance(a: Point, b: Point) -> Int {
+  claim result == square(b.x - a.x) + square(b.y - a.y)
+
   (a.x - b.x) * (a.x - b.x) + (a.y - b.y) * (a.y - b.y)
 }
 
@@ -27,7 +33,12 @@ pub fn distance(a: Point, b: Point) -> Int {
   squared_distance(a, b).isqrt()
 }
 
-pub fn Line.length(self) -> Int { distance(@from, @to) }
+pub fn Line.length(self) -> Int {
+  claim result >= 0 and square(result) <= squared_distance(@from, @to) < square(result + 1)
+
+  distance(@from, @to)
+}
+
 pub fn Line.dx(self) -> Int { @to.x - @from.x }
 pub fn Line.dy(self) -> Int { @to.y - @from.y }
 
@@ -37,16 +48,84 @@ fn Line.has_on_right(self, point: Point) -> Bool {
   @dx() * (point.y - @from.y) > @dy() * (point.x - @from.x)
 }
 
+// How far `second` goes in the direction of `first`, and how far to its side. Both are multiplied
+// by the length of `first`. The claims use these, and the code doesn't.
+spec fn onward(first: Line, second: Line) -> Int {
+  (first.to.x - first.from.x) * (second.to.x - second.from.x)
+    + (first.to.y - first.from.y) * (second.to.y - second.from.y)
+}
+
+spec fn sideways(first: Line, second: Line) -> Int {
+  (first.to.x - first.from.x) * (second.to.y - second.from.y)
+    - (first.to.y - first.from.y) * (second.to.x - second.from.x)
+}
+
+// Two fractions with one denominator, which say how far to go along each of two lines.
+spec data Shares { first: Int, second: Int, whole: Int }
+
+// Whether going those shares of the way along the two lines ends at exactly the same place.
+spec fn meet_at(first: Line, second: Line, shares: Shares) -> Bool {
+  first.from.x * shares.whole + (first.to.x - first.from.x) * shares.first
+      == second.from.x * shares.whole + (second.to.x - second.from.x) * shares.second
+    and first.from.y * shares.whole + (first.to.y - first.from.y) * shares.first
+      == second.from.y * shares.whole + (second.to.y - second.from.y) * shares.second
+}
+
+// Whether two lines have a place in common, even if it's only an end.
+pub spec fn touches(first: Line, second: Line) -> Bool {
+  any shares: Shares {
+    shares.whole > 0
+      and 0 <= shares.first <= shares.whole
+      and 0 <= shares.second <= shares.whole
+      and meet_at(first, second, shares)
+  }
+}
+
+// Whether they meet at an angle, at a place that's not an end of either.
+pub spec fn cuts_through(first: Line, second: Line) -> Bool {
+  sideways(first, second) != 0 and any shares: Shares {
+    0 < shares.first < shares.whole
+      and 0 < shares.second < shares.whole
+      and meet_at(first, second, shares)
+  }
+}
+
 // A point that's exactly on a line counts as being on its left. So a line that passes through the
 // corner where two others meet crosses just one of them.
 pub fn Line.crosses(self, other: Line) -> Bool {
+  claim if cuts_through(self, other) { result }
+  claim if result { touches(self, other) }
+
+  proof cutting_lines_straddle(self, other)
+  proof straddling_lines_touch(self, other)
   @has_on_right(other.from) != @has_on_right(other.to)
     and other.has_on_right(@from) != other.has_on_right(@to)
+}
+
+// A line that goes through a bend, from one side to the other, crosses once: nothing slips between
+// the two parts of a ditch, or pays for both.
+pub proof fn a_bend_is_crossed_once(line: Line, before: Point, bend: Point, after: Point) {
+  require sideways(line, Line { from: line.from, to: bend }) == 0
+  require 0 < onward(line, Line { from: line.from, to: bend }) < onward(line, line)
+  require sideways(line, Line { from: bend, to: before })
+      * sideways(line, Line { from: bend, to: after })
+    < 0
+  claim line.crosses(Line { from: before, to: bend })
+    != line.crosses(Line { from: bend, to: after })
+
+  ends_on_the_line(line, Line { from: before, to: bend }, bend, before)
+  ends_on_the_line(line, Line { from: bend, to: after }, bend, after)
 }
 
 // Whether going along `first` and then along `second` turns by 60 degrees or less, which is when
 // the turn's cosine is at least a half.
 pub fn is_gentle_turn(first: Line, second: Line) -> Bool {
+  // The same rule by the tangent, which is √3 at 60 degrees: the second line goes onward, and
+  // sideways by no more than √3 times as far.
+  claim result
+    == (onward(first, second) > 0
+      and square(sideways(first, second)) <= 3 * square(onward(first, second)))
+
   // A gentle turn never doubles back: it ends farther from the start than either line is long.
   claim if result and first.to == second.from {
     squared_distance(first.from, second.to)
@@ -66,6 +145,7 @@ pub fn turn_degrees(first: Line, second: Line) -> F64 {
 // A line's stops are numbered from 0, at its start, to this one, at its end.
 pub fn Line.last_stop(self) -> Int {
   claim result >= 1
+  claim (@to.x - @from.x).abs() < 35 * result and (@to.y - @from.y).abs() < 35 * result
 
   max(@dx().abs(), @dy().abs()) / stop_spacing + 1
 }
@@ -74,9 +154,28 @@ pub fn Line.stop(self, number: Int) -> Point {
   require 0 <= number <= @last_stop()
   claim min(@from.x, @to.x) <= result.x <= max(@from.x, @to.x)
   claim min(@from.y, @to.y) <= result.y <= max(@from.y, @to.y)
+  claim if number == 0 { result == @from }
+  claim if number == @last_stop() { result == @to }
+
+  // The stops are on the line and evenly spaced, to within a centimeter along each axis.
+  spec parts = @last_stop()
+  claim ((result.x - @from.x) * parts - (@to.x - @from.x) * number).abs() < parts
+  claim ((result.y - @from.y) * parts - (@to.y - @from.y) * number).abs() < parts
 
   last = @last_stop()
   Point { x: @from.x + @dx() * number / last, y: @from.y + @dy() * number / last }
+}
+
+// From one stop to the next is half a meter at most.
+pub proof fn stops_are_close(line: Line, number: Int) {
+  require 0 <= number < line.last_stop()
+  claim squared_distance(line.stop(number), line.stop(number + 1)) <= 50 * 50
+
+  (here, there) = (line.stop(number), line.stop(number + 1))
+  one_step(line.dx(), number, line.last_stop())
+  one_step(line.dy(), number, line.last_stop())
+  square_grows(there.x - here.x, 35)
+  square_grows(there.y - here.y, 35)
 }
 
 // The stop that's level with `point`, or else the nearer end.

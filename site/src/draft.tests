@@ -1,3 +1,5 @@
+import ./farm { is_inside }
+import ./generator { FarmNumber, generate }
 import ./samples { ditched_farm, laid, spot }
 
 fn target(x: Int, y: Int) -> Target {
@@ -15,6 +17,19 @@ test "a post that's aimed at a ditch goes on the nearer bank" {
   expect dry_spot(farm, spot(30, 40)) == spot(30, 40)
   expect 5100 < dry_spot(farm, spot(51, 40)).x <= 5120
   expect 4880 <= dry_spot(farm, spot(49, 40)).x < 4900
+}
+
+test "on a real farm, wherever a post is aimed at a ditch, it finds dry ground near by" (
+  number: FarmNumber,
+) {
+  farm = generate(number)
+  for ditch in farm.ditches {
+    for stop in 0..=ditch.last_stop() by 8 {
+      aimed = point_near(F64(ditch.stop(stop).x), F64(ditch.stop(stop).y))
+      post = dry_spot(farm, aimed)
+      expect farm.is_dry(post) and is_inside(post) and distance(aimed, post) <= 150
+    }
+  }
 }
 
 test "after a removal, the junction that's selected is the next toward the shed" {

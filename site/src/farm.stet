@@ -1,5 +1,5 @@
 // A farm: its shed, its plants and its ditches, and what they allow.
-import ./geometry { Line, Point, cuts_through, meter, squared_distance, touches }
+import ./geometry { Line, Point, cuts_through, meter, passes_within, squared_distance, touches }
 
 pub const width = 120 * meter
 pub const height = 90 * meter
@@ -7,7 +7,7 @@ pub const height = 90 * meter
 // The farthest that anyone will carry a bunch.
 pub const carry_limit = 10 * meter
 
-// From the middle of a ditch to its bank.
+// A post has to be farther than this from the middle of a ditch.
 pub const bank_distance = 110
 
 // A ditch bends, so it's several of the lines in `ditches`, which run along its middle.
@@ -31,6 +31,16 @@ pub fn Farm.crossings(self, line: Line) -> Int {
 }
 
 pub fn Farm.is_dry(self, point: Point) -> Bool {
+  // A ditch is drawn 2.1 m wide, with its banks. No post stands on that, and any may just beyond
+  // it.
+  claim if result {
+    every ditch in @ditches { not passes_within(ditch, 105, point) }
+  }
+
+  claim if not result {
+    any ditch in @ditches { passes_within(ditch, 112, point) }
+  }
+
   not @ditches.any(ditch => ditch.is_within(bank_distance, point))
 }
 

@@ -24,3 +24,19 @@ test "a span that's aimed exactly at a bend in a real ditch still pays, once" {
     expect farm.crossings(Line { from: east, to: west }) == 1
   }
 }
+
+test "a post has to be over 1.1 m from the middle of a ditch, on either side and past its end" {
+  farm = Farm {
+    shed: spot(0, 40),
+    plants: [],
+    ditches: [Line { from: spot(50, 10), to: spot(50, 50) }],
+  }
+
+  for (x, y) in [(5110, 5000), (4890, 5000), (5000, 5110), (5000, 890), (5000, 3000)] {
+    expect not farm.is_dry(Point { x, y })
+  }
+
+  for (x, y) in [(5111, 5000), (4889, 5000), (5000, 5111), (5000, 889), (5111, 3000)] {
+    expect farm.is_dry(Point { x, y })
+  }
+}

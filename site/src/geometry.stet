@@ -179,10 +179,16 @@ pub proof fn stops_are_close(line: Line, number: Int) {
 }
 
 // The stop that's level with `point`, or else the nearer end.
-pub fn Line.stop_beside(self, point: Point) -> Point {
-  if @from == @to { return @from }
-  share = F64(dot(self, Line { from: @from, to: point })) / F64(dot(self, self))
-  @stop((share * F64(@last_stop())).round().to_int_clamped(0, @last_stop()))
+pub fn Line.stop_beside(self, point: Point) -> Point { @stop(@stop_number_beside(point)) }
+
+fn Line.stop_number_beside(self, point: Point) -> Int {
+  claim 0 <= result <= @last_stop()
+
+  if @from == @to { return 0 }
+  (along, whole) = (dot(self, Line { from: @from, to: point }), dot(self, self))
+
+  // Adding half of the divisor rounds to the nearest.
+  ((2 * along * @last_stop() + whole) / (2 * whole)).clamp(0, @last_stop())
 }
 
 // A quick test that rules out most lines: whether `point` is in the box round this one, once that
@@ -192,6 +198,31 @@ pub fn Line.may_be_within(self, margin: Int, point: Point) -> Bool {
     and min(@from.y, @to.y) - margin <= point.y <= max(@from.y, @to.y) + margin
 }
 
+// A fraction of the way along a line.
+spec data Share { part: Int, whole: Int }
+
+// The squared distance from `point` to that place on the line, multiplied by the square of `whole`.
+spec fn scaled_gap(line: Line, point: Point, share: Share) -> Int {
+  square((point.x - line.from.x) * share.whole - (line.to.x - line.from.x) * share.part)
+    + square((point.y - line.from.y) * share.whole - (line.to.y - line.from.y) * share.part)
+}
+
+spec fn is_near_at(line: Line, reach: Int, point: Point, share: Share) -> Bool {
+  share.whole > 0
+    and 0 <= share.part <= share.whole
+    and scaled_gap(line, point, share) <= square(reach * share.whole)
+}
+
+// Whether any place at all on a line, and not just a stop, is within `reach` of a point.
+pub spec fn passes_within(line: Line, reach: Int, point: Point) -> Bool {
+  any share: Share { is_near_at(line, reach, point, share) }
+}
+
+// This measures to a stop, so it can be out by a few centimeters.
 pub fn Line.is_within(self, margin: Int, point: Point) -> Bool {
+  claim if margin >= 0 and result { passes_within(self, margin + 2, point) }
+  claim if margin >= 106 and passes_within(self, margin - 5, point) { result }
+
+  proof within_by_the_stop_beside(self, margin, point)
   @may_be_within(margin, point) and squared_distance(point, @stop_beside(point)) <= margin * margin
 }

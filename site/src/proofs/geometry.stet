@@ -107,3 +107,191 @@ proof fn square_grows(number: Int, limit: Int) {
   require -limit <= number <= limit
   claim 0 <= square(number) <= square(limit)
 }
+
+// The squared distance from `point` to the place that's part / whole of the way along a line,
+// times whole².
+proof fn gap_as_a_quadratic(line: Line, point: Point, part: Int, whole: Int) {
+  spec toward = Line { from: line.from, to: point }
+  claim scaled_gap(line, point, Share { part, whole })
+    == quadratic(onward(toward, toward), onward(line, toward), onward(line, line), part, whole)
+}
+
+spec fn quadratic(gap: Int, along: Int, length: Int, part: Int, whole: Int) -> Int {
+  gap * whole * whole - 2 * along * part * whole + length * part * part
+}
+
+proof fn cancel(a: Int, b: Int, factor: Int) {
+  require a * factor <= b * factor and factor > 0
+  claim a <= b
+}
+
+proof fn nearest_at_start(gap: Int, along: Int, length: Int, part: Int, whole: Int, limit: Int) {
+  require along <= 0 and length >= 0 and 0 <= part and whole > 0
+  require quadratic(gap, along, length, part, whole) <= limit * whole * whole
+  claim gap <= limit
+
+  mul_nonnegative(-along, part * whole)
+  mul_nonnegative(length, part * part)
+  cancel(gap, limit, whole * whole)
+}
+
+proof fn nearest_at_end(gap: Int, along: Int, length: Int, part: Int, whole: Int, limit: Int) {
+  require along >= length and length >= 0 and part <= whole and whole > 0
+  require quadratic(gap, along, length, part, whole) <= limit * whole * whole
+  claim gap - 2 * along + length <= limit
+
+  nearest_at_start(gap - 2 * along + length, length - along, length, whole - part, whole, limit)
+}
+
+proof fn nearest_between(gap: Int, along: Int, length: Int, part: Int, whole: Int, limit: Int) {
+  require length > 0 and whole > 0
+  require quadratic(gap, along, length, part, whole) <= limit * whole * whole
+  claim gap * length - along * along <= limit * length
+
+  mul_monotonic(quadratic(gap, along, length, part, whole), limit * whole * whole, length)
+  prove square(part * length - along * whole) >= 0
+  cancel(gap * length - along * along, limit * length, whole * whole)
+}
+
+// Half a step is under 25 cm, and 613 is just over its square.
+proof fn half_a_step_off(gap: Int, along: Int, length: Int, number: Int, last: Int, limit: Int) {
+  require 0 < length <= 2450 * last * last
+  require gap * length - along * along <= limit * length
+  require -length <= 2 * (number * length - along * last) <= length
+  claim quadratic(gap, along, length, number, last) <= (limit + 613) * last * last
+
+  square_grows(2 * (number * length - along * last), length)
+  mul_monotonic(gap * length - along * along, limit * length, last * last)
+  mul_monotonic(length, 2450 * last * last, length)
+  mul_nonnegative(length, last * last)
+  cancel(quadratic(gap, along, length, number, last), (limit + 613) * last * last, length)
+}
+
+proof fn level_stop_is_near(
+  gap: Int,
+  along: Int,
+  length: Int,
+  last: Int,
+  share: Share,
+  limit: Int,
+) {
+  require last > 0 and 0 < length <= 2450 * last * last
+  require share.whole > 0 and 0 <= share.part <= share.whole
+  require quadratic(gap, along, length, share.part, share.whole)
+    <= limit * share.whole * share.whole
+
+  spec number = min(max((2 * along * last + length) / (2 * length), 0), last)
+  claim quadratic(gap, along, length, number, last) <= (limit + 613) * last * last
+
+  if along <= 0 {
+    prove along * last <= 0
+    prove number == 0
+    nearest_at_start(gap, along, length, share.part, share.whole, limit)
+    mul_monotonic(gap, limit + 613, last * last)
+  } else if along >= length {
+    mul_monotonic(length, along, last)
+    prove number == last
+    nearest_at_end(gap, along, length, share.part, share.whole, limit)
+    mul_monotonic(gap - 2 * along + length, limit + 613, last * last)
+  } else {
+    mul_monotonic(along, length, last)
+    prove number == (2 * along * last + length) / (2 * length)
+    nearest_between(gap, along, length, share.part, share.whole, limit)
+    half_a_step_off(gap, along, length, number, last, limit)
+  }
+}
+
+proof fn root_grows(number: Int, limit: Int) {
+  require square(number) <= square(limit) and limit >= 0
+  claim -limit <= number <= limit
+}
+
+// Moving by up to `unit` along each axis adds under two units to a distance.
+proof fn rounding_adds_little(x: Int, y: Int, moved_x: Int, moved_y: Int, reach: Int, unit: Int) {
+  require reach >= 0 and square(x) + square(y) <= square(reach)
+  require (moved_x - x).abs() <= unit and (moved_y - y).abs() <= unit
+  claim square(moved_x) + square(moved_y) <= square(reach + 2 * unit)
+
+  root_grows(x, reach)
+  root_grows(y, reach)
+  square_grows(moved_x, x.abs() + unit)
+  square_grows(moved_y, y.abs() + unit)
+  mul_monotonic(x.abs(), reach, unit)
+  mul_monotonic(y.abs(), reach, unit)
+}
+
+proof fn stop_is_near(line: Line, point: Point, number: Int, reach: Int) {
+  spec last = line.last_stop()
+
+  require 0 <= number <= last and reach >= 0
+  require scaled_gap(line, point, Share { part: number, whole: last }) <= square(reach * last)
+
+  claim squared_distance(point, line.stop(number)) <= square(reach + 2)
+
+  at = line.stop(number)
+  x = (point.x - line.from.x) * last - (line.to.x - line.from.x) * number
+  y = (point.y - line.from.y) * last - (line.to.y - line.from.y) * number
+  rounding_adds_little(x, y, (point.x - at.x) * last, (point.y - at.y) * last, reach * last, last)
+  cancel(squared_distance(point, at), square(reach + 2), last * last)
+}
+
+proof fn line_is_near(line: Line, point: Point, number: Int, reach: Int) {
+  spec last = line.last_stop()
+
+  require 0 <= number <= last and reach >= 0
+  require squared_distance(point, line.stop(number)) <= square(reach)
+
+  claim passes_within(line, reach + 2, point)
+
+  at = line.stop(number)
+  x = (point.x - line.from.x) * last - (line.to.x - line.from.x) * number
+  y = (point.y - line.from.y) * last - (line.to.y - line.from.y) * number
+  mul_monotonic(squared_distance(point, at), square(reach), last * last)
+  rounding_adds_little((point.x - at.x) * last, (point.y - at.y) * last, x, y, reach * last, last)
+  prove is_near_at(line, reach + 2, point, Share { part: number, whole: last })
+}
+
+proof fn stop_beside_is_near(line: Line, point: Point, share: Share, reach: Int) {
+  require reach >= 101 and is_near_at(line, reach, point, share)
+  claim squared_distance(point, line.stop(line.stop_number_beside(point))) <= square(reach + 5)
+
+  (last, number) = (line.last_stop(), line.stop_number_beside(point))
+  toward = Line { from: line.from, to: point }
+  (gap, along, length) = (onward(toward, toward), onward(line, toward), onward(line, line))
+  gap_as_a_quadratic(line, point, share.part, share.whole)
+  gap_as_a_quadratic(line, point, number, last)
+  if line.from == line.to {
+    nearest_at_start(gap, along, length, share.part, share.whole, square(reach))
+    mul_monotonic(gap, square(reach) + 613, last * last)
+  } else {
+    square_grows(line.dx(), 35 * last)
+    square_grows(line.dy(), 35 * last)
+    level_stop_is_near(gap, along, length, last, share, square(reach))
+  }
+
+  mul_monotonic(square(reach) + 613, square(reach + 3), last * last)
+  stop_is_near(line, point, number, reach + 3)
+}
+
+proof fn within_by_the_stop_beside(line: Line, margin: Int, point: Point) {
+  spec beside = line.stop(line.stop_number_beside(point))
+  spec is_near = squared_distance(point, beside) <= square(margin)
+  claim if margin >= 0 and is_near {
+    (beside.x - point.x).abs() <= margin and (beside.y - point.y).abs() <= margin
+  }
+
+  claim if margin >= 0 and is_near { passes_within(line, margin + 2, point) }
+  claim if margin >= 106 and passes_within(line, margin - 5, point) { is_near }
+
+  if margin >= 0 and is_near {
+    root_grows(beside.x - point.x, margin)
+    root_grows(beside.y - point.y, margin)
+    line_is_near(line, point, line.stop_number_beside(point), margin)
+  }
+
+  prove every share: Share {
+    if margin >= 106 and is_near_at(line, margin - 5, point, share) { is_near }
+  } by {
+    stop_beside_is_near(line, point, share, margin - 5)
+  }
+}

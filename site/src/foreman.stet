@@ -7,12 +7,12 @@ import ./farm { Farm }
 import ./pickups { find_pickups, is_stranded }
 import ./sketch
 import ./slider { Slider }
-import ./track { open_spans }
+import ./track { fault, fits, open_spans }
 
 const fresh_starts = 20
 const attempt_count = 60
 
-// He has no plan until he finds one that strands nothing.
+// He has no plan until he finds one that a player could lay, and that strands nothing.
 pub type Foreman {
   pub readonly farm: Farm,
   pub readonly plan: Cableway? = none,
@@ -22,13 +22,28 @@ pub type Foreman {
   claim if @plan is some(plan) {
     every plant in @farm.plants { not is_stranded(@farm, plan, plant) }
   }
+  claim if @plan is some(plan) { plan.at(shed) == @farm.shed and fits(@farm, plan) }
+  claim if @plan is some(plan) {
+    every span in 1..plan.size() { fault(@farm, plan, span) is none }
+  }
 
-pub fn Foreman.new(farm: Farm) -> Foreman { Foreman { farm, rng: random.new(1) } }
+pub fn Foreman.new(farm: Farm) -> Foreman {
+  claim result.farm == farm
+
+  Foreman { farm, rng: random.new(1) }
+}
 
 pub fn Foreman.is_done(self) -> Bool { @attempts >= attempt_count }
 
 // One attempt takes about a frame, so the page can fit them in while the player works.
 pub fn Foreman.think(edit self) {
+  claim @farm == old @farm
+
+  // He never gives up a plan for a dearer one.
+  claim if old @plan is some(earlier) {
+    @plan is some(plan) and cost(@farm, plan) <= cost(@farm, earlier)
+  }
+
   @attempts += 1
   var start = Cableway(@farm.shed)
   if @attempts > fresh_starts and @plan is some(plan) {
@@ -39,12 +54,16 @@ pub fn Foreman.think(edit self) {
   widest_turn = if @attempts % 2 == 1 { 59.0 } else { 100.0 }
   attempt = polished(@farm, sketch.complete(@farm, start, widest_turn, edit @rng), @attempts)
   if @plan is some(plan) and cost(@farm, plan) <= cost(@farm, attempt) { return }
-  if reaches_all(@farm, attempt) { @plan = attempt }
+  if fits(@farm, attempt) and reaches_all(@farm, attempt) { @plan = attempt }
 }
 
 fn reaches_all(farm: Farm, cableway: Cableway) -> Bool {
   claim if result {
     every plant in farm.plants { not is_stranded(farm, cableway, plant) }
+  }
+
+  claim if result {
+    every span in 1..cableway.size() { fault(farm, cableway, span) is none }
   }
 
   open_spans(farm, cableway).all(is_open => is_open)

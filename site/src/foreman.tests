@@ -1,5 +1,5 @@
 import ./generator { generate }
-import ./samples { ditched_farm }
+import ./samples { ditched_farm, laid }
 
 fn plan_for(farm: Farm) -> Cableway? {
   var foreman = Foreman(farm)
@@ -11,6 +11,13 @@ test "he finds the Steiner tree of two plants, to within a percent" {
   // It's 45 + 30√3 m, less two carries, which is $769.60.
   farm = ditched_farm([(45, 10), (45, 70)])
   expect plan_for(farm) is some(plan) and 769_00 <= cost(farm, plan) <= 777_00
+}
+
+test "he turns down a plan that has a closed span, even if it strands nothing" {
+  farm = ditched_farm([(30, 40)])
+  expect reaches_all(farm, laid([(0, 25, 40), (1, 35, 50)]))
+  expect not reaches_all(farm, laid([(0, 25, 40), (1, 25, 50)]))
+  expect not reaches_all(farm, laid([(0, 19, 40)]))
 }
 
 test "he has a plan for a farm within his first few attempts" {

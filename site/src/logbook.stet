@@ -1,9 +1,10 @@
 // What's remembered about each farm that the player has opened.
 import json { Json }
 import ./cableway { Cableway, shed }
-import ./farm { Farm, is_inside }
+import ./farm { Farm }
 import ./generator { FarmNumber }
 import ./stars { stars_for }
+import ./track { fits }
 
 // The cheapest cableway that has brought in a whole harvest. Prices here are in dollars.
 pub data Best { price: Int, cableway: Cableway }
@@ -48,12 +49,12 @@ pub fn Entry.stars(self) -> Int {
 // What's saved may have been edited by hand, or be for a farm that has since changed.
 pub fn fitted_to(farm: Farm, saved: Cableway?) -> Cableway {
   claim result.at(shed) == farm.shed
-
-  if saved is some(cableway)
-      and cableway.at(shed) == farm.shed
-      and cableway.junctions.all(junction => is_inside(junction.at)) {
-    return cableway
+  claim if saved is some(cableway) and fits(farm, cableway) {
+    result == cableway
+  } else {
+    result.is_bare()
   }
 
+  if saved is some(cableway) and fits(farm, cableway) { return cableway }
   Cableway(farm.shed)
 }

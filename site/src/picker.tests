@@ -84,7 +84,7 @@ fn saved_with(junctions: Str) -> Text {
   `{"entries":[{"number":1,"cableway":{"junctions":[` + junctions + `]}}]}`
 }
 
-test "a saved cableway that loops, or starts at the wrong shed, isn't loaded" {
+test "a saved cableway that loops, leaves the farm or starts at the wrong shed isn't loaded" {
   tab = open_game()
   (home, away) = (`{"at":{"x":1300,"y":5311},"next":0}`, `{"at":{"x":4000,"y":5000},"next":0}`)
   looped = away.replace(`"next":0`, `"next":1`)
@@ -94,6 +94,8 @@ test "a saved cableway that loops, or starts at the wrong shed, isn't loaded" {
     ("{home},{looped}", 0),
     ("{away},{home}", 0),
     ("{leaking},{away}", 0),
+    ("{home},{away.replace("4000", "12000")}", 1),
+    ("{home},{away.replace("4000", "12001")}", 0),
   ]
   for (junctions, spans) in cases {
     tab.store(:local, "cableway", saved_with(junctions))

@@ -4,7 +4,7 @@ import ./cost { cost }
 import ./farm { Farm }
 import ./pickups { find_pickups, is_stranded }
 import ./slider { Slider }
-import ./track { fault }
+import ./track { fault, fits }
 
 const round_count = 120
 
@@ -14,6 +14,8 @@ pub spec fn does_no_harm(farm: Farm, before: Cableway, after: Cableway) -> Bool 
   after.size() == before.size()
     and after.at(shed) == before.at(shed)
     and (every span in 1..before.size() { after.next(span) == before.next(span) })
+    // No junction leaves the farm, which would lose the whole cableway at the next visit.
+    and (if fits(farm, before) { fits(farm, after) })
     // The cost doesn't rise.
     and cost(farm, after) <= cost(farm, before)
     // No plant becomes stranded.
@@ -30,6 +32,7 @@ fn is_harmless(farm: Farm, before: Cableway, after: Cableway) -> Bool {
   claim result == does_no_harm(farm, before, after)
 
   if after.size() != before.size() or after.at(shed) != before.at(shed) { return false }
+  if fits(farm, before) and not fits(farm, after) { return false }
   for span in 1..before.size() {
     if after.next(span) != before.next(span) { return false }
     if fault(farm, before, span) is none and fault(farm, after, span) is not none { return false }

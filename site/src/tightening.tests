@@ -41,6 +41,8 @@ test "the check refuses each kind of harm" {
   expect not is_harmless(farm, before, laid([(0, 20, 40), (1, 29, 40), (1, 30, 45)]))
   expect not is_harmless(farm, before, laid([(0, 20, 40), (1, 31, 40), (2, 36, 41)]))
   expect not is_harmless(farm, before, laid([(0, 20, 40), (1, 31, 40), (1, 20, 45)]))
+  expect not is_harmless(farm, before, laid([(0, 20, 40), (1, 31, 40)]))
+  expect not is_harmless(ditched_farm([]), laid([(0, 20, 40)]), laid([(0, -10, 40)]))
 }
 
 // A slider that broke these rules would do no harm, but the button would stop saving anything.

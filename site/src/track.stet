@@ -1,10 +1,20 @@
-// Which spans a bunch can ride.
+// Whether a cableway fits its farm, and which spans a bunch can ride.
 import ./cableway { Cableway, shed }
-import ./farm { Farm }
+import ./farm { Farm, is_inside }
 import ./geometry { is_gentle_turn, meter }
 
 // Without this, a few tiny spans could disguise a sharp corner.
 pub const shortest_span = 4 * meter
+
+// A player can lay only such a cableway, and only such a one is loaded again after it's saved.
+pub fn fits(farm: Farm, cableway: Cableway) -> Bool {
+  claim result
+    == (cableway.at(shed) == farm.shed and every junction in cableway.junctions {
+      0 <= junction.at.x <= 120_00 and 0 <= junction.at.y <= 90_00
+    })
+
+  cableway.at(shed) == farm.shed and cableway.junctions.all(junction => is_inside(junction.at))
+}
 
 // `sharp` is about the turn at the span's lower end, and `wet` about the post at its upper end.
 pub type Fault = short | wet | sharp

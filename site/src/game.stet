@@ -190,8 +190,8 @@ pub fn start_or_skip_harvest() {
 }
 
 fn record_if_complete() {
-  if @harvest is some(harvest) and harvest.is_over() and harvest.stranded_count() == 0 {
-    saves.keep_harvest(@number, Best { price: cost.dollars(@bill.total()), cableway: @cableway })
+  if @harvest is some(harvest) and harvest.receipt() is some(receipt) {
+    saves.keep_harvest(@number, receipt)
   }
 }
 

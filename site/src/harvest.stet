@@ -1,11 +1,14 @@
 // A harvest sends in one bunch from each plant. A bunch has its plant's number.
 import ./cableway { Cableway, shed }
+import ./cost { cost, dollars }
 import ./farm { Farm }
 import ./pickups { find_pickups, is_stranded }
 import ./trip { Trip, ride_from, timetable, travel_time }
 
 // A stranded bunch has no trip. `packed` is the shed's record of the bunches that have come in.
 pub type Harvest {
+  pub readonly farm: Farm,
+  pub readonly cableway: Cableway,
   pub readonly trips: List<Trip?>,
   pub readonly clock: Int = 0,
   pub readonly packed: List<Int> = [],
@@ -15,10 +18,26 @@ pub type Harvest {
     @packed.count(other => other == bunch) == if has_arrived(trip, @clock) { 1 } else { 0 }
   }
   claim every bunch in @packed { 0 <= bunch < @trips.size }
+  claim @trips.size == @farm.plants.size
+  claim every bunch, plant in @farm.plants {
+    (@trips[bunch] is none) == is_stranded(@farm, @cableway, plant)
+  }
+  claim every method {
+    @farm == old @farm and @cableway == old @cableway and @trips == old @trips
+  }
+
+// What the shed gives for a whole harvest. A best price can't be recorded without one.
+pub type Receipt { pub readonly harvest: Harvest, pub readonly price: Int }
+  claim every bunch, plant in @harvest.farm.plants {
+    @harvest.packed.count(other => other == bunch) == 1
+      and not is_stranded(@harvest.farm, @harvest.cableway, plant)
+  }
+  claim @price == dollars(cost(@harvest.farm, @harvest.cableway))
 
 fn has_arrived(trip: Trip?, clock: Int) -> Bool { trip is some(made) and made.arrives_at <= clock }
 
 pub fn Harvest.new(farm: Farm, cableway: Cableway) -> Harvest {
+  claim result.farm == farm and result.cableway == cableway and result.clock == 0
   claim result.trips.size == farm.plants.size and result.packed.is_empty()
   claim every bunch, plant in farm.plants {
     (result.trips[bunch] is none) == is_stranded(farm, cableway, plant)
@@ -54,7 +73,7 @@ pub fn Harvest.new(farm: Farm, cableway: Cableway) -> Harvest {
     })
   }
 
-  Harvest { trips }
+  Harvest { farm, cableway, trips }
 }
 
 pub fn Harvest.advance(edit self, milliseconds: Size) {
@@ -88,4 +107,22 @@ pub fn Harvest.finish(edit self) {
   @advance(end - @clock)
 }
 
-pub fn Harvest.stranded_count(self) -> Int { @trips.count(trip => trip is none) }
+pub fn Harvest.stranded_count(self) -> Int {
+  claim result == @farm.plants.count(plant => is_stranded(@farm, @cableway, plant))
+
+  prove every done in 0..=@trips.size {
+    @trips[..done].count(trip => trip is none)
+      == @farm.plants[..done].count(plant => is_stranded(@farm, @cableway, plant))
+  }
+
+  @trips.count(trip => trip is none)
+}
+
+pub fn Harvest.receipt(self) -> Receipt? {
+  claim (result is not none)
+    == every bunch in 0..@farm.plants.size { @packed.count(other => other == bunch) == 1 }
+  claim if result is some(receipt) { receipt.harvest == self }
+
+  if not @is_over() or @trips.any(trip => trip is none) { return none }
+  Receipt { harvest: self, price: dollars(cost(@farm, @cableway)) }
+}

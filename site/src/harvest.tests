@@ -38,3 +38,16 @@ test "however the clock runs, every bunch ends up packed or stranded" (
   expect Set.of(harvest.packed).size == harvest.packed.size
   expect harvest.packed.size + harvest.stranded_count() == plants.size
 }
+
+test "there's a receipt only once the last bunch is in, and none if a plant is stranded" {
+  cableway = laid([(0, 19, 40), (1, 39, 55)])
+  var harvest = Harvest(ditched_farm([(10, 42), (39, 63)]), cableway)
+  harvest.advance(3000)
+  expect harvest.packed == [0] and harvest.receipt() is none
+  harvest.advance(1)
+  expect harvest.receipt()?.price == 440
+
+  var partial = Harvest(ditched_farm([(10, 42), (90, 40)]), cableway)
+  partial.finish()
+  expect partial.packed == [0] and partial.receipt() is none
+}

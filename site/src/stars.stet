@@ -5,6 +5,10 @@ pub fn two_star_price(quote: Int) -> Int { quote * 110 / 100 }
 pub fn three_star_price(quote: Int) -> Int { quote * 102 / 100 }
 
 pub fn stars_for(price: Int, quote: Int) -> Int {
+  claim 1 <= result <= 3
+  claim if quote >= 0 { (result >= 2) == ((price - quote) * 10 <= quote) }
+  claim if quote >= 0 { (result == 3) == ((price - quote) * 50 <= quote) }
+
   if price <= three_star_price(quote) { 3 } else if price <= two_star_price(quote) { 2 } else { 1 }
 }
 

@@ -1,0 +1,59 @@
+import test_tabs { BrowserTab, css, wait }
+import ./player { click_at, lay_whole_farm, open_game, text }
+
+with test_tabs
+
+// The best price and the stars that are kept for the farm that's open.
+fn earned(tab: BrowserTab) -> (Text, Text) {
+  (text(tab, "#best"), tab.name_of(css(".current .stars")))
+}
+
+test "a harvest earns nothing on its way in, or if it's called off" {
+  set_time_limit(2m)
+  tab = open_game()
+  tab.set_frame_rate(4)
+  lay_whole_farm(tab)
+  for way_out in ["escape", "ctrl+z", "reload"] {
+    tab.click("Harvest")
+    wait(3s)
+    expect tab.is_visible("Skip") and text(tab, "#tally") != "0"
+    expect earned(tab) == ("", "0 of 3 stars") and tab.count(css(".outcome .stars")) == 0
+    if way_out == "reload" { tab.reload() } else { tab.press(way_out) }
+    wait(10s)
+    expect earned(tab) == ("", "0 of 3 stars")
+    if way_out == "ctrl+z" { tab.click("Redo") }
+  }
+
+  tab.click("Harvest")
+  tab.click("Skip")
+  expect earned(tab) == ("Your best is $2,372", "1 of 3 stars")
+}
+
+test "leaving a farm in the middle of a harvest earns nothing on either farm" {
+  tab = open_game()
+  tab.set_frame_rate(4)
+  lay_whole_farm(tab)
+  tab.click("Harvest")
+  wait(1s)
+  tab.click(css(".current"))
+  tab.click(css(".tile", showing: "2. El Arroyo"))
+  wait(12s)
+  tab.click(css(".current"))
+  expect tab.count(css(".tile")) == 8 and tab.count(css(".tile small, .tile .earned")) == 0
+}
+
+test "if two tabs harvest one farm at once, the cheaper is kept, though the dearer ends later" {
+  set_time_limit(2m)
+  (cheaper, dearer) = (open_game(), open_game())
+  for tab in [cheaper, dearer] { tab.set_frame_rate(4) }
+  lay_whole_farm(cheaper)
+  lay_whole_farm(dearer)
+  click_at(dearer, [(110, 10)])
+  cheaper.click("Harvest")
+  wait(1s)
+  dearer.click("Harvest")
+  wait(14s)
+  expect text(dearer, ".outcome h2") == "All 70 bunches packed"
+    and text(dearer, "#cost") == "$2,506"
+  for tab in [cheaper, dearer] { expect text(tab, "#best") == "Your best is $2,372" }
+}

@@ -14,6 +14,7 @@ pub data Junction { at: Point, next: Size }
 pub type Cableway { pub readonly junctions: List<Junction> }
   claim @junctions.size >= 1 and @junctions[shed].next == shed
   claim every span in 1..@junctions.size { @junctions[span].next < span }
+  claim every method { @junctions[shed].at == old @junctions[shed].at }
 
 pub Junction is Json
 pub Cableway is Json
@@ -69,7 +70,11 @@ pub fn Cableway.extend(edit self, from: Size, at: Point) -> Size {
 
 pub fn Cableway.move(edit self, junction: Size, to: Point) {
   require shed < junction < @size()
-  claim @at(shed) == old @at(shed)
+  claim @size() == old @size()
+  claim every other in 0..@size() {
+    @next(other) == (old self).next(other)
+      and @at(other) == if other == junction { to } else { (old self).at(other) }
+  }
 
   @junctions[junction].at = to
 }
@@ -77,7 +82,14 @@ pub fn Cableway.move(edit self, junction: Size, to: Point) {
 // Puts a junction part of the way along a span. The new junction takes the span's number.
 pub fn Cableway.split(edit self, span: Size, at: Point) {
   require shed < span < @size()
-  claim @at(shed) == old @at(shed)
+  claim @size() == old @size() + 1
+  claim @line(span) == Line { from: at, to: (old self).line(span).to }
+  claim @line(span + 1) == Line { from: (old self).at(span), to: at }
+  claim every other in 1..old @size() {
+    if other != span {
+      @line(if other < span { other } else { other + 1 }) == (old self).line(other)
+    }
+  }
 
   next = @next(span)
   for edit junction in @junctions {
@@ -91,7 +103,17 @@ pub fn Cableway.split(edit self, span: Size, at: Point) {
 // Takes out one junction. The spans that led to it go straight on to the next.
 pub fn Cableway.remove(edit self, removed: Size) {
   require shed < removed < @size()
-  claim @at(shed) == old @at(shed)
+  claim @size() == old @size() - 1
+  claim every other in 1..old @size() {
+    if other != removed {
+      @line(if other < removed { other } else { other - 1 })
+        == if (old self).next(other) == removed {
+          Line { from: (old self).at(other), to: (old self).line(removed).to }
+        } else {
+          (old self).line(other)
+        }
+    }
+  }
 
   next = @next(removed)
   _ = @junctions.remove(removed)
@@ -107,7 +129,6 @@ pub fn Cableway.remove(edit self, removed: Size) {
 // Takes out a junction and everything that leads through it.
 pub fn Cableway.cut(edit self, branch: Size) {
   require shed < branch < @size()
-  claim @at(shed) == old @at(shed)
 
   for junction in reverse branch..@size() {
     if @leads_through(junction, branch) { @remove(junction) }
@@ -123,7 +144,6 @@ pub fn Cableway.can_join(self, junction: Size, target: Size) -> Bool {
 // end of the list, to keep each one after the junction that it leads to.
 pub fn Cableway.join(edit self, junction: Size, target: Size) {
   require @can_join(junction, target)
-  claim @at(shed) == old @at(shed)
 
   var relaid = Map<Size, Size>()
   relaid[junction] = target

@@ -1,3 +1,4 @@
+import ./geometry { Line, turn_degrees }
 import ./samples { Place, ditched_farm, laid, scattered_cableway, scattered_farm, spot }
 import ./trip { Position }
 
@@ -37,6 +38,24 @@ test "however the clock runs, every bunch ends up packed or stranded" (
   harvest.finish()
   expect Set.of(harvest.packed).size == harvest.packed.size
   expect harvest.packed.size + harvest.stranded_count() == plants.size
+}
+
+test "no bunch is swung round a sharp corner, or starts anywhere but on its plant" (
+  spans: List<(u8, Place)>,
+) {
+  // With a plant at each post, a bunch would be hung on any span that was wrongly left open.
+  cableway = scattered_cableway(spans)
+  harvest = Harvest(scattered_farm(spans.map(span => span.1)), cableway)
+  for bunch, pickup in find_pickups(harvest.farm, cableway) {
+    trip = harvest.trips[bunch] else continue
+    span = pickup?.span else panic("a bunch that has a trip has a pickup")
+
+    // The first leg may be too short to have a direction, so this begins at the span's upper end.
+    path = [cableway.at(span)] + trip.ride[1..]
+    legs = List.filled_by(path.size - 1, i => Line { from: path[i], to: path[i + 1] })
+    for i in 1..legs.size { expect turn_degrees(legs[i - 1], legs[i]) <= 60.0 }
+    expect trip.stage(0) == :on_plant
+  }
 }
 
 test "there's a receipt only once the last bunch is in, and none if a plant is stranded" {

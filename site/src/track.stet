@@ -45,6 +45,17 @@ pub spec fn is_open(farm: Farm, cableway: Cableway, span: Int) -> Bool {
   fault(farm, cableway, span) is none and is_open(farm, cableway, cableway.next(span))
 }
 
+// A bunch that's hung on an open span meets no fault, all the way to the shed.
+pub proof fn the_way_home_is_sound(farm: Farm, cableway: Cableway, span: Size) {
+  require span < cableway.size() and is_open(farm, cableway, span)
+  claim every junction in cableway.way_home(span) {
+    junction == shed or fault(farm, cableway, junction) is none
+  }
+
+  way = cableway.way_home(span)
+  prove every i in 0..way.size { is_open(farm, cableway, way[i]) }
+}
+
 pub fn open_spans(farm: Farm, cableway: Cableway) -> List<Bool> {
   claim result.size == cableway.size()
   claim every span, flag in result { flag == is_open(farm, cableway, span) }

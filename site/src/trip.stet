@@ -43,8 +43,39 @@ pub fn travel_time(plant: Point, ride: [Point]) -> Int {
 
 // When each bunch arrives, given how long each takes. The quickest go first.
 pub fn timetable(travel_times: [Int?]) -> List<Int> {
+  claim result.size == travel_times.size
+
+  // No bunch has to set out before the harvest begins, and no two arrive together.
+  claim every bunch, travel in travel_times {
+    if travel is some(time) { result[bunch] > max(time, 0) }
+  }
+
+  claim every bunch, travel in travel_times {
+    every other in 0..bunch {
+      if travel is not none and travel_times[other] is not none {
+        (result[bunch] - result[other]).abs() >= 110
+      }
+    }
+  }
+
   var arrivals = List.filled(travel_times.size, 0), latest = 0
-  for bunch in List.filled_by(travel_times.size, i => i).sorted_by(i => travel_times[i] else 0) {
+  bunches = List.filled_by(travel_times.size, i => i)
+  spec unsorted = bunches
+  order = bunches.sorted_by(i => travel_times[i] else 0)
+  prove every bunch in 0..unsorted.size { unsorted[bunch] == bunch and order.has(bunch) }
+  for done, bunch in order {
+    invariant arrivals.size == travel_times.size and latest >= 0
+    invariant every arrival in arrivals { 0 <= arrival <= latest }
+    invariant every earlier in order[..done] {
+      if travel_times[earlier] is some(time) { arrivals[earlier] > max(time, 0) }
+    }
+
+    invariant every one, arrival in arrivals {
+      every other in 0..one {
+        if arrival > 0 and arrivals[other] > 0 { (arrival - arrivals[other]).abs() >= arrival_gap }
+      }
+    }
+
     travel = travel_times[bunch] else continue
     latest = max(travel + 1, latest + arrival_gap)
     arrivals[bunch] = latest
@@ -57,6 +88,9 @@ pub data Position { x: F64, y: F64 }
 pub type Stage = on_plant | carried(Position) | riding(Position) | packed
 
 pub fn Trip.stage(self, time: Int) -> Stage {
+  // A bunch leaves the map just when the shed records it.
+  claim (result is :packed) == (time >= @arrives_at)
+
   if time >= @arrives_at { return :packed }
   hung_at = @arrives_at - riding_time(@ride)
   cut_at = hung_at - walking_time(@plant, @ride)

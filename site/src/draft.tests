@@ -1,6 +1,7 @@
 import ./farm { is_inside }
 import ./generator { FarmNumber, generate }
-import ./samples { ditched_farm, laid, spot }
+import ./samples { Place, ditched_farm, laid, spot }
+import ./track { fits }
 
 fn target(x: Int, y: Int) -> Target {
   Draft { cableway: laid([(0, 20, 40), (1, 40, 40)]) }.target_at(ditched_farm([]), spot(x, y), 200)
@@ -58,4 +59,38 @@ test "a junction that's dropped on its own branch only moves" {
 test "a drag from the shed that comes back to it lays nothing" {
   expect dragged(:junction(shed), 1, 40).cableway.size() == 4
   expect dragged(:junction(shed), 10, 20).cableway.line(4).to == spot(0, 40)
+}
+
+test "a click between two junctions takes the nearer" {
+  draft = Draft { cableway: laid([(0, 20, 40), (0, 23, 40)]) }
+  expect draft.target_at(ditched_farm([]), spot(21, 40), 250) == :junction(1)
+  expect draft.target_at(ditched_farm([]), spot(22, 40), 250) == :junction(2)
+}
+
+// Posts are aimed at a coarse grid, so that they often land on each other, on the ditch or at an
+// edge.
+data Cell { column: u8, row: u8 } where column <= 6 and row <= 4
+
+fn Cell.point(self) -> Point { spot(Int(@column) * 10, Int(@row) * 10) }
+
+type Gesture = click(Cell) | drag(Cell, Cell) | move(Cell) | remove | cut
+
+test "whatever the player does, the posts stay dry and on the farm, and one is selected" (
+  gestures: List<Gesture>,
+) {
+  farm = ditched_farm([])
+  var draft = Draft { cableway: laid([(0, 20, 40), (1, 60, 40), (1, 40, 20)]) }
+  for gesture in gestures {
+    match gesture {
+      :click(cell) => draft.click(farm, draft.target_at(farm, cell.point(), 200))
+      :drag(from, to) =>
+        draft = draft.dragged(farm, draft.target_at(farm, from.point(), 200), to.point(), 200)
+      :move(cell) => draft.move_selected(farm, cell.point())
+      :remove => draft.remove_selected()
+      :cut => draft.cut_selected()
+    }
+
+    expect fits(farm, draft.cableway) and draft.selected < draft.cableway.size()
+    expect draft.cableway.junctions.all(junction => farm.is_dry(junction.at))
+  }
 }

@@ -12,7 +12,7 @@ import ./logbook { Best, fitted_to }
 import ./pickups { find_pickups }
 import ./saves
 import ./tightening { Tightening }
-import ./track { fault, open_spans }
+import ./track { fault, fits, open_spans }
 
 pub var number: FarmNumber = linked_farm() else saves.book.last_farm
 pub live farm = generate(@number)
@@ -27,6 +27,19 @@ data Hold { target: Target, dragged: Draft? = none }
 type Activity = idle | holding(Hold) | tightening(Tightening) | harvesting(Harvest)
 
 var activity = Activity.idle
+
+// The rules are proved of whatever farm and cableway they're given. These say that they're given
+// the player's, so that a harvest can't be credited to another farm or cable.
+tested claim if @activity is :harvesting(harvest) {
+  harvest.farm == @farm and harvest.cableway == @draft.cableway
+}
+
+tested claim if @activity is :tightening(work) {
+  work.farm == @farm and work.before == @draft.cableway
+}
+
+// Whatever the player has laid can be loaded again.
+tested claim fits(@farm, @draft.cableway) and @draft.selected < @draft.cableway.size()
 
 // The page shows an activity's work as it goes, though that's only kept when the activity ends.
 live shown = match @activity {

@@ -1,5 +1,5 @@
 import test_tabs { BrowserTab, css, wait }
-import ./player { cables, click_at, lay_whole_farm, open_game, text }
+import ./player { cables, click_at, lay_whole_farm, load, open_game, text }
 
 with test_tabs
 
@@ -80,10 +80,6 @@ test "the cheapest full harvest is remembered, and can be laid again" {
   expect text(tab, ".tile small") == "$2,372" and tab.count(css(".tile .earned")) == 1
 }
 
-fn saved_with(junctions: Str) -> Text {
-  `{"entries":[{"number":1,"cableway":{"junctions":[` + junctions + `]}}]}`
-}
-
 test "a saved cableway that loops, leaves the farm or starts at the wrong shed isn't loaded" {
   tab = open_game()
   (home, away) = (`{"at":{"x":1300,"y":5311},"next":0}`, `{"at":{"x":4000,"y":5000},"next":0}`)
@@ -98,8 +94,7 @@ test "a saved cableway that loops, leaves the farm or starts at the wrong shed i
     ("{home},{away.replace("4000", "12001")}", 0),
   ]
   for (junctions, spans) in cases {
-    tab.store(:local, "cableway", saved_with(junctions))
-    tab.reload()
+    load(tab, 1, junctions)
     expect cables(tab).size == spans
   }
 }

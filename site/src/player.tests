@@ -51,3 +51,10 @@ pub fn lay_whole_farm(tab: BrowserTab) {
   ])
   click_at(tab, [(85, 52), (104, 22)])
 }
+
+// Comes back to a farm for which these junctions were saved.
+pub fn load(tab: BrowserTab, number: Int, junctions: Str) {
+  entry = `{"number":` + "{number}" + `,"cableway":{"junctions":[` + junctions + "]}}"
+  tab.store(:local, "cableway", `{"entries":[` + entry + "]}")
+  tab.reload()
+}

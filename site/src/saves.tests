@@ -1,5 +1,5 @@
 import test_tabs { BrowserTab, css, wait }
-import ./player { click_at, lay_whole_farm, open_game, text }
+import ./player { cables, click_at, lay_whole_farm, open_game, text }
 
 with test_tabs
 
@@ -56,4 +56,26 @@ test "if two tabs harvest one farm at once, the cheaper is kept, though the dear
   expect text(dearer, ".outcome h2") == "All 70 bunches packed"
     and text(dearer, "#cost") == "$2,506"
   for tab in [cheaper, dearer] { expect text(tab, "#best") == "Your best is $2,372" }
+}
+
+// This is how a logbook has been saved from the start.
+fn logbook_with(price: Int) -> Text {
+  cableway =
+    `{"junctions":[{"at":{"x":1300,"y":2908},"next":0},{"at":{"x":5000,"y":3000},"next":0}]}`
+  best = `{"price":` + "{price}" + `,"cableway":` + cableway + "}"
+  `{"last_farm":2,"entries":[{"number":2,"cableway":`
+    + cableway
+    + `,"best":`
+    + best
+    + `,"quote":1000}]}`
+}
+
+test "a logbook that was saved earlier brings back its farm, cableway, price and stars" {
+  tab = open_game("/?farm=1")
+  for (price, stars) in [(1020, 3), (1021, 2), (1100, 2), (1101, 1)] {
+    tab.store(:local, "cableway", logbook_with(price))
+    tab.visit("/")
+    expect cables(tab) == ["M5000 3000L1300 2908"]
+    expect earned(tab) == ("Your best is ${price.with_commas()}", "{stars} of 3 stars")
+  }
 }

@@ -45,3 +45,18 @@ test "a span that would hang from a closed one promises no plants" {
   aim(tab, 65, 25)
   expect tab.count(css(".ghost-cable.bad")) == 1 and tab.count(css(".gained")) == 0
 }
+
+test "the price of a span includes the ditch that it would cross" {
+  tab = open_game("/?farm=2")
+  aim(tab, 93, 29)
+  expect text(tab, ".tag") == "+$950"
+}
+
+test "a turn that's only just too sharp doesn't read as 60°" {
+  tab = open_game()
+  click_at(tab, [(30, 53), (65, 53)])
+  aim(tab, 80, 27)
+  expect text(tab, ".tag") == "Too sharp: 61°"
+  aim(tab, 80, 28)
+  expect text(tab, ".tag") == "+$292"
+}

@@ -61,7 +61,9 @@ test "bunches are carried to the nearest cable and ride along it, and the rest a
   expect attributes(tab, ".carry", "d") == carries
 
   tab.click("Harvest")
-  expect attributes(tab, ".stranded", "transform")[0] == "translate(11449 7593)"
+  marks = attributes(tab, ".stranded", "transform")
+  expect marks[0] == "translate(11449 7593)"
+  expect marks == attributes(tab, ".plant:not(.reached)", "transform")
   wait(1600ms)
   riding = attributes(tab, ".riding", "transform")
   expect Set.of(riding).size == 4 and riding.all(place => place.ends_with(" 5300) scale(1.7)"))

@@ -102,3 +102,13 @@ test "a post that's aimed at a ditch goes on the bank, but one that was saved in
   expect tab.count(css(".span.closed")) == 1 and text(tab, ".tag") == "In the ditch"
   expect text(tab, ".hint").starts_with("A post can't stand in a ditch.")
 }
+
+test "a harvest in the middle of tightening rides the cable as it has been tightened" {
+  tab = open_game()
+  click_at(tab, [(40, 50), (65, 25)])
+  tab.click("Tighten")
+  wait(200ms)
+  tightened = cables(tab)
+  tab.click("Harvest")
+  expect cables(tab) == tightened and price(tab, "#cost") < 625
+}

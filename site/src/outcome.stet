@@ -1,5 +1,4 @@
 // How the harvest is going, and how it ended.
-import ./cost { dollars }
 import ./game
 import ./generator { last_farm }
 import ./harvest { Harvest }
@@ -23,8 +22,8 @@ pub view Outcome(harvest: Harvest) {
       <p>"Each cross marks a plant with no open cable within 10 m on its side of the ditches."</p>
     } else {
       <h2>"All {harvest.packed.size} bunches packed"</h2>
-      if rival.quote is some(quote) {
-        <Verdict price={dollars(game.bill.total())} quote={quote}/>
+      if harvest.receipt() is some(receipt) and rival.quote is some(quote) {
+        <Verdict price={receipt.price} quote={quote}/>
       }
       if game.number < last_farm {
         <button class="small" on.click={game.open_farm(game.number + 1)}>"Next farm"</button>

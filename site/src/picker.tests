@@ -21,6 +21,13 @@ test "each farm keeps its own cableway, and Undo doesn't carry over" {
   expect cables(tab) == ["M4000 5000L1300 5311"]
 }
 
+test "choosing the farm that's open changes nothing, and a later farm is listed once it has cable" {
+  tab = open_game("/?farm=27")
+  click_at(tab, [(40, 50)])
+  go_to(tab, "27. La Semilla")
+  expect cables(tab).size == 1 and tab.is_enabled("Undo")
+}
+
 test "a span over a ditch is drawn with a trestle, and costs $150 more" {
   tab = open_game("/?farm=2")
   click_at(tab, [(93, 29)])

@@ -68,3 +68,15 @@ test "the searches' quick test agrees with trying every stop" (place: Place, lin
   plant = farm.plants[0]
   expect passes_close_enough(farm, line, plant) == (nearest_stop(farm, line, plant) is not none)
 }
+
+test "it agrees too at the very limit of a carry, where a centimeter decides" {
+  farm = ditched_farm([])
+  line = Line { from: Point { x: 1003, y: 2007 }, to: Point { x: 2511, y: 3140 } }
+  for x in 1700..2200 {
+    // This is the last whole centimeter that's in reach, going up the map from the line.
+    var y = 2000
+    while nearest_stop(farm, line, Point { x, y: y - 1 }) is not none { y -= 1 }
+    expect passes_close_enough(farm, line, Point { x, y })
+    expect not passes_close_enough(farm, line, Point { x, y: y - 1 })
+  }
+}

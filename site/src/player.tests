@@ -1,5 +1,7 @@
 // What a player does and sees, for the page's tests. Positions are in meters.
+import json
 import test_tabs { BrowserTab, css, open_blank_tab }
+import ./cableway { Cableway }
 
 pub const map = ".map"
 
@@ -57,4 +59,8 @@ pub fn load(tab: BrowserTab, number: Int, junctions: Str) {
   entry = `{"number":` + "{number}" + `,"cableway":{"junctions":[` + junctions + "]}}"
   tab.store(:local, "cableway", `{"entries":[` + entry + "]}")
   tab.reload()
+}
+
+pub fn load_cableway(tab: BrowserTab, number: Int, cableway: Cableway) {
+  load(tab, number, cableway.junctions.map(junction => json.encode(junction)).join(","))
 }

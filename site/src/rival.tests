@@ -1,5 +1,10 @@
+import json
 import test_tabs { BrowserTab, css, wait }
-import ./player { click_at, lay_whole_farm, open_game, price }
+import ./cableway { shed }
+import ./generator { generate }
+import ./geometry { Line, distance }
+import ./logbook { Logbook }
+import ./player { click_at, lay_whole_farm, load_cableway, open_game, price, text }
 
 with test_tabs
 
@@ -61,4 +66,43 @@ test "a well joined cableway tightens to three stars, which stay with its farm" 
   expect tab.count(css("#quote")) == 0
   tab.click(css(".current"))
   expect tab.name_of(css(".tile:first-child .stars")) == "3 of 3 stars"
+}
+
+test "on a farm with a ditch, a player who lays the foreman's plan matches him to the dollar" {
+  set_time_limit(2m)
+  var foreman = Foreman(generate(2))
+  while not foreman.is_done() { foreman.think() }
+  tab = open_game("/?farm=2")
+  load_cableway(tab, 2, foreman.plan else panic("he should have a plan"))
+  wait(2s)
+  his = price(tab, "#quote")
+  expect price(tab, "#cost") == his and tab.count(css(".trestle")) >= 1
+  expect tab.count(css(".span.closed")) == 0
+
+  harvest(tab)
+  expect tab.has_text(css(".outcome"), "You matched the foreman to the dollar.")
+  expect text(tab, "#best") == "Your best is ${his.with_commas()}"
+  book = json.decode<Logbook>(tab.stored(:local, "cableway") else "")
+  expect book.entry(2).quote == u32(his) and book.entry(1).best is none
+}
+
+test "one stranded plant is enough to earn nothing" {
+  farm = generate(1)
+  var spokes = Cableway(farm.shed)
+
+  // Each span ends 9.9 m short of its plant, and the plant that's farthest from the shed has none.
+  last = farm.plants.max_by(plant => distance(plant, farm.shed)) else panic("there are plants")
+  for plant in farm.plants {
+    if plant == last { continue }
+    line = Line { from: plant, to: farm.shed }
+    _ = spokes.extend(shed, line.stop(line.last_stop() * 990 / line.length()))
+  }
+
+  tab = open_game()
+  load_cableway(tab, 1, spokes)
+  wait(2s)
+  harvest(tab)
+  expect text(tab, ".outcome h2") == "69 packed, 1 stranded"
+  expect tab.attribute(css(".stranded"), "transform") == "translate({last.x} {last.y})"
+  expect tab.count(css(".outcome .stars, #best")) == 0
 }

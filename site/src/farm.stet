@@ -7,6 +7,9 @@ pub const height = 90 * meter
 // The farthest that anyone will carry a bunch.
 pub const carry_limit = 10 * meter
 
+// As it's drawn, with its banks.
+pub const ditch_width = 210
+
 // A post has to be farther than this from the middle of a ditch.
 pub const bank_distance = 110
 
@@ -31,10 +34,9 @@ pub fn Farm.crossings(self, line: Line) -> Int {
 }
 
 pub fn Farm.is_dry(self, point: Point) -> Bool {
-  // A ditch is drawn 2.1 m wide, with its banks. No post stands on that, and any may just beyond
-  // it.
+  // A post can't stand on a ditch as it's drawn, but can a few centimeters beyond it.
   claim if result {
-    every ditch in @ditches { not passes_within(ditch, 105, point) }
+    every ditch in @ditches { not passes_within(ditch, ditch_width / 2, point) }
   }
 
   claim if not result {

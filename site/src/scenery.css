@@ -6,7 +6,7 @@
 .ruts { stroke: #d3bd8c; stroke-width: 36 }
 
 .bank, .water, .ripples { fill: none; stroke-linecap: round }
-.bank { stroke: #8f7d52; stroke-width: 210 }
+.bank { stroke: #8f7d52 }
 .water { stroke: #4fa6bd; stroke-width: 140 }
 .ripples { stroke: #bfe9f0; stroke-width: 18; stroke-dasharray: 0 120 150 260 70 300 }
 

@@ -1,5 +1,5 @@
 // The parts of the map that the player doesn't build.
-import ./farm { Farm, carry_limit, height, width }
+import ./farm { Farm, carry_limit, ditch_width, height, width }
 import ./geometry { Point }
 import ./paths { dots, place, segments }
 
@@ -55,7 +55,7 @@ pub view Ground(farm: Farm) {
 pub view Ditches(farm: Farm) {
   live course = segments(farm.ditches)
 
-  <path class="bank" d={@course}/>
+  <path class="bank" stroke-width={ditch_width} d={@course}/>
   <path class="water" d={@course}/>
   <path class="ripples" d={@course}/>
 }

@@ -11,6 +11,15 @@ import ./ledger { Ledger, YourBest }
 import ./outcome { Outcome }
 import ./picker { FarmButton }
 import ./rival { Targets }
+import ./saves
+
+// Nothing is saved except through the logbook's own methods, which have the rules about it.
+claim never uses Storage.set except [
+  saves.keep_place,
+  saves.keep_cableway,
+  saves.keep_harvest,
+  saves.keep_quote,
+]
 
 view Page() {
   <main class="game" on.keydown={keys.press_anywhere(event)}>

@@ -38,6 +38,8 @@ pub spec fn is_nearest(farm: Farm, cableway: Cableway, plant: Point, pickup: Pic
 
 // A pickup for each plant, or none if it's stranded.
 pub fn find_pickups(farm: Farm, cableway: Cableway) -> List<Pickup?> {
+  claim never panics
+  claim terminates
   claim result.size == farm.plants.size
   claim every i, plant in farm.plants { (result[i] is none) == is_stranded(farm, cableway, plant) }
   claim every i, plant in farm.plants {

@@ -110,6 +110,7 @@ pub fn nearest_stop(farm: Farm, line: Line, plant: Point) -> Int? {
       none => best_gap > carry_limit * carry_limit
     }
 
+    // No stop so far that the bunch can be carried to is nearer than the best.
     invariant every tried in 0..stop {
       if farm.can_carry(plant, line.stop(tried)) {
         best_gap <= squared_distance(plant, line.stop(tried))

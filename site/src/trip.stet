@@ -59,12 +59,8 @@ pub fn timetable(travel_times: [Int?]) -> List<Int> {
   }
 
   var arrivals = List.filled(travel_times.size, 0), latest = 0
-  bunches = List.filled_by(travel_times.size, i => i)
-  spec unsorted = bunches
-  order = bunches.sorted_by(i => travel_times[i] else 0)
-  prove every bunch in 0..unsorted.size { unsorted[bunch] == bunch and order.has(bunch) }
+  order = List.filled_by(travel_times.size, i => i).sorted_by(i => travel_times[i] else 0)
   for done, bunch in order {
-    invariant arrivals.size == travel_times.size and latest >= 0
     invariant every arrival in arrivals { 0 <= arrival <= latest }
     invariant every earlier in order[..done] {
       if travel_times[earlier] is some(time) { arrivals[earlier] > max(time, 0) }

@@ -74,6 +74,8 @@ proof fn cutting_lines_straddle(first: Line, second: Line) {
     }
   } by {
     there_is_one_meeting(first, second, shares)
+
+    // So that meeting is between the ends of each line.
     equal_fractions(at.first, at.whole, shares.first, shares.whole)
     equal_fractions(at.second, at.whole, shares.second, shares.whole)
   }
@@ -87,12 +89,9 @@ proof fn ends_on_the_line(line: Line, other: Line, on: Point, off: Point) {
   require 0 < onward(line, Line { from: line.from, to: on }) < onward(line, line)
   claim straddle(line, other) == (sideways(line, Line { from: on, to: off }) > 0)
 
-  sides_tell_the_meeting(line, other)
   at = meeting(line, other)
   part = onward(line, Line { from: line.from, to: on })
   whole = onward(line, line)
-  prove (on.x - line.from.x) * whole == (line.to.x - line.from.x) * part
-  prove (on.y - line.from.y) * whole == (line.to.y - line.from.y) * part
   shares = Shares { first: part, second: if other.from == on { 0 } else { whole }, whole }
   there_is_one_meeting(line, other, shares)
   if at.whole != 0 { equal_fractions(at.first, at.whole, part, whole) }
@@ -108,14 +107,15 @@ proof fn square_grows(number: Int, limit: Int) {
   claim 0 <= square(number) <= square(limit)
 }
 
-// The squared distance from `point` to the place that's part / whole of the way along a line,
-// times whole².
+// The rest shows that the stop beside a point is nearly as close to it as any place on the line.
+// The squared distance to a place is a quadratic in how far along it is.
 proof fn gap_as_a_quadratic(line: Line, point: Point, part: Int, whole: Int) {
   spec toward = Line { from: line.from, to: point }
   claim scaled_gap(line, point, Share { part, whole })
     == quadratic(onward(toward, toward), onward(line, toward), onward(line, line), part, whole)
 }
 
+// `gap` and `length` are squared, and `along` is their lines' dot product.
 spec fn quadratic(gap: Int, along: Int, length: Int, part: Int, whole: Int) -> Int {
   gap * whole * whole - 2 * along * part * whole + length * part * part
 }
@@ -129,10 +129,6 @@ proof fn nearest_at_start(gap: Int, along: Int, length: Int, part: Int, whole: I
   require along <= 0 and length >= 0 and 0 <= part and whole > 0
   require quadratic(gap, along, length, part, whole) <= limit * whole * whole
   claim gap <= limit
-
-  mul_nonnegative(-along, part * whole)
-  mul_nonnegative(length, part * part)
-  cancel(gap, limit, whole * whole)
 }
 
 proof fn nearest_at_end(gap: Int, along: Int, length: Int, part: Int, whole: Int, limit: Int) {
@@ -150,7 +146,6 @@ proof fn nearest_between(gap: Int, along: Int, length: Int, part: Int, whole: In
 
   mul_monotonic(quadratic(gap, along, length, part, whole), limit * whole * whole, length)
   prove square(part * length - along * whole) >= 0
-  cancel(gap * length - along * along, limit * length, whole * whole)
 }
 
 // Half a step is under 25 cm, and 613 is just over its square.
@@ -161,9 +156,6 @@ proof fn half_a_step_off(gap: Int, along: Int, length: Int, number: Int, last: I
   claim quadratic(gap, along, length, number, last) <= (limit + 613) * last * last
 
   square_grows(2 * (number * length - along * last), length)
-  mul_monotonic(gap * length - along * along, limit * length, last * last)
-  mul_monotonic(length, 2450 * last * last, length)
-  mul_nonnegative(length, last * last)
   cancel(quadratic(gap, along, length, number, last), (limit + 613) * last * last, length)
 }
 
@@ -183,19 +175,12 @@ proof fn level_stop_is_near(
   spec number = min(max((2 * along * last + length) / (2 * length), 0), last)
   claim quadratic(gap, along, length, number, last) <= (limit + 613) * last * last
 
+  // The point is behind the line's start, beyond its end, or level with some place on it.
   if along <= 0 {
-    prove along * last <= 0
-    prove number == 0
     nearest_at_start(gap, along, length, share.part, share.whole, limit)
-    mul_monotonic(gap, limit + 613, last * last)
   } else if along >= length {
-    mul_monotonic(length, along, last)
-    prove number == last
     nearest_at_end(gap, along, length, share.part, share.whole, limit)
-    mul_monotonic(gap - 2 * along + length, limit + 613, last * last)
   } else {
-    mul_monotonic(along, length, last)
-    prove number == (2 * along * last + length) / (2 * length)
     nearest_between(gap, along, length, share.part, share.whole, limit)
     half_a_step_off(gap, along, length, number, last, limit)
   }
@@ -216,8 +201,6 @@ proof fn rounding_adds_little(x: Int, y: Int, moved_x: Int, moved_y: Int, reach:
   root_grows(y, reach)
   square_grows(moved_x, x.abs() + unit)
   square_grows(moved_y, y.abs() + unit)
-  mul_monotonic(x.abs(), reach, unit)
-  mul_monotonic(y.abs(), reach, unit)
 }
 
 proof fn stop_is_near(line: Line, point: Point, number: Int, reach: Int) {
@@ -264,6 +247,7 @@ proof fn stop_beside_is_near(line: Line, point: Point, share: Share, reach: Int)
     nearest_at_start(gap, along, length, share.part, share.whole, square(reach))
     mul_monotonic(gap, square(reach) + 613, last * last)
   } else {
+    // A step is under 35 cm along each axis, so its square is under 2450.
     square_grows(line.dx(), 35 * last)
     square_grows(line.dy(), 35 * last)
     level_stop_is_near(gap, along, length, last, share, square(reach))

@@ -112,3 +112,14 @@ test "a harvest in the middle of tightening rides the cable as it has been tight
   tab.click("Harvest")
   expect cables(tab) == tightened and price(tab, "#cost") < 625
 }
+
+test "on a farm with a ditch, tightening saves money and keeps the plants beyond the ditch" {
+  set_time_limit(2m)
+  tab = open_game("/?farm=2")
+  click_at(tab, [(40, 20), (93, 29), (110, 70)])
+  (before, in_reach) = (price(tab, "#cost"), tab.count(css(".plant.reached")))
+  tab.click("Tighten")
+  wait(3s)
+  expect price(tab, "#cost") < before and tab.count(css(".trestle")) == 1
+  expect in_reach > 0 and tab.count(css(".plant.reached")) >= in_reach
+}

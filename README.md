@@ -24,7 +24,7 @@ The brief is SPEC.md. Where it's silent, these were chosen.
 - A span has a *fault* if a bunch would turn by over 60° on leaving it, if it's under 4 m long, or if its post is in a ditch. Spans may enter the shed from any side.
 - A post has to be over 1.1 m from the middle of a ditch, which is drawn 2.1 m wide. That's measured to points half a meter apart at most, so between them it may be up to 5 cm nearer. A post that's aimed at a ditch goes on the bank.
 - You may lay a span that has a fault. It's paid for, but it and all that's beyond it are *closed*: they're drawn in red, and no bunch can reach them.
-- A full harvest earns one star, or two within 10% of the foreman's price, or three within 2%. It counts only once its last bunch is in, so one that's called off earns nothing. His plans are good, but can be beaten.
+- A full harvest earns one star, or two within 10% of the foreman's price, or three within 2%. His plans are good, but can be beaten. A harvest counts only once its last bunch is in, so one that's called off earns nothing.
 - The browser keeps each farm's cableway and its cheapest full harvest. If two tabs edit the same farm, the later edit is the one that's kept. Undo starts afresh on another farm, or after a reload.
 
 ## What's proved
@@ -39,7 +39,7 @@ These hold for every farm and cableway, for calls that return. Finding the picku
 - **Each bunch goes to its nearest reachable cable.** It's hung at the nearest stop of an open span that it can be carried to, and is stranded exactly when there's none. The stops run from end to end of a span, half a meter apart at most, and are on it to within a centimeter each way (pickups.stet, track.stet, geometry.stet).
 - **It arrives exactly once.** Its ride starts at that stop and follows the spans to the shed. The shed's record has each bunch once from its time of arrival, and never has a stranded one. A harvest is over exactly when all the rest are in (harvest.stet, trip.stet).
 - **Tightening does no harm.** Wherever it's stopped, compared with when it began, the cost hasn't risen, no plant has become stranded, no sound span has got a fault, no junction has left the farm, and the same branches join. The search that slides the junctions isn't proved. Each of its proposals is checked as the page runs, by a proved check, and dropped if it fails (tightening.stet).
-- **A best price is earned.** The logbook changes one only for a harvest in which every plant's bunch has been packed, and then to the cost of that harvest's cableway. It never raises one, and work on one farm changes no other's entry. The stars follow from the two prices as above. A logbook that's edited by hand in the browser's storage is taken at its word about prices (harvest.stet, logbook.stet, stars.stet).
+- **A best price is earned.** The logbook changes one only for a harvest in which every plant's bunch has been packed, and then to the cost of that harvest's cableway. It never raises one, and work on one farm changes no other's entry. Its stars follow from that price and the foreman's, as above. A logbook that's edited by hand in the browser's storage is taken at its word about prices (harvest.stet, logbook.stet, stars.stet).
 - **The foreman doesn't cheat.** If he has a plan, it starts at the farm's shed, stays on the farm, has no closed span and strands no plant. That too is by a check on each of his attempts, as the page runs (foreman.stet).
 
 The compiler also checks that the page saves only by the four functions in saves.stet (app.stet).

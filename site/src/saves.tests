@@ -79,3 +79,14 @@ test "a logbook that was saved earlier brings back its farm, cableway, price and
     expect earned(tab) == ("Your best is ${price.with_commas()}", "{stars} of 3 stars")
   }
 }
+
+test "a tab that was left open doesn't erase what has since been laid in another" {
+  (left_open, other) = (open_game(), open_game())
+  click_at(other, [(30, 55), (50, 53), (85, 52)])
+  laid = cables(other)
+  other.close()
+  click_at(left_open, [(40, 20)])
+  left_open.click("Undo")
+  left_open.reload()
+  expect cables(left_open) == laid
+}

@@ -1,5 +1,7 @@
-import test_tabs { BrowserTab, css, wait }
-import ./player { cables, click_at, lay_whole_farm, open_game, text }
+import json
+import test_tabs { BrowserTab, css, open_tab, wait }
+import ./paths { segment }
+import ./player { cables, click_at, lay_whole_farm, map, open_game, text }
 
 with test_tabs
 
@@ -89,4 +91,35 @@ test "a tab that was left open doesn't erase what has since been laid in another
   left_open.click("Undo")
   left_open.reload()
   expect cables(left_open) == laid
+}
+
+table Move | keys: Str {
+  lay      | "right right enter"
+  nudge    | "shift+up"
+  remove   | "delete"
+  undo     | "ctrl+z"
+  redo     | "ctrl+shift+z"
+  tighten  | "t"
+  harvest  | "h"
+}
+
+// A tab can only build on what it shows, so this leaves it no older cableway to save.
+test "after any two moves in two tabs on one farm, a tab at rest shows the cableway that's saved" {
+  set_time_limit(2m)
+  (one, other) = (open_tab("/"), open_tab("/"))
+  for first in Move.all {
+    for second in Move.all {
+      for (tab, move) in [(one, Move.lay), (one, first), (other, second)] {
+        for key in move.keys.words() { tab.press_in(css(map), key) }
+        wait(40ms)
+        stored = json.decode<Logbook>(tab.stored(:local, "cableway") else "")
+        saved = stored.entry(1).cableway else panic("the first move lays a span")
+        for either in [one, other] {
+          expect either.is_visible("Stop") or cables(either) == saved.lines().map(segment)
+        }
+      }
+
+      if one.is_enabled("Clear") { one.click("Clear") }
+    }
+  }
 }

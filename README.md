@@ -25,7 +25,7 @@ The brief is SPEC.md. Where it's silent, these were chosen.
 - A post has to be over 1.1 m from the middle of a ditch, which is drawn 2.1 m wide. That's measured to points half a meter apart at most, so between them it may be up to 5 cm nearer. A post that's aimed at a ditch goes on the bank.
 - You may lay a span that has a fault. It's paid for, but it and all that's beyond it are *closed*: they're drawn in red, and no bunch can reach them.
 - A full harvest earns one star, or two within 10% of the foreman's price, or three within 2%. His plans are good, but can be beaten. A harvest counts only once its last bunch is in, so one that's called off earns nothing.
-- The browser keeps each farm's cableway and its cheapest full harvest. If two tabs edit the same farm, the later edit is the one that's kept. Undo starts afresh on another farm, or after a reload.
+- The browser keeps each farm's cableway and its cheapest full harvest. Two tabs on one farm show the same cableway, and an edit in one calls off whatever the other is doing. Undo starts afresh after that, on another farm, and after a reload.
 
 ## What's proved
 

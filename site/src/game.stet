@@ -82,6 +82,18 @@ fn saved_draft() -> Draft {
 
 fn save() { saves.keep_cableway(@number, @draft.cableway) }
 
+// Another tab may have this farm open too. This one takes up whatever that one saves, and drops the
+// steps and the activity that it had for the older cable, since they'd be saved over the newer.
+task follow_other_tabs {
+  restart on saves.book.entry(@number).cableway
+
+  saved = saves.book.entry(@number).cableway else return
+  if saved == @draft.cableway or not fits(@farm, saved) { return }
+  @activity = :idle
+  @draft = Draft { cableway: saved }
+  @history.clear()
+}
+
 pub fn open_farm(chosen: FarmNumber) {
   if chosen == @number { return }
   interrupt()

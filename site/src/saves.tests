@@ -32,6 +32,7 @@ test "a harvest earns nothing on its way in, or if it's called off" {
 }
 
 test "leaving a farm in the middle of a harvest earns nothing on either farm" {
+  set_time_limit(2m)
   tab = open_game()
   tab.set_frame_rate(4)
   lay_whole_farm(tab)
@@ -44,15 +45,15 @@ test "leaving a farm in the middle of a harvest earns nothing on either farm" {
   expect tab.count(css(".tile")) == 8 and tab.count(css(".tile small, .tile .earned")) == 0
 }
 
-test "if two tabs harvest one farm at once, the cheaper is kept, though the dearer ends later" {
+test "if two tabs harvest one farm, the cheaper is kept, though the dearer ends later" {
   set_time_limit(2m)
   (cheaper, dearer) = (open_game(), open_game())
   for tab in [cheaper, dearer] { tab.set_frame_rate(4) }
   lay_whole_farm(cheaper)
-  lay_whole_farm(dearer)
-  click_at(dearer, [(110, 10)])
-  cheaper.click("Harvest")
-  wait(1s)
+  for tab in [cheaper, dearer] { tab.click("Harvest") }
+  wait(12s)
+  for tab in [cheaper, dearer] { expect text(tab, ".outcome h2") == "All 70 bunches packed" }
+  click_at(dearer, [(104, 22), (110, 10)])
   dearer.click("Harvest")
   wait(14s)
   expect text(dearer, ".outcome h2") == "All 70 bunches packed"
@@ -83,6 +84,7 @@ test "a logbook that was saved earlier brings back its farm, cableway, price and
 }
 
 test "a tab that was left open doesn't erase what has since been laid in another" {
+  set_time_limit(2m)
   (left_open, other) = (open_game(), open_game())
   click_at(other, [(30, 55), (50, 53), (85, 52)])
   laid = cables(other)
@@ -91,6 +93,17 @@ test "a tab that was left open doesn't erase what has since been laid in another
   left_open.click("Undo")
   left_open.reload()
   expect cables(left_open) == laid
+}
+
+test "an edit in another tab calls off a harvest and starts Undo afresh, unless it's to another farm" {
+  set_time_limit(2m)
+  (tab, same_farm, other_farm) = (open_game(), open_game(), open_game("/?farm=2"))
+  click_at(tab, [(65, 25)])
+  tab.click("Harvest")
+  click_at(other_farm, [(50, 30)])
+  expect tab.is_visible("Skip") and tab.is_enabled("Undo")
+  click_at(same_farm, [(40, 70)])
+  expect tab.is_visible("Harvest") and tab.is_disabled("Undo") and cables(tab).size == 2
 }
 
 table Move | keys: Str {

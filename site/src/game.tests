@@ -123,3 +123,18 @@ test "on a farm with a ditch, tightening saves money and keeps the plants beyond
   expect price(tab, "#cost") < before and tab.count(css(".trestle")) == 1
   expect in_reach > 0 and tab.count(css(".plant.reached")) >= in_reach
 }
+
+test "a plant that comes into reach during tightening isn't stranded again" {
+  set_time_limit(2m)
+  tab = open_game()
+  click_at(tab, [(46, 13), (29, 77)])
+  tab.click("Tighten")
+  var in_reach = 0
+  for _ in 0..25 {
+    wait(100ms)
+    expect tab.count(css(".plant.reached")) >= in_reach
+    in_reach = tab.count(css(".plant.reached"))
+  }
+
+  expect in_reach > 0 and tab.is_visible("Tighten")
+}

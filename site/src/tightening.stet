@@ -66,7 +66,9 @@ pub fn Tightening.is_done(self) -> Bool { @round >= round_count }
 
 pub fn Tightening.advance(edit self) {
   claim @farm == old @farm and @before == old @before
-  claim cost(@farm, @now) <= cost(@farm, old @now)
+
+  // The player sees every round, so none may take away what an earlier one gained.
+  claim does_no_harm(@farm, old @now, @now)
 
   shake(edit @slider, @farm, F64(@round) / F64(round_count))
   @round += 1

@@ -73,8 +73,11 @@ pub fn Tightening.advance(edit self) {
   shake(edit @slider, @farm, F64(@round) / F64(round_count))
   @round += 1
   proposed = @slider.cableway
-  if cost(@farm, proposed) < cost(@farm, @now) and is_harmless(@farm, @before, proposed) {
+  if cost(@farm, proposed) < cost(@farm, @now) and is_harmless(@farm, @now, proposed) {
     @now = proposed
+
+    // A slider holds only the plants that it began with, and this round may have reached more.
+    @slider = Slider(@farm, @now, @round + 1)
   }
 }
 

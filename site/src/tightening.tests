@@ -1,3 +1,4 @@
+import ./generator { generate }
 import ./geometry { distance }
 import ./samples { Place, ditched_farm, laid, scattered_cableway, scattered_farm, spot }
 
@@ -31,6 +32,23 @@ test "a sharp turn is eased, which brings its plants into reach" {
   before = laid([(0, 30, 40), (1, 30, 78)])
   expect find_pickups(farm, before)[1] is none
   expect find_pickups(farm, tightened(farm, before)).all(pickup => pickup is not none)
+}
+
+// A line of spans out from the shed.
+fn chain(farm: Farm, places: [(Int, Int)]) -> Cableway {
+  var cableway = Cableway(farm.shed)
+  for (x, y) in places { _ = cableway.extend(cableway.size() - 1, spot(x, y)) }
+  cableway
+}
+
+test "a span that's too sharp isn't shrunk until its junctions are on top of each other" {
+  farm = generate(1)
+  expect tightened(farm, chain(farm, [(65, 55), (59, 50)])).line(2).length() >= 400
+}
+
+test "nor is its post slid into a ditch" {
+  farm = generate(2)
+  expect farm.is_dry(tightened(farm, chain(farm, [(87, 34), (60, 6)])).at(2))
 }
 
 test "the check refuses each kind of harm" {

@@ -4,7 +4,7 @@ import ./cost { cost }
 import ./farm { Farm }
 import ./pickups { find_pickups, is_stranded }
 import ./slider { Slider }
-import ./track { fault, fits }
+import ./track { fault, fits, merges_gently }
 
 const round_count = 120
 
@@ -25,6 +25,12 @@ pub spec fn does_no_harm(farm: Farm, before: Cableway, after: Cableway) -> Bool 
     // No span gets a fault if it had none.
     and (every span in 1..before.size() {
       if fault(farm, before, span) is none { fault(farm, after, span) is none }
+    })
+    // One that had a fault gets no other, and isn't shrunk if it's too short already.
+    and (every span in 1..before.size() {
+      after.line(span).length() >= min(before.line(span).length(), 400)
+        and (if farm.is_dry(before.at(span)) { farm.is_dry(after.at(span)) })
+        and (if merges_gently(before, span) { merges_gently(after, span) })
     })
 }
 

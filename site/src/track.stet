@@ -19,6 +19,12 @@ pub fn fits(farm: Farm, cableway: Cableway) -> Bool {
 // `sharp` is about the turn at the span's lower end, and `wet` about the post at its upper end.
 pub type Fault = short | wet | sharp
 
+// A ride ends at the shed, so spans may come into it from any side.
+pub fn merges_gently(cableway: Cableway, span: Int) -> Bool {
+  next = cableway.next(span)
+  next == shed or is_gentle_turn(cableway.line(span), cableway.line(next))
+}
+
 pub fn fault(farm: Farm, cableway: Cableway, span: Int) -> Fault? {
   require shed < span < cableway.size()
   claim (result is none)
@@ -28,11 +34,8 @@ pub fn fault(farm: Farm, cableway: Cableway, span: Int) -> Fault? {
         or is_gentle_turn(cableway.line(span), cableway.line(cableway.next(span)))))
 
   line = cableway.line(span)
-  next = cableway.next(span)
   if line.length() < shortest_span { return :short }
-
-  // A ride ends at the shed, so spans may come into it from any side.
-  if next != shed and not is_gentle_turn(line, cableway.line(next)) { return :sharp }
+  if not merges_gently(cableway, span) { return :sharp }
   if not farm.is_dry(line.from) { return :wet }
   none
 }

@@ -38,7 +38,7 @@ These hold for every farm and cableway, for calls that return. Finding the picku
 - **No open span has its post in a ditch.** A post within 1.05 m of a ditch's middle is always a fault, and one over 1.12 m from them all is never in a ditch (farm.stet).
 - **Each bunch goes to its nearest reachable cable.** It's hung at the nearest stop of an open span that it can be carried to, and is stranded exactly when there's none. The stops run from end to end of a span, half a meter apart at most, and are on it to within a centimeter each way (pickups.stet, track.stet, geometry.stet).
 - **It arrives exactly once.** Its ride starts at that stop and follows the spans to the shed. The shed's record has each bunch once from its time of arrival, and never has a stranded one. A harvest is over exactly when all the rest are in (harvest.stet, trip.stet).
-- **Tightening does no harm.** At every step, compared with the last and with when it began, the cost hasn't risen, no plant has become stranded, no sound span has got a fault, no junction has left the farm, and the same branches join. The search that slides the junctions isn't proved. Each of its proposals is checked as the page runs, by a proved check, and dropped if it fails (tightening.stet).
+- **Tightening does no harm.** At every step, compared with the last and with when it began, the cost hasn't risen, no plant has become stranded, no span has got a fault that it didn't have, no junction has left the farm, and the same branches join. The search that slides the junctions isn't proved. Each of its proposals is checked as the page runs, by a proved check, and dropped if it fails (tightening.stet).
 - **A best price is earned.** The logbook changes one only for a harvest in which every plant's bunch has been packed, and then to the cost of that harvest's cableway. It never raises one, and work on one farm changes no other's entry. Its stars follow from that price and the foreman's, as above. A logbook that's edited by hand in the browser's storage is taken at its word about prices (harvest.stet, logbook.stet, stars.stet).
 - **The foreman doesn't cheat.** If he has a plan, it starts at the farm's shed, stays on the farm, has no closed span and strands no plant. That too is by a check on each of his attempts, as the page runs (foreman.stet).
 

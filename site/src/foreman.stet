@@ -71,9 +71,9 @@ fn reaches_all(farm: Farm, cableway: Cableway) -> Bool {
 }
 
 fn polished(farm: Farm, cableway: Cableway, seed: Int) -> Cableway {
-  var slider = Slider(farm, pruned(farm, cableway), seed)
+  var slider = Slider(farm, pruned(farm, cableway), seed, is_rough: true)
   slider.shake(farm, 50, 900.0, 200.0)
-  slider = Slider(farm, pruned(farm, slider.cableway), seed)
+  slider = Slider(farm, pruned(farm, slider.cableway), seed, is_rough: true)
   slider.shake(farm, 60, 300.0, 30.0)
   slider.cableway
 }

@@ -6,7 +6,7 @@ import ./cost { span_cost }
 import ./farm { Farm, point_near }
 import ./geometry { Point, turn_degrees }
 import ./pickups { passes_close_enough }
-import ./track { fault, open_spans }
+import ./track { fault, is_no_worse, open_spans }
 
 // For each degree by which a turn is too sharp, in cents. This is what eases such turns.
 const sharpness_penalty = 30_00.0
@@ -16,6 +16,8 @@ data Tether { plant: Point, span: Int }
 
 pub type Slider {
   pub readonly cableway: Cableway,
+  start: Cableway,
+  is_rough: Bool,
   was_open: List<Bool>,
   is_sound: List<Bool>,
   feeders: List<List<Int>>,
@@ -23,12 +25,16 @@ pub type Slider {
   rng: Rng,
 }
 
-pub fn Slider.new(farm: Farm, cableway: Cableway, seed: Int) -> Slider {
+// A rough slider may do anything to a span that has a fault. That suits the foreman, who takes out
+// the ones that shrink away.
+pub fn Slider.new(farm: Farm, cableway: Cableway, seed: Int, is_rough: Bool = false) -> Slider {
   size = cableway.size()
   var feeders = List.filled(size, List<Int>())
   for span in 1..size { feeders[cableway.next(span)].push(span) }
   var slider = Slider {
     cableway,
+    start: cableway,
+    is_rough,
     was_open: open_spans(farm, cableway),
     is_sound: List.filled_by(size, span => span == shed or fault(farm, cableway, span) is none),
     feeders,
@@ -94,7 +100,7 @@ fn Slider.try_moving(edit self, farm: Farm, group: [Int], stride: F64, allowance
     @cableway.move(junction, point_near(F64(places[i].x) + dx, F64(places[i].y) + dy))
   }
 
-  if @strain(farm, moved, turned) < limit and @stays_sound(farm, turned) and @holds(farm, moved) {
+  if @strain(farm, moved, turned) < limit and @spoils_none(farm, turned) and @holds(farm, moved) {
     for span in turned {
       if not @is_sound[span] { @is_sound[span] = fault(farm, @cableway, span) is none }
     }
@@ -116,8 +122,12 @@ fn Slider.strain(self, farm: Farm, moved: [Int], turned: [Int]) -> F64 {
   total
 }
 
-fn Slider.stays_sound(self, farm: Farm, spans: [Int]) -> Bool {
-  spans.all(span => not @is_sound[span] or fault(farm, @cableway, span) is none)
+fn Slider.spoils_none(self, farm: Farm, spans: [Int]) -> Bool {
+  spans.all(span => if @is_sound[span] {
+    fault(farm, @cableway, span) is none
+  } else {
+    @is_rough or is_no_worse(farm, @start, @cableway, span)
+  })
 }
 
 // Whether each plant that was tethered to one of these spans still has a span. Tethers change only

@@ -4,7 +4,7 @@ import ./cost { cost }
 import ./farm { Farm }
 import ./pickups { find_pickups, is_stranded }
 import ./slider { Slider }
-import ./track { fault, fits, merges_gently }
+import ./track { fault, fits, is_no_worse, merges_gently }
 
 const round_count = 120
 
@@ -40,8 +40,15 @@ fn is_harmless(farm: Farm, before: Cableway, after: Cableway) -> Bool {
   if after.size() != before.size() or after.at(shed) != before.at(shed) { return false }
   if fits(farm, before) and not fits(farm, after) { return false }
   for span in 1..before.size() {
+    invariant every done in 1..span {
+      after.next(done) == before.next(done)
+        and (if fault(farm, before, done) is none { fault(farm, after, done) is none })
+        and is_no_worse(farm, before, after, done)
+    }
+
     if after.next(span) != before.next(span) { return false }
     if fault(farm, before, span) is none and fault(farm, after, span) is not none { return false }
+    if not is_no_worse(farm, before, after, span) { return false }
   }
 
   (had, has) = (find_pickups(farm, before), find_pickups(farm, after))

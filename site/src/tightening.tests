@@ -63,6 +63,14 @@ test "the check refuses each kind of harm" {
   expect not is_harmless(ditched_farm([]), laid([(0, 20, 40)]), laid([(0, -10, 40)]))
 }
 
+test "it refuses a second fault on a span that's too sharp" {
+  farm = ditched_farm([])
+  before = laid([(0, 45, 40), (1, 45, 60)])
+  expect is_harmless(farm, before, laid([(0, 45, 40), (1, 45, 44)]))
+  expect not is_harmless(farm, before, laid([(0, 45, 40), (1, 45, 43)]))
+  expect not is_harmless(farm, before, laid([(0, 45, 40), (1, 49, 55)]))
+}
+
 // A slider that broke these rules would do no harm, but the button would stop saving anything.
 test "the slider keeps the plants and the sound spans" (
   plants: List<Place>,

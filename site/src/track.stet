@@ -40,6 +40,14 @@ pub fn fault(farm: Farm, cableway: Cableway, span: Int) -> Fault? {
   none
 }
 
+// Whether a span that has been moved is still free of each fault that it was free of, and hasn't
+// shrunk if it was too short.
+pub fn is_no_worse(farm: Farm, before: Cableway, after: Cableway, span: Int) -> Bool {
+  after.line(span).length() >= min(before.line(span).length(), shortest_span)
+    and (merges_gently(after, span) or not merges_gently(before, span))
+    and (farm.is_dry(after.at(span)) or not farm.is_dry(before.at(span)))
+}
+
 // A span is open if there's no fault on it, or anywhere between it and the shed.
 pub spec fn is_open(farm: Farm, cableway: Cableway, span: Int) -> Bool {
   decreases max(span, 0)

@@ -56,3 +56,12 @@ test "while the help is open, the shortcuts leave the cable alone" {
   tab.press("escape")
   expect cables(tab).size == 1 and tab.count(css("dialog")) == 0
 }
+
+test "Shift and an arrow move a junction over a ditch" {
+  tab = open_tab("/?farm=2")
+  press_times(tab, "right", 26)
+  tab.press("enter")
+  expect tab.count(css(".trestle")) == 0
+  press_times(tab, "shift+right", 12)
+  expect tab.count(css(".trestle")) == 1 and tab.count(css(".span.closed")) == 0
+}

@@ -1,8 +1,10 @@
 // The cableway as the player edits it, and what a click on the map means.
 import math { pi }
 import ./cableway { Cableway, shed }
-import ./farm { Farm, bank_distance, point_near }
-import ./geometry { Point, distance }
+import ./farm { Farm, bank_distance, point_near, shifted }
+import ./geometry { Point, distance, meter }
+
+const nudge_step = meter / 2
 
 // The next span is laid from the selected junction.
 pub data Draft { cableway: Cableway, selected: Size = shed }
@@ -88,6 +90,10 @@ pub fn Draft.dragged(self, farm: Farm, held: Target, point: Point, slack: Int) -
 
 pub fn Draft.move_selected(edit self, farm: Farm, to: Point) {
   if @selected != shed { @cableway.move(@selected, dry_spot(farm, to)) }
+}
+
+pub fn Draft.nudge_selected(edit self, farm: Farm, way: (Int, Int)) {
+  @move_selected(farm, shifted(@cableway.at(@selected), way, nudge_step))
 }
 
 pub fn Draft.remove_selected(edit self) {

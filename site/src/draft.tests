@@ -33,6 +33,25 @@ test "on a real farm, wherever a post is aimed at a ditch, it finds dry ground n
   }
 }
 
+test "on a real farm, nudges take a post to the edge in any direction, by short, dry steps" (
+  number: FarmNumber,
+  start: Place,
+) {
+  farm = generate(number)
+  for way in [(1, 0), (-1, 0), (0, 1), (0, -1)] {
+    var draft = Draft { cableway: Cableway(farm.shed) }
+    draft.click(farm, :ground(spot(start.x + 20, start.y + 15)))
+    loop {
+      from = copy draft.cableway.at(1)
+      if distance(from, shifted(from, way, 300)) < 300 { break }
+      draft.nudge_selected(farm, way)
+      to = draft.cableway.at(1)
+      expect (to.x - from.x) * way.0 + (to.y - from.y) * way.1 >= 25
+      expect distance(from, to) <= 400 and farm.is_dry(to)
+    }
+  }
+}
+
 test "after a removal, the junction that's selected is the next toward the shed" {
   var draft = Draft { cableway: laid([(0, 20, 40), (0, 20, 60), (1, 40, 40)]), selected: 3 }
   draft.remove_selected()

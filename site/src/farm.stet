@@ -23,6 +23,11 @@ pub fn point_near(x: F64, y: F64) -> Point {
   Point { x: x.round().to_int_clamped(0, width), y: y.round().to_int_clamped(0, height) }
 }
 
+// `way` is a direction along one axis, such as (0, -1). This too stops at the edge.
+pub fn shifted(point: Point, way: (Int, Int), step: Int) -> Point {
+  point_near(F64(point.x + way.0 * step), F64(point.y + way.1 * step))
+}
+
 pub fn Farm.crossings(self, line: Line) -> Int {
   claim result >= 0
 

@@ -127,7 +127,7 @@ fn change(make_change: fn(edit Draft)) {
   commit(next)
 }
 
-pub fn move_selected(to: Point) { change(draft => draft.move_selected(@farm, to)) }
+pub fn nudge_selected(way: (Int, Int)) { change(draft => draft.nudge_selected(@farm, way)) }
 pub fn remove_junction() { change(draft => draft.remove_selected()) }
 pub fn cut_branch() { change(draft => draft.cut_selected()) }
 

@@ -1,7 +1,7 @@
 // Playing by the keyboard.
 import widgets/shortcuts { Command, Listener }
 import ./aiming
-import ./farm { point_near }
+import ./farm { shifted }
 import ./game
 import ./geometry { Point, meter }
 import ./lens
@@ -9,7 +9,6 @@ import ./lens
 // The arrows move the aim in steps of 2 m, so this much slack lets it land on any junction.
 const aim_step = 2 * meter
 const slack = 150
-const nudge_step = meter / 2
 
 pub type Shortcut = tighten | harvest | undo | redo | remove | cut | cancel
 
@@ -53,17 +52,12 @@ table direction(key: Str) -> (Int, Int)? {
   else         => none
 }
 
-fn shifted(point: Point, way: (Int, Int), step: Int) -> Point {
-  point_near(F64(point.x + way.0 * step), F64(point.y + way.1 * step))
-}
-
 pub fn press_on_map(event: KeyEvent) {
   if event.ctrl or event.meta or event.alt { return }
-  selected = game.cableway.at(game.selected)
-  aim = aiming.aimed_at else selected
+  aim = aiming.aimed_at else game.cableway.at(game.selected)
   if direction(event.key) is some(way) {
     if event.shift {
-      game.move_selected(shifted(selected, way, nudge_step))
+      game.nudge_selected(way)
     } else {
       aim_at(shifted(aim, way, aim_step))
     }

@@ -92,8 +92,18 @@ pub fn Draft.move_selected(edit self, farm: Farm, to: Point) {
   if @selected != shed { @cableway.move(@selected, dry_spot(farm, to)) }
 }
 
+// One step into a ditch would be put back on the same bank, so this aims farther until the post
+// gets somewhere. Only at the farm's edge does it never.
 pub fn Draft.nudge_selected(edit self, farm: Farm, way: (Int, Int)) {
-  @move_selected(farm, shifted(@cableway.at(@selected), way, nudge_step))
+  from = copy @cableway.at(@selected)
+  for steps in 1..=6 {
+    to = dry_spot(farm, shifted(from, way, steps * nudge_step))
+    if (to.x - from.x) * way.0 + (to.y - from.y) * way.1 >= nudge_step / 2 {
+      return @move_selected(farm, to)
+    }
+  }
+
+  @move_selected(farm, shifted(from, way, nudge_step))
 }
 
 pub fn Draft.remove_selected(edit self) {

@@ -66,3 +66,14 @@ test "the right button lays nothing" {
   tab.right_click(css(map))
   expect cables(tab).is_empty()
 }
+
+test "on a large screen that's zoomed in, a click on the middle of the cable puts a junction there" {
+  tab = open_game()
+  click_at(tab, [(50, 35), (70, 55)])
+  tab.resize(2560, 1300)
+  for _ in 0..2 { tab.click("Zoom in") }
+  tab.point_at(css(map), 5983.0, 4483.0)
+  tab.pointer_down()
+  tab.pointer_up()
+  expect cables(tab).size == 3 and cables(tab)[2].starts_with("M7000 5500L")
+}

@@ -77,3 +77,29 @@ test "on a large screen that's zoomed in, a click on the middle of the cable put
   tab.pointer_up()
   expect cables(tab).size == 3 and cables(tab)[2].starts_with("M7000 5500L")
 }
+
+test "at any size and zoom, pointing at a post or a cable as it's drawn finds it" {
+  set_time_limit(2m)
+  tab = open_game()
+  tab.set_frame_rate(4)
+  click_at(tab, [(50, 35), (65, 50)])
+  for (width, height) in [(1280, 640), (3840, 2000)] {
+    tab.resize(width, height)
+    for zoom in [1.0, 2.0, 4.0] {
+      // The cable is 84 cm wide. These are 40 cm to its side, from one stop to the next.
+      for along in [0.0, 9.0, 17.0, 26.0] {
+        tab.point_at(css(map), 5750.0 + along + 28.0, 4250.0 + along - 28.0)
+        expect tab.count(css(".ghost-post")) == 1 and tab.count(css(".ghost-cable")) == 0
+      }
+
+      // A post's radius is 86 cm on the whole farm, and half of that at full zoom.
+      tab.point_at(css(map), 6500.0 + 82.0 / zoom.sqrt(), 5000.0)
+      expect tab.count(css(".ring")) == 1
+      tab.point_at(css(map), 5750.0 + 200.0, 4250.0 - 200.0)
+      expect tab.count(css(".ghost-cable")) == 1
+      if zoom < 4.0 { tab.click("Zoom in") }
+    }
+
+    for _ in 0..2 { tab.click("Zoom out") }
+  }
+}

@@ -6,10 +6,11 @@ import ./lens { follow, pixel_size, point_under }
 
 var pointers = Pointers.new()
 
-// How far a press may miss, in centimeters. A finger is less exact than a mouse.
+// How far a press may miss, in centimeters. A finger is less exact than a mouse. Posts and cables
+// grow with the map, so on a large one they're wider than those few pixels.
 fn slack(event: PointerEvent) -> Int {
   pixels = if event.touch { 18.0 } else { 14.0 }
-  (pixels * pixel_size(event)).to_int_clamped()
+  max(pixels * pixel_size(event), 140.0 * lens.mark_scale).to_int_clamped()
 }
 
 pub fn press(event: PointerEvent) {

@@ -103,3 +103,10 @@ test "at any size and zoom, pointing at a post or a cable as it's drawn finds it
     for _ in 0..2 { tab.click("Zoom out") }
   }
 }
+
+test "a double click on a ditch lays one span, as it does on dry ground" {
+  tab = open_game("/?farm=2")
+  tab.click("Zoom in")
+  click_at(tab, [(69, 40), (69, 40)])
+  expect cables(tab).size == 1 and tab.count(css(".span.closed")) == 0
+}

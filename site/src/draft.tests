@@ -113,3 +113,18 @@ test "whatever the player does, the posts stay dry and on the farm, and one is s
     expect draft.cableway.junctions.all(junction => farm.is_dry(junction.at))
   }
 }
+
+test "wherever a click is aimed at a ditch, it never puts a post on top of another" (
+  offsets: List<(i8, i8)>,
+  slack: u8,
+) {
+  farm = ditched_farm([])
+  var draft = Draft { cableway: laid([(0, 60, 40)]) }
+  for (x, y) in offsets + offsets {
+    posts = draft.cableway.junctions.map(junction => junction.at)
+    draft.click(farm, draft.target_at(farm, Point { x: 5000 + Int(x), y: 4000 + Int(y) }, slack))
+    if draft.cableway.size() > posts.size {
+      expect posts.all(post => distance(post, draft.cableway.at(draft.selected)) > slack)
+    }
+  }
+}

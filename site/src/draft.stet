@@ -20,13 +20,18 @@ pub fn Draft.target_at(self, farm: Farm, point: Point, slack: Int) -> Target {
       .filter(span => @cableway.line(span).is_within(slack * 3 / 4, point))
       .min_by(span => distance(point, @cableway.line(span).stop_beside(point)))
     else return :ground(point)
-  :span(span, @cableway.line(span).stop_beside(point))
+  beside = @cableway.line(span).stop_beside(point)
+  if @junctions_near(farm, beside, slack).first() is some(junction) { return :junction(junction) }
+  :span(span, beside)
 }
 
-// The nearest come first. The whole building counts as the shed's junction.
+// Those that are near a point, or near where a post that's aimed there would go. The nearest come
+// first. The whole building counts as the shed's junction.
 fn Draft.junctions_near(self, farm: Farm, point: Point, slack: Int) -> List<Size> {
   all: List<Size> = List.filled_by(@cableway.size(), junction => junction)
-  near = all.filter(junction => distance(point, @cableway.at(junction)) <= slack)
+  places = [point, dry_spot(farm, point)]
+  near =
+    all.filter(junction => places.any(place => distance(place, @cableway.at(junction)) <= slack))
   if near.is_empty() and is_on_shed(farm, point) { return [shed] }
   near.sorted_by(junction => distance(point, @cableway.at(junction)))
 }

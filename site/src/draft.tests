@@ -71,6 +71,14 @@ test "a junction that's dropped on another hands its branches over" {
     == Draft { cableway: laid([(0, 20, 60), (1, 40, 40)]), selected: 1 }
 }
 
+test "one that's dropped in a ditch joins a junction that has its place on the bank" {
+  farm = ditched_farm([])
+  var draft = Draft { cableway: laid([(0, 20, 60)]) }
+  draft.click(farm, :junction(shed))
+  draft.click(farm, :ground(spot(50, 40)))
+  expect draft.dragged(farm, :junction(1), spot(50, 40), 70).cableway.size() == 2
+}
+
 test "a junction that's dropped on its own branch only moves" {
   expect dragged(:junction(1), 39, 40).cableway == laid([(0, 39, 40), (1, 40, 40), (0, 20, 60)])
 }

@@ -61,6 +61,13 @@ test "the page fits a phone, with the map and its buttons in view together" {
   expect button.y + button.height < 640.0
 }
 
+// That's a screen of 1280 by 1024, with the browser's zoom at 400%.
+test "the map is there in a small window that's wider than it's tall" {
+  tab = open_game()
+  tab.resize(320, 256)
+  expect tab.bounding_box(css(".map")).width >= 200.0
+}
+
 test "no button moves when the harvest ends" {
   tab = open_game()
   tab.resize(1280, 640)

@@ -68,6 +68,20 @@ test "the map is there in a small window that's wider than it's tall" {
   expect tab.bounding_box(css(".map")).width >= 200.0
 }
 
+test "in a window of any shape, the map is big enough to use, and fits" {
+  set_time_limit(2m)
+  tab = open_game()
+  tab.set_frame_rate(4)
+  for width in [320, 480, 560, 561, 820, 821] {
+    for height in [256, 470, 900] {
+      tab.resize(width, height)
+      box = tab.bounding_box(css(".map"))
+      expect box.width >= 200.0 and box.height < F64(height)
+      expect not tab.overflows_horizontally(css("html"))
+    }
+  }
+}
+
 test "no button moves when the harvest ends" {
   tab = open_game()
   tab.resize(1280, 640)

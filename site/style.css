@@ -45,12 +45,12 @@ html, body { background: var(--forest) }
 .notice.bad { background: #fbe0d6; color: #8a1c12 }
 .notice.good { background: #dcf0c8 }
 
-@media (max-width: 820px) and (orientation: portrait) {
+@media (max-width: 820px) and (orientation: portrait), (max-width: 560px) {
   .game { grid-template: "masthead" "map" "panel" / minmax(0, 1fr); padding: 0.5rem; gap: 0.5rem }
 
   /* The buttons go right under the map, to be in view with it. */
   .panel > .tools { order: -3; margin-block: -0.6rem -0.3rem }
-  .game > .stage { position: relative; top: 0 }
+  .game > .stage { position: relative; top: 0; width: min(100%, (100dvh - 3rem) * 4 / 3); margin-inline: auto }
   .panel > :is(.ledger, .notice) { order: -1 }
   .panel > .actions { order: -2 }
 }

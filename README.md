@@ -48,7 +48,7 @@ These hold for every farm and cableway, for calls that return. Finding the picku
 - **Each bunch goes to its nearest reachable cable.** It's hung at the nearest stop of an open span that it can be carried to, and is stranded exactly when there's none. The stops run from end to end of a span, half a meter apart at most, and are on it to within a centimeter each way (pickups.stet, track.stet, geometry.stet).
 - **It arrives exactly once.** Its ride starts at that stop and follows the spans to the shed. The shed's record has each bunch once from its time of arrival, and never has a stranded one. A harvest is over exactly when all the rest are in (harvest.stet, trip.stet).
 - **Tightening does no harm.** No step of it raises the cost, strands a plant, gives a span a fault that it didn't have, shrinks one that's too short, takes a junction off the farm or changes which branches join. The search that slides the junctions isn't proved. Each of its proposals is checked as the page runs, by a proved check, and dropped if it fails (tightening.stet).
-- **A best price is earned.** The logbook changes one only for a harvest in which every plant's bunch has been packed, and then to the cost of that harvest's cableway. It never raises one, and work on one farm changes no other's entry. Its stars follow from that price and the foreman's, as above. None of this holds for a logbook that's edited by hand (harvest.stet, logbook.stet, stars.stet).
+- **A best price is earned.** The logbook changes one only for a harvest in which every plant's bunch has been packed, and then to the cost of that harvest's cableway. It never raises one, and work on one farm changes no other's entry. Its stars follow from that price and the foreman's, as above. A price that's been edited by hand in the browser's storage is believed (harvest.stet, logbook.stet, stars.stet).
 - **The foreman doesn't cheat.** If he has a plan, it starts at the farm's shed, stays on the farm, has no closed span and strands no plant. That too is by a check on each of his attempts, as the page runs (foreman.stet).
 
 The compiler also checks that the page saves only by the four functions in saves.stet (app.stet).

@@ -56,11 +56,7 @@ pub fn press_on_map(event: KeyEvent) {
   if event.ctrl or event.meta or event.alt { return }
   aim = aiming.aimed_at else game.cableway.at(game.selected)
   if direction(event.key) is some(way) {
-    if event.shift {
-      game.nudge_selected(way)
-    } else {
-      aim_at(shifted(aim, way, aim_step))
-    }
+    if event.shift { game.nudge_selected(way) } else { aim_at(shifted(aim, way, aim_step)) }
   } else if event.key == "Enter" or event.key == " " {
     game.press(aim, slack)
     game.release()

@@ -40,3 +40,9 @@ test "a post has to be over 1.1 m from the middle of a ditch, on either side and
     expect farm.is_dry(Point { x, y })
   }
 }
+
+test "a span that's over a ditch for one long stretch pays once, in either direction" {
+  (north, south) = (Point { x: 5996, y: 1983 }, Point { x: 6254, y: 4971 })
+  expect generate(8).crossings(Line { from: north, to: south }) == 1
+  expect generate(8).crossings(Line { from: south, to: north }) == 1
+}

@@ -1,5 +1,5 @@
 // A farm: its shed, its plants and its ditches, and what they allow.
-import ./geometry { Line, Point, cuts_through, meter, passes_within, squared_distance, touches }
+import ./geometry { Line, Point, come_within, meter, passes_within, squared_distance }
 
 pub const width = 120 * meter
 pub const height = 90 * meter
@@ -28,14 +28,20 @@ pub fn shifted(point: Point, way: (Int, Int), step: Int) -> Point {
   point_near(F64(point.x + way.0 * step), F64(point.y + way.1 * step))
 }
 
+// Whether any place on a line, even an end, is within 1.05 m of the middle of a ditch.
+pub spec fn is_over_a_ditch(farm: Farm, line: Line) -> Bool {
+  any ditch in farm.ditches { come_within(line, 105, ditch) }
+}
+
 pub fn Farm.crossings(self, line: Line) -> Int {
   claim result >= 0
-
-  // Each part of a ditch that the line cuts through is counted, and none that it doesn't touch.
-  claim result >= @ditches.count(ditch => cuts_through(line, ditch))
-  claim result <= @ditches.count(ditch => touches(line, ditch))
+  claim (result > 0) == is_over_a_ditch(self, line)
 
   @ditches.count(ditch => line.crosses(ditch))
+}
+
+pub proof fn crossings_are_the_same_both_ways(farm: Farm, from: Point, to: Point) {
+  claim farm.crossings(Line { from, to }) == farm.crossings(Line { from: to, to: from })
 }
 
 pub fn Farm.is_dry(self, point: Point) -> Bool {
@@ -54,12 +60,7 @@ pub fn Farm.is_dry(self, point: Point) -> Bool {
 // A bunch is carried in a straight line, and is too heavy to jump a ditch with.
 pub fn Farm.can_carry(self, from: Point, to: Point) -> Bool {
   claim result
-    == (squared_distance(from, to) <= 1000 * 1000
-      and every ditch in @ditches { not Line { from, to }.crosses(ditch) })
-  claim if result {
-    every ditch in @ditches { not cuts_through(Line { from, to }, ditch) }
-  }
-
+    == (squared_distance(from, to) <= 1000 * 1000 and not is_over_a_ditch(self, Line { from, to }))
   claim if result {
     (from.x - to.x).abs() <= carry_limit and (from.y - to.y).abs() <= carry_limit
   }

@@ -1,4 +1,5 @@
-import ./generator { generate }
+import random
+import ./generator { FarmNumber, generate }
 import ./samples { spot }
 
 // A ditch shaped like a V, with its point at (50, 50).
@@ -45,4 +46,59 @@ test "a span that's over a ditch for one long stretch pays once, in either direc
   (north, south) = (Point { x: 5996, y: 1983 }, Point { x: 6254, y: 4971 })
   expect generate(8).crossings(Line { from: north, to: south }) == 1
   expect generate(8).crossings(Line { from: south, to: north }) == 1
+}
+
+// A plain model, which shares no geometry with the code. It walks a line a centimeter at a time,
+// and measures from each place to the middle of the nearest ditch.
+fn gaps_along(farm: Farm, line: Line) -> List<F64> {
+  steps = line.length() + 1
+  List.filled_by(steps + 1, step => {
+    var nearest = F64.infinity()
+    for ditch in farm.ditches {
+      x = F64(line.from.x - ditch.from.x) + F64(line.dx() * step) / F64(steps)
+      y = F64(line.from.y - ditch.from.y) + F64(line.dy() * step) / F64(steps)
+      (dx, dy) = (F64(ditch.dx()), F64(ditch.dy()))
+      share = ((x * dx + y * dy) / (dx * dx + dy * dy)).clamp(0.0, 1.0)
+      nearest = min(nearest, (x - share * dx).hypot(y - share * dy))
+    }
+
+    nearest
+  })
+}
+
+fn runs_within(gaps: [F64], edge: F64) -> Int {
+  var runs = 0
+  for i, gap in gaps {
+    if gap <= edge and (i == 0 or gaps[i - 1] > edge) { runs += 1 }
+  }
+
+  runs
+}
+
+test "round the bends and ends of real ditches, crossings and carries agree with a plain walk" (
+  number: FarmNumber,
+  seed: u32,
+) {
+  set_time_limit(2m)
+  farm = generate(number)
+  var rng = random.new(seed)
+  for i, ditch in farm.ditches {
+    // These lines run along the ditch or round one bend, so that many of them shave its edge.
+    other = farm.ditches[min(i + rng.below(3), farm.ditches.size - 1)]
+    ends = [ditch.from, if rng.chance(0.3) { other.from } else { other.to }].map(bend => {
+      Point { x: bend.x + rng.between(-400, 400), y: bend.y + rng.between(-400, 400) }
+    })
+
+    (from, to) = (ends[0], ends[1])
+    gaps = gaps_along(farm, Line { from, to })
+
+    // The walk can't tell to less than a centimeter where the edge is.
+    counts = [104.0, 105.0, 106.0].map(edge => runs_within(gaps, edge))
+    crossings = farm.crossings(Line { from, to })
+    expect counts.any(count => count <= crossings) and counts.any(count => count >= crossings)
+    expect farm.crossings(Line { from: to, to: from }) == crossings
+    if squared_distance(from, to) <= 1000 * 1000 {
+      expect farm.can_carry(from, to) == (crossings == 0)
+    }
+  }
 }

@@ -226,3 +226,29 @@ pub fn Line.is_within(self, margin: Int, point: Point) -> Bool {
   proof within_by_the_stop_beside(self, margin, point)
   @may_be_within(margin, point) and squared_distance(point, @stop_beside(point)) <= margin * margin
 }
+
+// How far apart along one axis the places at these shares of two lines are, multiplied by `whole`.
+spec fn x_apart(first: Line, second: Line, shares: Shares) -> Int {
+  (first.from.x - second.from.x) * shares.whole
+    + (first.to.x - first.from.x) * shares.first
+    - (second.to.x - second.from.x) * shares.second
+}
+
+spec fn y_apart(first: Line, second: Line, shares: Shares) -> Int {
+  (first.from.y - second.from.y) * shares.whole
+    + (first.to.y - first.from.y) * shares.first
+    - (second.to.y - second.from.y) * shares.second
+}
+
+spec fn are_near_at(first: Line, reach: Int, second: Line, shares: Shares) -> Bool {
+  shares.whole > 0
+    and 0 <= shares.first <= shares.whole
+    and 0 <= shares.second <= shares.whole
+    and square(x_apart(first, second, shares)) + square(y_apart(first, second, shares))
+      <= square(reach * shares.whole)
+}
+
+// Whether any place at all on one line is within `reach` of any place on another.
+pub spec fn come_within(first: Line, reach: Int, second: Line) -> Bool {
+  any shares: Shares { are_near_at(first, reach, second, shares) }
+}

@@ -3,6 +3,7 @@
 import json { Json }
 
 part proofs/geometry
+part proofs/nearness
 
 pub const meter = 100
 
@@ -43,6 +44,7 @@ pub fn Line.dx(self) -> Int { @to.x - @from.x }
 pub fn Line.dy(self) -> Int { @to.y - @from.y }
 
 fn dot(a: Line, b: Line) -> Int { a.dx() * b.dx() + a.dy() * b.dy() }
+fn cross(a: Line, b: Line) -> Int { a.dx() * b.dy() - a.dy() * b.dx() }
 
 fn Line.has_on_right(self, point: Point) -> Bool {
   @dx() * (point.y - @from.y) > @dy() * (point.x - @from.x)
@@ -138,8 +140,7 @@ pub fn is_gentle_turn(first: Line, second: Line) -> Bool {
 
 // The same turn in degrees, from 0 to 180. It's for showing and steering, and decides no rule.
 pub fn turn_degrees(first: Line, second: Line) -> F64 {
-  across = first.dx() * second.dy() - first.dy() * second.dx()
-  F64(across.abs()).atan2(F64(dot(first, second))).to_degrees()
+  F64(cross(first, second).abs()).atan2(F64(dot(first, second))).to_degrees()
 }
 
 // A line's stops are numbered from 0, at its start, to this one, at its end.
@@ -251,4 +252,35 @@ spec fn are_near_at(first: Line, reach: Int, second: Line, shares: Shares) -> Bo
 // Whether any place at all on one line is within `reach` of any place on another.
 pub spec fn come_within(first: Line, reach: Int, second: Line) -> Bool {
   any shares: Shares { are_near_at(first, reach, second, shares) }
+}
+
+// Two lines that don't cross are nearest at an end of one of them. Nothing here is rounded.
+pub fn Line.comes_within(self, reach: u8, other: Line) -> Bool {
+  claim result == come_within(self, reach, other)
+
+  proof near_lines_cross_or_end_near(self, reach, other)
+  @may_come_within(reach, other)
+    and (@crosses(other)
+      or @is_exactly_within(reach, other.from)
+      or @is_exactly_within(reach, other.to)
+      or other.is_exactly_within(reach, @from)
+      or other.is_exactly_within(reach, @to))
+}
+
+// A quick test that rules out most pairs, by the boxes round them.
+fn Line.may_come_within(self, reach: u8, other: Line) -> Bool {
+  min(@from.x, @to.x) - reach <= max(other.from.x, other.to.x)
+    and min(other.from.x, other.to.x) - reach <= max(@from.x, @to.x)
+    and min(@from.y, @to.y) - reach <= max(other.from.y, other.to.y)
+    and min(other.from.y, other.to.y) - reach <= max(@from.y, @to.y)
+}
+
+fn Line.is_exactly_within(self, reach: u8, point: Point) -> Bool {
+  claim result == passes_within(self, reach, point)
+
+  proof the_nearest_place_decides(self, reach, point)
+  (toward, limit) = (Line { from: @from, to: point }, Int(reach) * reach)
+  if dot(self, toward) <= 0 { return squared_distance(@from, point) <= limit }
+  if dot(self, toward) >= dot(self, self) { return squared_distance(@to, point) <= limit }
+  cross(self, toward) * cross(self, toward) <= limit * dot(self, self)
 }

@@ -45,3 +45,18 @@ test "no stop is much nearer to a point than the one beside it" (span: Line, poi
   gap = distance(point, span.stop_beside(point))
   for number in 0..=span.last_stop() { expect gap <= distance(point, span.stop(number)) + 3 }
 }
+
+test "two lines are near to the centimeter: side by side, end to end, end to side or crossing" {
+  ditch = line(500, 0, 500, 1000)
+  for (near, far) in [
+    (line(605, -900, 605, 2000), line(606, -900, 606, 2000)),
+    (line(563, 1084, 900, 1500), line(563, 1085, 900, 1500)),
+    (line(0, 1105, 900, 1105), line(0, 1105, 900, 1106)),
+    (line(0, 500, 395, 500), line(0, 500, 394, 500)),
+    (line(395, 500, 395, 500), line(394, 500, 394, 500)),
+  ] {
+    expect near.comes_within(105, ditch) and not far.comes_within(105, ditch)
+  }
+
+  expect line(0, 500, 900, 600).comes_within(105, ditch)
+}

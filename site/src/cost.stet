@@ -1,7 +1,7 @@
 // What a cableway costs. Amounts are in cents.
 import ./cableway { Cableway }
-import ./farm { Farm }
-import ./geometry { Line, meter }
+import ./farm { Farm, crossings_are_the_same_both_ways }
+import ./geometry { Line, Point, meter }
 
 pub const meter_price = 10_00
 pub const crossing_price = 150_00
@@ -27,6 +27,12 @@ pub fn span_cost(farm: Farm, line: Line) -> Int {
   claim result == 10 * line.length() + 150_00 * farm.crossings(line)
 
   Bill { length: line.length(), crossings: farm.crossings(line) }.total()
+}
+
+pub proof fn a_span_costs_the_same_both_ways(farm: Farm, from: Point, to: Point) {
+  claim span_cost(farm, Line { from, to }) == span_cost(farm, Line { from: to, to: from })
+
+  crossings_are_the_same_both_ways(farm, from, to)
 }
 
 // Every span is paid for, whether or not it's open.

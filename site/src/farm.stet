@@ -1,5 +1,6 @@
 // A farm: its shed, its plants and its ditches, and what they allow.
 import ./geometry { Line, Point, come_within, meter, passes_within, squared_distance }
+import ./stretches { Stretch, stretches_near }
 
 pub const width = 120 * meter
 pub const height = 90 * meter
@@ -7,7 +8,7 @@ pub const height = 90 * meter
 // The farthest that anyone will carry a bunch.
 pub const carry_limit = 10 * meter
 
-// As it's drawn, with its banks.
+// A ditch counts as it's drawn: all the ground within half of this from its middle line.
 pub const ditch_width = 210
 
 // A post has to be farther than this from the middle of a ditch.
@@ -33,11 +34,23 @@ pub spec fn is_over_a_ditch(farm: Farm, line: Line) -> Bool {
   any ditch in farm.ditches { come_within(line, 105, ditch) }
 }
 
+pub fn Farm.is_clear(self, line: Line) -> Bool {
+  claim result == not is_over_a_ditch(self, line)
+
+  not @ditches.any(ditch => line.comes_within(ditch_width / 2, ditch))
+}
+
+pub fn Farm.stretches_over_ditches(self, line: Line) -> List<Stretch> {
+  stretches_near(line, ditch_width / 2, @ditches)
+}
+
+// Each separate stretch over a ditch is a crossing. They're always counted from the same end, so
+// that not even rounding can make a span's direction matter.
 pub fn Farm.crossings(self, line: Line) -> Int {
   claim result >= 0
   claim (result > 0) == is_over_a_ditch(self, line)
 
-  @ditches.count(ditch => line.crosses(ditch))
+  @stretches_over_ditches(line.left_to_right()).size
 }
 
 pub proof fn crossings_are_the_same_both_ways(farm: Farm, from: Point, to: Point) {
@@ -57,7 +70,7 @@ pub fn Farm.is_dry(self, point: Point) -> Bool {
   not @ditches.any(ditch => ditch.is_within(bank_distance, point))
 }
 
-// A bunch is carried in a straight line, and is too heavy to jump a ditch with.
+// A bunch is carried in a straight line, and is too heavy to take over any part of a ditch.
 pub fn Farm.can_carry(self, from: Point, to: Point) -> Bool {
   claim result
     == (squared_distance(from, to) <= 1000 * 1000 and not is_over_a_ditch(self, Line { from, to }))
@@ -65,5 +78,12 @@ pub fn Farm.can_carry(self, from: Point, to: Point) -> Bool {
     (from.x - to.x).abs() <= carry_limit and (from.y - to.y).abs() <= carry_limit
   }
 
-  squared_distance(from, to) <= carry_limit * carry_limit and @crossings(Line { from, to }) == 0
+  squared_distance(from, to) <= carry_limit * carry_limit and @is_clear(Line { from, to })
+}
+
+pub proof fn no_bunch_is_hung_above_a_ditch(farm: Farm, plant: Point, hook: Point) {
+  require farm.can_carry(plant, hook)
+  claim every ditch in farm.ditches { not passes_within(ditch, 105, hook) }
+
+  prove every ditch in farm.ditches { not Line { from: plant, to: hook }.comes_within(105, ditch) }
 }

@@ -14,7 +14,8 @@ fn bent_farm() -> Farm {
 test "a line that goes over a bent ditch and back crosses it twice, and is no way to carry" {
   (from, to) = (spot(46, 40), spot(54, 40))
   expect bent_farm().crossings(Line { from, to }) == 2 and not bent_farm().can_carry(from, to)
-  expect bent_farm().can_carry(spot(46, 51), spot(54, 51))
+  expect not bent_farm().can_carry(spot(46, 51), spot(54, 51))
+  expect bent_farm().can_carry(spot(46, 52), spot(54, 52))
 }
 
 test "a span that's aimed exactly at a bend in a real ditch still pays, once" {
@@ -100,5 +101,36 @@ test "round the bends and ends of real ditches, crossings and carries agree with
     if squared_distance(from, to) <= 1000 * 1000 {
       expect farm.can_carry(from, to) == (crossings == 0)
     }
+  }
+}
+
+test "a line pays once if it's over a ditch all the way past a bend, or only touches its edge" {
+  expect bent_farm().crossings(Line { from: spot(40, 45), to: spot(60, 45) }) == 1
+  for (y, crossings) in [(5105, 1), (5106, 0)] {
+    line = Line { from: Point { x: 4000, y }, to: Point { x: 6000, y } }
+    expect bent_farm().crossings(line) == crossings
+  }
+}
+
+test "a span that leads straight away from a post pays nothing, however near the edge that stands" (
+  number: FarmNumber,
+) {
+  for ditch in generate(number).ditches {
+    farm = Farm { shed: spot(0, 40), plants: [], ditches: [ditch] }
+    for side in [-1, 1] {
+      for tenth in 0..=10 {
+        var gap = 100
+        while not farm.is_dry(beside(ditch, tenth, side * gap)) { gap += 1 }
+        away = Line { from: beside(ditch, tenth, side * gap), to: beside(ditch, tenth, side * 900) }
+        expect farm.crossings(away) == 0
+      }
+    }
+  }
+}
+
+fn beside(line: Line, tenth: Int, gap: Int) -> Point {
+  Point {
+    x: line.from.x + line.dx() * tenth / 10 - line.dy() * gap / line.length(),
+    y: line.from.y + line.dy() * tenth / 10 + line.dx() * gap / line.length(),
   }
 }

@@ -43,8 +43,14 @@ pub fn Line.length(self) -> Int {
 pub fn Line.dx(self) -> Int { @to.x - @from.x }
 pub fn Line.dy(self) -> Int { @to.y - @from.y }
 
-fn dot(a: Line, b: Line) -> Int { a.dx() * b.dx() + a.dy() * b.dy() }
-fn cross(a: Line, b: Line) -> Int { a.dx() * b.dy() - a.dy() * b.dx() }
+// The same line, whichever way it points. One that's upright goes down the map.
+pub fn Line.left_to_right(self) -> Line {
+  is_forward = @from.x < @to.x or (@from.x == @to.x and @from.y <= @to.y)
+  if is_forward { self } else { Line { from: @to, to: @from } }
+}
+
+pub fn dot(a: Line, b: Line) -> Int { a.dx() * b.dx() + a.dy() * b.dy() }
+pub fn cross(a: Line, b: Line) -> Int { a.dx() * b.dy() - a.dy() * b.dx() }
 
 fn Line.has_on_right(self, point: Point) -> Bool {
   @dx() * (point.y - @from.y) > @dy() * (point.x - @from.x)
@@ -102,21 +108,6 @@ pub fn Line.crosses(self, other: Line) -> Bool {
   proof straddling_lines_touch(self, other)
   @has_on_right(other.from) != @has_on_right(other.to)
     and other.has_on_right(@from) != other.has_on_right(@to)
-}
-
-// A line that goes through a bend, from one side to the other, crosses once: nothing slips between
-// the two parts of a ditch, or pays for both.
-pub proof fn a_bend_is_crossed_once(line: Line, before: Point, bend: Point, after: Point) {
-  require sideways(line, Line { from: line.from, to: bend }) == 0
-  require 0 < onward(line, Line { from: line.from, to: bend }) < onward(line, line)
-  require sideways(line, Line { from: bend, to: before })
-      * sideways(line, Line { from: bend, to: after })
-    < 0
-  claim line.crosses(Line { from: before, to: bend })
-    != line.crosses(Line { from: bend, to: after })
-
-  ends_on_the_line(line, Line { from: before, to: bend }, bend, before)
-  ends_on_the_line(line, Line { from: bend, to: after }, bend, after)
 }
 
 // Whether going along `first` and then along `second` turns by 60 degrees or less, which is when

@@ -27,11 +27,12 @@ test "a bunch isn't carried over a ditch" { expect pickup_for(53, 40, laid([(0, 
 
 test "if the cable beside a plant is over a ditch, its bunch goes to the part on its own side" {
   pickup = pickup_for(52, 63, laid([(0, 30, 50), (1, 60, 80)]))
-  expect pickup is some(found) and 5000 <= found.at.x <= 5035
+  expect pickup is some(found) and 5105 < found.at.x <= 5140
 }
 
 // The shortest carry to any point of an open span, by walking the span in small steps.
-// It shares no geometry with the code, and knows only that the samples' ditch is at x = 50 m.
+// It shares no geometry with the code, and knows only that the samples' ditch is 2.1 m wide, at
+// x = 50 m.
 fn shortest_carry(farm: Farm, cableway: Cableway, plant: Point) -> F64 {
   var shortest = F64.infinity()
   for span, is_usable in open_spans(farm, cableway) {
@@ -40,7 +41,7 @@ fn shortest_carry(farm: Farm, cableway: Cableway, plant: Point) -> F64 {
     for step in 0..=2000 {
       x = F64(line.from.x) + F64(line.to.x - line.from.x) * F64(step) / 2000.0
       y = F64(line.from.y) + F64(line.to.y - line.from.y) * F64(step) / 2000.0
-      if (x < 5000.0) != (plant.x < 5000) { continue }
+      if min(x, F64(plant.x)) <= 5105.0 and max(x, F64(plant.x)) >= 4895.0 { continue }
       shortest = min(shortest, (x - F64(plant.x)).hypot(y - F64(plant.y)))
     }
   }
@@ -52,8 +53,6 @@ test "a pickup is within half a meter of the shortest carry to anywhere on the c
   place: Place,
   spans: List<(u8, Place)>,
 ) {
-  // No farm has a plant in the middle of a ditch, which is on neither side of it.
-  if place.x == 50 { return }
   (farm, cableway) = (scattered_farm([place]), scattered_cableway(spans))
   shortest = shortest_carry(farm, cableway, farm.plants[0])
   match find_pickups(farm, cableway)[0] {

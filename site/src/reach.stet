@@ -52,10 +52,20 @@ pub fn distance_to(line: Line, from: Point, dx: F64, dy: F64) -> F64? {
   if length >= 0.0 and 0.0 <= share <= 1.0 { length } else { none }
 }
 
-// Where a span crosses each ditch.
-pub fn crossing_points(farm: Farm, line: Line) -> List<Point> {
-  farm.ditches.filter(ditch => line.crosses(ditch)).map(ditch => {
-    share = distance_to(ditch, line.from, F64(line.dx()), F64(line.dy())) else 0.0
-    line.stop((share * F64(line.last_stop())).round().to_int_clamped(0, line.last_stop()))
-  })
+// The middle of each stretch that a span pays for.
+pub fn crossing_points(farm: Farm, span: Line) -> List<Point> {
+  line = span.left_to_right()
+  farm.stretches_over_ditches(line).map(stretch => along(line, (stretch.start + stretch.end) / 2.0))
+}
+
+fn along(line: Line, centimeters: F64) -> Point {
+  heading = F64(line.dy()).atan2(F64(line.dx()))
+  toward(line.from, heading, centimeters)
+}
+
+fn toward(from: Point, heading: F64, centimeters: F64) -> Point {
+  Point {
+    x: from.x + (centimeters * heading.cos()).round().to_int_clamped(),
+    y: from.y + (centimeters * heading.sin()).round().to_int_clamped(),
+  }
 }

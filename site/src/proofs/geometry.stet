@@ -81,22 +81,6 @@ proof fn cutting_lines_straddle(first: Line, second: Line) {
   }
 }
 
-// A line that starts or ends on `line`, away from its ends, crosses it if the other end is to the
-// right.
-proof fn ends_on_the_line(line: Line, other: Line, on: Point, off: Point) {
-  require other == Line { from: on, to: off } or other == Line { from: off, to: on }
-  require sideways(line, Line { from: line.from, to: on }) == 0
-  require 0 < onward(line, Line { from: line.from, to: on }) < onward(line, line)
-  claim straddle(line, other) == (sideways(line, Line { from: on, to: off }) > 0)
-
-  at = meeting(line, other)
-  part = onward(line, Line { from: line.from, to: on })
-  whole = onward(line, line)
-  shares = Shares { first: part, second: if other.from == on { 0 } else { whole }, whole }
-  there_is_one_meeting(line, other, shares)
-  if at.whole != 0 { equal_fractions(at.first, at.whole, part, whole) }
-}
-
 proof fn one_step(extent: Int, number: Int, parts: Int) {
   require extent.abs() < 35 * parts and number >= 0
   claim (extent * (number + 1) / parts - extent * number / parts).abs() <= 35

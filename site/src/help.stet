@@ -30,14 +30,17 @@ view Help(on.close) {
       <section>
         <h3>"The rules"</h3>
         <ul>
-          <li><b>"Pass close."</b>" A bunch is carried 10 m at most, and never over a ditch."</li>
+          <li>
+            <b>"Pass close."</b>
+            " A bunch is carried 10 m at most. It's never carried over any part of a ditch, or hung above one."
+          </li>
           <li>
             <b>"Merge gently."</b>
             " Toward the shed, no turn may be over 60°, and no span under 4 m. Red cable carries nothing."
           </li>
           <li>
             <b>"Spend little."</b>
-            " Cable is {money(meter_price)} a meter, and crossing a ditch is {money(crossing_price)}. Junctions are free."
+            " Cable is {money(meter_price)} a meter. Each stretch of a span that's over a ditch is {money(crossing_price)} more, even if it only clips the brown edge. Junctions are free."
           </li>
         </ul>
         <h3>"Laying cable"</h3>

@@ -19,7 +19,7 @@ pub view Outcome(harvest: Harvest) {
       <h2>"The harvest is riding in…"</h2>
     } else if @stranded > 0 {
       <h2>"{harvest.packed.size} packed, {@stranded} stranded"</h2>
-      <p>"Each cross marks a plant with no open cable within 10 m on its side of the ditches."</p>
+      <p>"Each cross marks a plant with no open cable within 10 m over dry ground."</p>
     } else {
       <h2>"All {harvest.packed.size} bunches packed"</h2>
       if harvest.receipt() is some(receipt) and rival.quote is some(quote) {

@@ -1,8 +1,9 @@
 // The ground from which a bunch can be carried to a span. This is only for drawing: pickups.stet
 // decides which plants are in reach.
 import math { pi }
-import ./farm { Farm, carry_limit }
+import ./farm { Farm, carry_limit, ditch_width }
 import ./geometry { Line, Point }
+import ./stretches { stretches_near }
 
 const ray_count = 36
 const stops_between_samples = 6
@@ -10,18 +11,23 @@ const stops_between_samples = 6
 // An SVG path of overlapping patches, each round one point of the span. They all wind clockwise,
 // so they fill as one shape.
 pub fn outline(farm: Farm, line: Line) -> Text {
-  samples = line.last_stop().ceil_div(stops_between_samples)
+  last = line.last_stop()
+  can_hang = List.filled_by(last + 1, stop => farm.can_carry(line.stop(stop), line.stop(stop)))
   var path = ""
-  for sample in 0..=samples {
-    path.add(patch(farm, line.stop(line.last_stop() * sample / samples)))
+  for stop in 0..=last {
+    if not can_hang[stop] { continue }
+
+    // The last stop before a ditch lights its bank, so it's never skipped.
+    is_an_end = stop == 0 or stop == last or not (can_hang[stop - 1] and can_hang[stop + 1])
+    if is_an_end or stop % stops_between_samples == 0 { path.add(patch(farm, line.stop(stop))) }
   }
 
   path
 }
 
-// A disc, less whatever is behind a ditch.
+// A disc, less whatever is in a ditch or behind one.
 fn patch(farm: Farm, middle: Point) -> Text {
-  ditches = farm.ditches.filter(ditch => ditch.is_within(carry_limit, middle))
+  ditches = farm.ditches.filter(ditch => ditch.is_within(carry_limit + ditch_width / 2, middle))
   if ditches.is_empty() {
     half_turn = "a{carry_limit} {carry_limit} 0 0 1"
     across = 2 * carry_limit
@@ -29,38 +35,22 @@ fn patch(farm: Farm, middle: Point) -> Text {
   }
 
   corners = List.filled_by(ray_count, ray => {
-    angle = 2.0 * pi * F64(ray) / F64(ray_count)
-    (dx, dy) = (angle.cos(), angle.sin())
-    var length = F64(carry_limit)
-    for ditch in ditches {
-      length = min(length, distance_to(ditch, middle, dx, dy) else length)
-    }
-
-    "{middle.x + (dx * length).to_int_clamped()} {middle.y + (dy * length).to_int_clamped()}"
+    heading = 2.0 * pi * F64(ray) / F64(ray_count)
+    var corner = toward(middle, heading, F64(carry_limit))
+    stretches = stretches_near(Line { from: middle, to: corner }, ditch_width / 2, ditches)
+    if stretches.first() is some(stretch) { corner = toward(middle, heading, stretch.start) }
+    "{corner.x} {corner.y}"
   })
 
   "M{corners.join("L")}Z"
 }
 
-// How far a ray goes before it meets a line, if it ever does.
-pub fn distance_to(line: Line, from: Point, dx: F64, dy: F64) -> F64? {
-  (gap_x, gap_y) = (F64(line.from.x - from.x), F64(line.from.y - from.y))
-  slant = dx * F64(line.dy()) - dy * F64(line.dx())
-  if slant == 0.0 { return none }
-  length = (gap_x * F64(line.dy()) - gap_y * F64(line.dx())) / slant
-  share = (gap_x * dy - gap_y * dx) / slant
-  if length >= 0.0 and 0.0 <= share <= 1.0 { length } else { none }
-}
-
 // The middle of each stretch that a span pays for.
 pub fn crossing_points(farm: Farm, span: Line) -> List<Point> {
   line = span.left_to_right()
-  farm.stretches_over_ditches(line).map(stretch => along(line, (stretch.start + stretch.end) / 2.0))
-}
-
-fn along(line: Line, centimeters: F64) -> Point {
   heading = F64(line.dy()).atan2(F64(line.dx()))
-  toward(line.from, heading, centimeters)
+  farm.stretches_over_ditches(line)
+    .map(stretch => toward(line.from, heading, (stretch.start + stretch.end) / 2.0))
 }
 
 fn toward(from: Point, heading: F64, centimeters: F64) -> Point {

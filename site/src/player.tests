@@ -46,6 +46,9 @@ pub fn price(tab: BrowserTab, selector: Str) -> Int {
   text(tab, selector).replace("$", "").replace(",", "").to_int() else panic("it isn't a price")
 }
 
+// Four spans in a row on the first farm, for $772.
+pub fn lay_a_row(tab: BrowserTab) { click_at(tab, [(30, 55), (50, 53), (70, 52), (90, 52)]) }
+
 // A cableway that reaches all of the first farm, with plenty of slack.
 pub fn lay_whole_farm(tab: BrowserTab) {
   click_at(tab, [

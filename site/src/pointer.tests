@@ -1,5 +1,5 @@
 import test_tabs { css }
-import ./player { aim, cables, click_at, drag, map, open_game, text }
+import ./player { aim, cables, click_at, drag, lay_a_row, map, open_game, text }
 
 with test_tabs
 
@@ -109,4 +109,34 @@ test "a double click on a ditch lays one span, as it does on dry ground" {
   tab.click("Zoom in")
   click_at(tab, [(69, 40), (69, 40)])
   expect cables(tab).size == 1 and tab.count(css(".span.closed")) == 0
+}
+
+test "a junction that's dropped on the next one out merges with it, as one step to undo" {
+  tab = open_game()
+  lay_a_row(tab)
+  laid = cables(tab)
+  drag(tab, (50, 53), (70, 52))
+  expect cables(tab) == ["M3000 5500L1300 5311", "M7000 5200L3000 5500", "M9000 5200L7000 5200"]
+  expect text(tab, "#cost") == "$772" and tab.count(css(".span.closed")) == 0
+  tab.click("Undo")
+  expect cables(tab) == laid
+}
+
+test "its other branches then lead there too" {
+  tab = open_game()
+  lay_a_row(tab)
+  click_at(tab, [(50, 53), (85, 65)])
+  drag(tab, (50, 53), (70, 52))
+  expect cables(tab).size == 4 and cables(tab).has("M8500 6500L7000 5200")
+  expect text(tab, "#cost") == "$971" and tab.count(css(".span.closed")) == 0
+}
+
+test "a junction that's dropped farther out on its own branch goes back, and is no step to undo" {
+  tab = open_game()
+  lay_a_row(tab)
+  laid = cables(tab)
+  drag(tab, (30, 55), (70, 52))
+  expect cables(tab) == laid and text(tab, "#cost") == "$772"
+  tab.click("Undo")
+  expect cables(tab) == laid[..3]
 }

@@ -1,5 +1,6 @@
 import ./farm { is_inside }
 import ./generator { FarmNumber, generate }
+import ./geometry { Line }
 import ./samples { Place, ditched_farm, laid, spot }
 import ./track { fits }
 
@@ -134,5 +135,71 @@ test "wherever a click is aimed at a ditch, it never puts a post on top of anoth
     if draft.cableway.size() > posts.size {
       expect posts.all(post => distance(post, draft.cableway.at(draft.selected)) > slack)
     }
+  }
+}
+
+// Each post is laid from one of those before it, and no two are in one place.
+fn grown(farm: Farm, posts: [(u8, Cell)]) -> Draft {
+  var draft = Draft { cableway: laid([(0, 10, 40), (1, 20, 30), (2, 40, 30), (1, 30, 40)]) }
+  for (from, cell) in posts {
+    if draft.target_at(farm, cell.point(), 200) is :junction(_) { continue }
+    draft.click(farm, :junction(Int(from) % draft.cableway.size()))
+    draft.click(farm, :ground(cell.point()))
+  }
+
+  draft
+}
+
+test "whatever is dragged onto a junction, one post is left there, and it hasn't moved" (
+  posts: List<(u8, Cell)>,
+  pick: u8,
+  miss: (i8, i8),
+) {
+  farm = ditched_farm([])
+  draft = grown(farm, posts)
+  span = 1 + Int(pick) % (draft.cableway.size() - 1)
+  line = draft.cableway.line(span)
+  grips: List<Target> = [
+    :junction(span),
+    :junction(shed),
+    :span(span, line.stop(line.last_stop() / 2)),
+    :ground(spot(80, 80)),
+  ]
+  for held in grips {
+    for junction in draft.cableway.junctions {
+      drop = Point { x: junction.at.x + miss.0, y: junction.at.y + miss.1 }
+      places = draft.dragged(farm, held, drop, 200).cableway.junctions.map(post => post.at)
+      expect places.filter(place => distance(place, junction.at) <= 400) == [junction.at]
+    }
+  }
+}
+
+test "dropping any junction on any other matches a plain list of spans" (
+  posts: List<(u8, Cell)>,
+  pick: u8,
+) {
+  farm = ditched_farm([])
+  draft = grown(farm, posts)
+  moving = 1 + Int(pick) % (draft.cableway.size() - 1)
+  for other in 0..draft.cableway.size() {
+    if other == moving { continue }
+    (here, there) = (draft.cableway.at(moving), draft.cableway.at(other))
+    after = draft.dragged(farm, :junction(moving), there, 200)
+    spans_out = draft.cableway.way_home(other).find(moving)
+    if spans_out is some(count) and count > 1 {
+      expect after == draft
+      continue
+    }
+
+    // One span goes, and whatever else began or ended here now does so there.
+    gone = draft.cableway.line(if spans_out is none { moving } else { other })
+    model = draft.cableway.lines().filter(line => line != gone).map(line => Line {
+      from: if line.from == here { there } else { line.from },
+      to: if line.to == here { there } else { line.to },
+    })
+
+    lines = after.cableway.lines()
+    expect lines.size == model.size and model.all(line => lines.has(line))
+    expect after.cableway.at(after.selected) == there
   }
 }

@@ -126,6 +126,27 @@ pub fn Cableway.remove(edit self, removed: Size) {
   }
 }
 
+// Takes out a span by bringing its lower end up to its upper end, along with the other spans that
+// meet there. The junction that's left has the lower one's number.
+pub fn Cableway.close_up(edit self, span: Size) {
+  require span < @size() and @next(span) != shed
+
+  spec before = old self
+  spec lower = before.next(span)
+  claim @size() == before.size() - 1
+  claim every other in 1..before.size() {
+    if other != span {
+      @line(if other < span { other } else { other - 1 }) == Line {
+        from: before.at(if other == lower { span } else { other }),
+        to: before.at(if before.next(other) == lower { span } else { before.next(other) }),
+      }
+    }
+  }
+
+  @move(@next(span), @at(span))
+  @remove(span)
+}
+
 // Takes out a junction and everything that leads through it.
 pub fn Cableway.cut(edit self, branch: Size) {
   require shed < branch < @size()

@@ -26,14 +26,22 @@ pub fn Draft.target_at(self, farm: Farm, point: Point, slack: Int) -> Target {
 }
 
 // Those that are near a point, or near where a post that's aimed there would go. The nearest come
-// first. The whole building counts as the shed's junction.
-fn Draft.junctions_near(self, farm: Farm, point: Point, slack: Int) -> List<Size> {
-  all: List<Size> = List.filled_by(@cableway.size(), junction => junction)
+// first.
+fn Draft.posts_near(self, farm: Farm, point: Point, slack: Int) -> List<Size> {
   places = [point, dry_spot(farm, point)]
-  near =
-    all.filter(junction => places.any(place => distance(place, @cableway.at(junction)) <= slack))
-  if near.is_empty() and is_on_shed(farm, point) { return [shed] }
-  near.sorted_by(junction => distance(point, @cableway.at(junction)))
+  @junctions_where(at => places.any(place => distance(place, at) <= slack))
+    .sorted_by(junction => distance(point, @cableway.at(junction)))
+}
+
+// The whole building counts as the shed's junction.
+fn Draft.junctions_near(self, farm: Farm, point: Point, slack: Int) -> List<Size> {
+  near = @posts_near(farm, point, slack)
+  if near.is_empty() and is_on_shed(farm, point) { [shed] } else { near }
+}
+
+fn Draft.junctions_where(self, is_wanted: fn(Point) -> Bool) -> List<Size> {
+  all: List<Size> = List.filled_by(@cableway.size(), junction => junction)
+  all.filter(junction => is_wanted(@cableway.at(junction)))
 }
 
 fn is_on_shed(farm: Farm, point: Point) -> Bool {
@@ -66,30 +74,38 @@ pub fn Draft.click(edit self, farm: Farm, target: Target) {
 }
 
 // The draft that a drag from `held` to `point` would leave. From the shed or the ground, it lays a
-// span. Anything else moves, and joins the junction that it's dropped on, if there's one.
+// span, unless there's a post there already. Anything else moves, and joins the junction that it's
+// dropped on, if there's one. If it can't join that, it goes back.
 pub fn Draft.dragged(self, farm: Farm, held: Target, point: Point, slack: Int) -> Draft {
   var draft = copy self
   if held is not :ground(_) { draft.click(farm, held) }
   if held is :ground(_) or draft.selected == shed {
-    if distance(point, draft.cableway.at(draft.selected)) > slack {
-      draft.click(farm, :ground(point))
-    }
-
+    if draft.posts_near(farm, point, slack).is_empty() { draft.click(farm, :ground(point)) }
     return draft
   }
 
   moving = draft.selected
-  near = draft.junctions_near(farm, point, slack)
-  if near.first_where(other => draft.cableway.can_join(moving, other)) is some(other) {
-    joint = draft.cableway.at(other)
-    draft.cableway.join(moving, other)
-
-    // Joining renumbers the junctions.
-    draft.selected = draft.junctions_near(farm, joint, 0)[0]
-  } else {
+  other = draft.junctions_near(farm, point, slack).first_where(near => near != moving) else {
     draft.move_selected(farm, point)
+    return draft
   }
 
+  joint = draft.cableway.at(other)
+  if draft.cableway.can_join(moving, other) {
+    draft.cableway.join(moving, other)
+  } else if draft.cableway.next(other) == moving {
+    draft.cableway.close_up(other)
+  } else {
+    return self
+  }
+
+  // The keys, or an old save, may have left several posts in that place.
+  while draft.junctions_where(at => at == joint) is [first, second, ..] {
+    draft.cableway.join(second, first)
+  }
+
+  // Joining renumbers the junctions.
+  draft.selected = draft.junctions_where(at => at == joint)[0]
   draft
 }
 

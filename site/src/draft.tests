@@ -80,8 +80,24 @@ test "one that's dropped in a ditch joins a junction that has its place on the b
   expect draft.dragged(farm, :junction(1), spot(50, 40), 70).cableway.size() == 2
 }
 
-test "a junction that's dropped on its own branch only moves" {
-  expect dragged(:junction(1), 39, 40).cableway == laid([(0, 39, 40), (1, 40, 40), (0, 20, 60)])
+test "a junction that's dropped on the next one out merges with it, at that one's place" {
+  expect dragged(:junction(1), 39, 40)
+    == Draft { cableway: laid([(0, 40, 40), (0, 20, 60)]), selected: 1 }
+}
+
+test "a span that's dragged to its own upper end, or beyond it, is left as it was" {
+  for x in [20, 40] {
+    expect dragged(:span(1, spot(10, 40)), x, 40).cableway
+      == laid([(0, 20, 40), (1, 40, 40), (0, 20, 60)])
+  }
+}
+
+test "where there were two posts in one place already, a drop there leaves one" {
+  draft = Draft { cableway: laid([(0, 10, 40), (1, 20, 40), (2, 20, 40), (3, 40, 40)]) }
+  expect draft.dragged(ditched_farm([]), :junction(2), spot(21, 40), 200).cableway
+    == laid([(0, 10, 40), (1, 20, 40), (2, 40, 40)])
+  expect draft.dragged(ditched_farm([]), :junction(1), spot(21, 40), 200).cableway
+    == laid([(0, 20, 40), (1, 40, 40)])
 }
 
 test "a drag from the shed that comes back to it lays nothing" {
@@ -169,7 +185,11 @@ test "whatever is dragged onto a junction, one post is left there, and it hasn't
     for junction in draft.cableway.junctions {
       drop = Point { x: junction.at.x + miss.0, y: junction.at.y + miss.1 }
       places = draft.dragged(farm, held, drop, 200).cableway.junctions.map(post => post.at)
-      expect places.filter(place => distance(place, junction.at) <= 400) == [junction.at]
+
+      // A junction that's dropped near its own place only moves.
+      is_its_own = held == :junction(span) and junction.at == line.from
+      expect places.filter(place => distance(place, junction.at) <= 400)
+        == [if is_its_own { dry_spot(farm, drop) } else { junction.at }]
     }
   }
 }

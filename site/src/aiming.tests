@@ -1,5 +1,8 @@
 import test_tabs { css }
-import ./player { aim, click_at, open_game, text }
+import ./cableway { Cableway }
+import ./generator { generate }
+import ./samples { spot }
+import ./player { aim, click_at, load_cableway, open_game, text }
 
 with test_tabs
 
@@ -59,4 +62,21 @@ test "a turn that's only just too sharp doesn't read as 60°" {
   expect text(tab, ".tag") == "Too sharp: 61°"
   aim(tab, 80, 28)
   expect text(tab, ".tag") == "+$292"
+}
+
+test "a saved span of no length is under 4 m, and the one beyond it isn't called too sharp" {
+  var saved = Cableway(generate(1).shed)
+  for (x, y) in [(30, 55), (70, 52), (70, 52), (90, 52)] {
+    _ = saved.extend(saved.size() - 1, spot(x, y))
+  }
+
+  tab = open_game()
+  load_cableway(tab, 1, saved)
+  expect text(tab, ".tag") == "Under 4 m" and tab.count(css(".span.closed")) == 2
+
+  // Removing the last junction selects the upper of the two that are in one place.
+  click_at(tab, [(90, 52)])
+  tab.click("Remove")
+  aim(tab, 90, 52)
+  expect text(tab, ".tag") == "Under 4 m | +$200" and tab.count(css(".ghost-cable.bad")) == 1
 }

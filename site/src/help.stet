@@ -49,7 +49,9 @@ view Help(on.close) {
             "Click the ground to lay a span from the yellow junction. Its pale fan shows the gentle turns."
           </li>
           <li>"Click a junction or a span to branch from there."</li>
-          <li>"Drag a junction to move it, or drop it on another to join them. Farther out on its own branch, it can join only the next one."</li>
+          <li>
+            "Drag a junction to move it, or drop it on another to join them. Farther out on its own branch, it can join only the next one."
+          </li>
           <li>"Tighten slides your junctions, but which branches join is up to you."</li>
         </ul>
       </section>

@@ -33,6 +33,12 @@ pub fn fault(farm: Farm, cableway: Cableway, span: Int) -> Fault? {
       and (cableway.next(span) == shed
         or is_gentle_turn(cableway.line(span), cableway.line(cableway.next(span)))))
 
+  // The player is told which fault it is, and there's no turn without two directions.
+  claim (result == some(:short)) == (cableway.line(span).length() < 400)
+  claim if result == some(:sharp) {
+    cableway.line(span).length() > 0 and cableway.line(cableway.next(span)).length() > 0
+  }
+
   line = cableway.line(span)
   if line.length() < shortest_span { return :short }
   if not merges_gently(cableway, span) { return :sharp }

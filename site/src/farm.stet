@@ -1,5 +1,8 @@
 // A farm: its shed, its plants and its ditches, and what they allow.
-import ./geometry { Line, Point, come_within, meter, passes_within, squared_distance }
+import ./geometry {
+  Line, Point, come_within, meter, near_both_ways, near_if_its_end_is, passes_within,
+  squared_distance,
+}
 import ./stretches { Stretch, stretches_near }
 
 pub const width = 120 * meter
@@ -41,6 +44,8 @@ pub fn Farm.is_clear(self, line: Line) -> Bool {
 }
 
 pub fn Farm.stretches_over_ditches(self, line: Line) -> List<Stretch> {
+  claim (result.size > 0) == is_over_a_ditch(self, line)
+
   stretches_near(line, ditch_width / 2, @ditches)
 }
 
@@ -49,6 +54,13 @@ pub fn Farm.stretches_over_ditches(self, line: Line) -> List<Stretch> {
 pub fn Farm.crossings(self, line: Line) -> Int {
   claim result >= 0
   claim (result > 0) == is_over_a_ditch(self, line)
+
+  prove every ditch in @ditches {
+    come_within(line.left_to_right(), 105, ditch) == come_within(line, 105, ditch)
+  } by {
+    near_both_ways(line, 105, ditch)
+    near_both_ways(line.left_to_right(), 105, ditch)
+  }
 
   @stretches_over_ditches(line.left_to_right()).size
 }
@@ -85,5 +97,7 @@ pub proof fn no_bunch_is_hung_above_a_ditch(farm: Farm, plant: Point, hook: Poin
   require farm.can_carry(plant, hook)
   claim every ditch in farm.ditches { not passes_within(ditch, 105, hook) }
 
-  prove every ditch in farm.ditches { not Line { from: plant, to: hook }.comes_within(105, ditch) }
+  prove every ditch in farm.ditches { not passes_within(ditch, 105, hook) } by {
+    near_if_its_end_is(Line { from: plant, to: hook }, 105, ditch)
+  }
 }

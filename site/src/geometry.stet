@@ -125,7 +125,9 @@ pub fn is_gentle_turn(first: Line, second: Line) -> Bool {
       > squared_distance(first.from, first.to) + squared_distance(second.from, second.to)
   }
 
+  // No line is over 25,000 long on either axis, so the square of this can't overflow.
   along = dot(first, second)
+  proof square_grows(along, 2 * 25_000 * 25_000)
   along > 0 and 4 * along * along >= dot(first, first) * dot(second, second)
 }
 
@@ -274,4 +276,24 @@ fn Line.is_exactly_within(self, reach: u8, point: Point) -> Bool {
   if dot(self, toward) <= 0 { return squared_distance(@from, point) <= limit }
   if dot(self, toward) >= dot(self, self) { return squared_distance(@to, point) <= limit }
   cross(self, toward) * cross(self, toward) <= limit * dot(self, self)
+}
+
+pub proof fn near_both_ways(line: Line, reach: Int, other: Line) {
+  spec back = Line { from: line.to, to: line.from }
+  claim if come_within(line, reach, other) { come_within(back, reach, other) }
+
+  prove every at: Shares {
+    if are_near_at(line, reach, other, at) { come_within(back, reach, other) }
+  } by {
+    same = Shares { ..at, first: at.whole - at.first }
+    prove x_apart(back, other, same) == x_apart(line, other, at)
+    prove y_apart(back, other, same) == y_apart(line, other, at)
+    near_somewhere(back, reach, other, same)
+  }
+}
+
+pub proof fn near_if_its_end_is(line: Line, reach: Int, other: Line) {
+  claim if passes_within(other, reach, line.to) { come_within(line, reach, other) }
+
+  a_near_end_is_enough(line, reach, other)
 }

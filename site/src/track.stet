@@ -19,10 +19,13 @@ pub fn fits(farm: Farm, cableway: Cableway) -> Bool {
 // `sharp` is about the turn at the span's lower end, and `wet` about the post at its upper end.
 pub type Fault = short | wet | sharp
 
-// A ride ends at the shed, so spans may come into it from any side.
+// A ride ends at the shed, so spans may come into it from any side. A span of no length has no
+// direction to turn into. It's too short, which closes whatever leads to it.
 pub fn merges_gently(cableway: Cableway, span: Int) -> Bool {
   next = cableway.next(span)
-  next == shed or is_gentle_turn(cableway.line(span), cableway.line(next))
+  next == shed
+    or cableway.line(next).length() == 0
+    or is_gentle_turn(cableway.line(span), cableway.line(next))
 }
 
 pub fn fault(farm: Farm, cableway: Cableway, span: Int) -> Fault? {
@@ -31,6 +34,7 @@ pub fn fault(farm: Farm, cableway: Cableway, span: Int) -> Fault? {
     == (cableway.line(span).length() >= 400
       and farm.is_dry(cableway.at(span))
       and (cableway.next(span) == shed
+        or cableway.line(cableway.next(span)).length() == 0
         or is_gentle_turn(cableway.line(span), cableway.line(cableway.next(span)))))
 
   // The player is told which fault it is, and there's no turn without two directions.
@@ -69,8 +73,30 @@ pub proof fn the_way_home_is_sound(farm: Farm, cableway: Cableway, span: Size) {
     junction == shed or fault(farm, cableway, junction) is none
   }
 
+  claim every junction in cableway.way_home(span) {
+    cableway.next(junction) == shed
+      or is_gentle_turn(cableway.line(junction), cableway.line(cableway.next(junction)))
+  }
+
   way = cableway.way_home(span)
   prove every i in 0..way.size { is_open(farm, cableway, way[i]) }
+  prove every junction in way {
+    cableway.next(junction) == shed
+      or is_gentle_turn(cableway.line(junction), cableway.line(cableway.next(junction)))
+  } by {
+    an_open_span_turns_gently(farm, cableway, junction)
+  }
+}
+
+proof fn an_open_span_turns_gently(farm: Farm, cableway: Cableway, span: Size) {
+  require span < cableway.size() and is_open(farm, cableway, span)
+
+  spec next = cableway.next(span)
+  claim next == shed or is_gentle_turn(cableway.line(span), cableway.line(next))
+
+  // The next span is open too, so it has some length.
+  prove is_open(farm, cableway, next)
+  prove if next != shed { fault(farm, cableway, next) is none }
 }
 
 pub fn open_spans(farm: Farm, cableway: Cableway) -> List<Bool> {

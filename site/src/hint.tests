@@ -1,0 +1,35 @@
+import test_tabs { BrowserTab, css, wait }
+import ./player { lay_a_row, open_game, price, text }
+
+with test_tabs
+
+const report = ".toast"
+
+fn tighten(tab: BrowserTab) {
+  tab.click("Tighten")
+  wait(2100ms)
+  expect tab.is_visible("Tighten")
+}
+
+fn covers_nothing(tab: BrowserTab) -> Bool {
+  others =
+    tab.bounding_boxes(css("h1, .masthead button, .stage, .panel button, .ledger, .targets, .best"))
+  tab.bounding_boxes(css(report)).all(box => not others.any(other => box.overlaps(other)))
+}
+
+test "after three tightenings only the third's message shows, and it covers nothing" {
+  set_time_limit(2m)
+  tab = open_game()
+  lay_a_row(tab)
+  for _ in 0..2 { tighten(tab) }
+  before = price(tab, "#cost")
+  tighten(tab)
+  expect price(tab, "#cost") == before and before < 772
+  expect tab.count(css(report)) == 1
+  expect text(tab, report).starts_with("Tightening found nothing to save.")
+  for (width, height) in [(1800, 932), (390, 844)] {
+    tab.resize(width, height)
+    box = tab.bounding_box(css(report))
+    expect covers_nothing(tab) and box.y >= 0.0 and box.y + box.height <= F64(height)
+  }
+}

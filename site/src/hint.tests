@@ -33,3 +33,19 @@ test "after three tightenings only the third's message shows, and it covers noth
     expect covers_nothing(tab) and box.y >= 0.0 and box.y + box.height <= F64(height)
   }
 }
+
+test "in a window of any shape, neither message covers anything" {
+  set_time_limit(2m)
+  tab = open_game()
+  lay_a_row(tab)
+  for (presses, words) in [(1, "Tightening saved"), (2, "Tightening found nothing")] {
+    for _ in 0..presses { tighten(tab) }
+    for width in [320, 560, 561, 821, 1800] {
+      for height in [256, 640, 932] {
+        tab.resize(width, height)
+        expect covers_nothing(tab)
+        expect tab.count(css(report)) == 1 and text(tab, report).starts_with(words)
+      }
+    }
+  }
+}

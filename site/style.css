@@ -10,7 +10,6 @@
 }
 
 html, body { background: var(--forest) }
-.toasts { --toasts-inset: 0.75rem 1rem auto auto }
 
 /* The map is as large as the window allows, and the panel stands beside it. */
 .game {

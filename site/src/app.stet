@@ -1,5 +1,4 @@
 // A game about laying the cheapest cableway through a banana farm.
-import widgets/toasts { ToastList }
 import widgets/tooltips { Tooltips }
 import ./board { Board }
 import ./controls { Actions, Tools }
@@ -39,6 +38,5 @@ view Page() {
       <YourBest/>
     </aside>
     <Tooltips/>
-    <ToastList/>
   </main>
 }

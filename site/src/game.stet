@@ -1,7 +1,6 @@
 // The farm that's being played, and the player's cableway on it.
 import router
 import extra/undo
-import widgets/toasts
 import ./cableway { Cableway }
 import ./cost
 import ./draft { Draft, Target }
@@ -22,6 +21,9 @@ var history = undo.History<Draft>.new()
 
 // What's pressed on the map, and the draft that letting go would leave, once it has been dragged.
 data Hold { target: Target, dragged: Draft? = none }
+
+// How many dollars the tightening that has just ended saved.
+pub var just_saved: Int? = none
 
 // Only one thing happens to the cableway at a time.
 type Activity = idle | holding(Hold) | tightening(Tightening) | harvesting(Harvest)
@@ -90,6 +92,7 @@ task follow_other_tabs {
   saved = saves.book.entry(@number).cableway else return
   if saved == @draft.cableway or not fits(@farm, saved) { return }
   @activity = :idle
+  @just_saved = none
   @draft = Draft { cableway: saved }
   @history.clear()
 }
@@ -115,6 +118,7 @@ fn commit(next: Draft) {
 // Ends whatever is going on. A drag is dropped, but tightening keeps what it has saved so far.
 // Everything that changes the draft calls this first.
 pub fn interrupt() {
+  @just_saved = none
   if replace(edit @activity, :idle) is :tightening(work) {
     commit(Draft { ..@draft, cableway: work.now })
   }
@@ -189,19 +193,22 @@ task tighten {
     _ = await Window.next_frame()
     if edit @activity is :tightening(work) { work.advance() }
     if @activity is :tightening(work) and work.is_done() {
-      report_saving(work)
+      saved = dollars_saved(work)
       interrupt()
+      @just_saved = saved
     }
   }
 }
 
-fn report_saving(work: Tightening) {
-  saved = cost.dollars(cost.cost(@farm, work.before)) - cost.dollars(cost.cost(@farm, work.now))
-  if saved > 0 {
-    toasts.show("Tightening saved ${saved.with_commas()}.", kind: :success)
-  } else {
-    toasts.show("Tightening found nothing to save. Try joining the branches another way.")
-  }
+fn dollars_saved(work: Tightening) -> Int {
+  cost.dollars(cost.cost(@farm, work.before)) - cost.dollars(cost.cost(@farm, work.now))
+}
+
+task forget_saving {
+  run while @just_saved is not none
+
+  await sleep(5s)
+  @just_saved = none
 }
 
 pub fn start_or_skip_harvest() {

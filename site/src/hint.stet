@@ -1,4 +1,4 @@
-// One or two sentences on what to do next.
+// One or two sentences on what to do next, or on what Tighten has just done.
 import ./game
 
 live left = game.farm.plants.size - game.reached
@@ -15,6 +15,20 @@ live advice: Text = match @first_fault {
   none => "Every plant is in reach. Tighten the cable to save money, and then bring in the harvest."
 }
 
+live report: Text? = match game.just_saved {
+  some(saved) if saved > 0 => "Tightening saved ${saved.with_commas()}."
+  some(_) => "Tightening found nothing to save. Try joining the branches another way."
+  none => none
+}
+
 pub view Hint() {
-  <p class="hint notice" class.bad={@first_fault is not none} role="status">{@advice}</p>
+  <div
+    class="notice"
+    class.bad={@first_fault is not none and @report is none}
+    class.good={game.just_saved is some(saved) and saved > 0}
+    role="status"
+  >
+    <p class="hint" class.set-aside={@report is not none}>{@advice}</p>
+    if @report is some(report) { <p class="report">{report}</p> }
+  </div>
 }

@@ -3,8 +3,6 @@ import ./player { lay_a_row, open_game, price, text }
 
 with test_tabs
 
-const report = ".toast"
-
 fn tighten(tab: BrowserTab) {
   tab.click("Tighten")
   wait(2100ms)
@@ -14,7 +12,7 @@ fn tighten(tab: BrowserTab) {
 fn covers_nothing(tab: BrowserTab) -> Bool {
   others =
     tab.bounding_boxes(css("h1, .masthead button, .stage, .panel button, .ledger, .targets, .best"))
-  tab.bounding_boxes(css(report)).all(box => not others.any(other => box.overlaps(other)))
+  tab.bounding_boxes(css(".report")).all(box => not others.any(other => box.overlaps(other)))
 }
 
 test "after three tightenings only the third's message shows, and it covers nothing" {
@@ -25,11 +23,11 @@ test "after three tightenings only the third's message shows, and it covers noth
   before = price(tab, "#cost")
   tighten(tab)
   expect price(tab, "#cost") == before and before < 772
-  expect tab.count(css(report)) == 1
-  expect text(tab, report).starts_with("Tightening found nothing to save.")
+  expect tab.count(css(".report")) == 1
+  expect text(tab, ".report").starts_with("Tightening found nothing to save.")
   for (width, height) in [(1800, 932), (390, 844)] {
     tab.resize(width, height)
-    box = tab.bounding_box(css(report))
+    box = tab.bounding_box(css(".report"))
     expect covers_nothing(tab) and box.y >= 0.0 and box.y + box.height <= F64(height)
   }
 }
@@ -44,8 +42,35 @@ test "in a window of any shape, neither message covers anything" {
       for height in [256, 640, 932] {
         tab.resize(width, height)
         expect covers_nothing(tab)
-        expect tab.count(css(report)) == 1 and text(tab, report).starts_with(words)
+        expect tab.count(css(".report")) == 1 and text(tab, ".report").starts_with(words)
       }
     }
+  }
+}
+
+test "the message gives way to the hint after five seconds, and no button moves" {
+  set_time_limit(2m)
+  tab = open_game()
+  lay_a_row(tab)
+  tab.resize(390, 844)
+  tighten(tab)
+  buttons = tab.bounding_boxes(css(".panel button"))
+  wait(4s)
+  expect text(tab, ".report") == "Tightening saved ${772 - price(tab, "#cost")}."
+  expect not tab.is_visible(css(".hint"))
+  wait(1s)
+  expect tab.count(css(".report")) == 0 and tab.is_visible(css(".hint"))
+  expect tab.bounding_boxes(css(".panel button")) == buttons
+}
+
+test "the message goes as soon as the cable changes, in this tab or another" {
+  set_time_limit(2m)
+  (tab, other) = (open_game(), open_game())
+  lay_a_row(tab)
+  for (editor, button) in [(tab, "Undo"), (other, "Clear")] {
+    tighten(tab)
+    expect tab.count(css(".report")) == 1
+    editor.click(button)
+    expect tab.count(css(".report")) == 0
   }
 }

@@ -285,6 +285,7 @@ pub proof fn near_both_ways(line: Line, reach: Int, other: Line) {
   prove every at: Shares {
     if are_near_at(line, reach, other, at) { come_within(back, reach, other) }
   } by {
+    // This is the same place, measured from the other end.
     same = Shares { ..at, first: at.whole - at.first }
     prove x_apart(back, other, same) == x_apart(line, other, at)
     prove y_apart(back, other, same) == y_apart(line, other, at)

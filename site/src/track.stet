@@ -96,7 +96,6 @@ proof fn an_open_span_turns_gently(farm: Farm, cableway: Cableway, span: Size) {
 
   // The next span is open too, so it has some length.
   prove is_open(farm, cableway, next)
-  prove if next != shed { fault(farm, cableway, next) is none }
 }
 
 pub fn open_spans(farm: Farm, cableway: Cableway) -> List<Bool> {

@@ -23,7 +23,6 @@ proof fn no_place_is_nearer(line: Line, reach: Int, point: Point, share: Share) 
 
   toward = Line { from: line.from, to: point }
   (gap, along, length) = (onward(toward, toward), onward(line, toward), onward(line, line))
-  gap_as_a_quadratic(line, point, share.part, share.whole)
   if along <= 0 {
     nearest_at_start(gap, along, length, share.part, share.whole, square(reach))
   } else if along >= length {
@@ -74,6 +73,7 @@ proof fn near_at_an_end(first: Line, reach: Int, second: Line, at: Shares) {
   require are_near_at(first, reach, second, at) and not at.are_between_ends()
   claim an_end_is_near(first, reach, second)
 
+  // There's a case for each of the four ends.
   if at.first == 0 {
     prove is_near_at(second, reach, first.from, Share { part: at.second, whole: at.whole })
   } else if at.first == at.whole {
@@ -123,11 +123,7 @@ proof fn holding_back_keeps(
   require weights.mix(other_start, other_goal) >= 0
   claim weights.held_back(start, goal).mix(other_start, other_goal) >= 0
 
-  if weights.mix(start, goal) <= 0 {
-    mul_monotonic(weights.mix(start, goal), 0, other_start)
-    mul_nonnegative(weights.mix(other_start, other_goal), start)
-    cancel(goal * other_start, start * other_goal, weights.goal)
-  }
+  if weights.mix(start, goal) <= 0 { mul_monotonic(weights.mix(start, goal), 0, other_start) }
 }
 
 spec fn to_the_first_end(start: Shares, goal: Shares) -> Weights {
@@ -153,6 +149,8 @@ proof fn sliding_reaches_an_end(start: Shares, goal: Shares) {
   one = all.held_back(a, p)
   two = one.held_back(b, q)
   three = two.held_back(c, r)
+
+  // Each end in turn may hold the slide back, and that never uses up the room at an earlier one.
   holding_back(all, a, p)
   holding_back(one, b, q)
   holding_back_keeps(one, b, q, a, p)
@@ -220,8 +218,6 @@ proof fn the_goal_has_no_gap(first: Line, second: Line) {
   claim x_apart(first, second, goal) == 0 and y_apart(first, second, goal) == 0
   claim goal.whole > 0 or (goal.whole == 0 and (goal.first != 0 or goal.second != 0))
   claim if goal.are_between_ends() { straddle(first, second) }
-
-  sides_tell_the_meeting(first, second)
 }
 
 proof fn near_places_lead_to_an_end(first: Line, reach: u8, second: Line, start: Shares) {
@@ -236,6 +232,8 @@ proof fn near_places_lead_to_an_end(first: Line, reach: u8, second: Line, start:
     the_goal_has_no_gap(first, second)
     sliding_reaches_an_end(start, goal)
     sliding_stays_near(first, reach, second, start, goal, weights)
+
+    // Where the slide stops, one of the two places is an end.
     near_at_an_end(first, reach, second, blend(start, goal, weights))
   }
 }
@@ -245,12 +243,6 @@ proof fn near_along_one_axis(a: Int, b: Int, c: Int, d: Int, reach: Int, at: Sha
   require at.are_on_both()
   require ((a - c) * at.whole + (b - a) * at.first - (d - c) * at.second).abs() <= reach * at.whole
   claim min(a, b) - reach <= max(c, d) and min(c, d) - reach <= max(a, b)
-
-  prove min(a, b) * at.whole <= a * at.whole + (b - a) * at.first <= max(a, b) * at.whole
-  prove min(c, d) * at.whole <= c * at.whole + (d - c) * at.second <= max(c, d) * at.whole
-
-  cancel(min(a, b) - reach, max(c, d), at.whole)
-  cancel(min(c, d) - reach, max(a, b), at.whole)
 }
 
 proof fn near_places_have_near_boxes(first: Line, reach: u8, second: Line, at: Shares) {
@@ -304,24 +296,12 @@ proof fn a_near_end_is_enough(first: Line, reach: Int, second: Line) {
   }
 }
 
-proof fn touching_is_enough(first: Line, reach: Int, second: Line) {
-  claim if touches(first, second) { come_within(first, reach, second) }
-
-  prove every at: Shares {
-    if at.are_on_both() and meet_at(first, second, at) { come_within(first, reach, second) }
-  } by {
-    prove x_apart(first, second, at) == 0 and y_apart(first, second, at) == 0
-    near_somewhere(first, reach, second, at)
-  }
-}
-
 proof fn near_lines_cross_or_end_near(first: Line, reach: u8, second: Line) {
   spec is_found = first.may_come_within(reach, second)
     and (straddle(first, second) or an_end_is_near(first, reach, second))
   claim come_within(first, reach, second) == is_found
 
   straddling_lines_touch(first, second)
-  touching_is_enough(first, reach, second)
   a_near_end_is_enough(first, reach, second)
   prove every at: Shares {
     if are_near_at(first, reach, second, at) { is_found }

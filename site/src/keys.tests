@@ -51,7 +51,10 @@ test "while the help is open, the shortcuts leave the cable alone" {
   tab = open_game()
   click_at(tab, [(30, 53)])
   tab.click("How to play")
-  expect tab.has_text(css("dialog"), "Cable is $10 a meter, and crossing a ditch is $150.")
+  expect tab.has_text(
+    css("dialog"),
+    "Cable is $10 a meter. Each stretch of a span that's over a ditch is $150 more",
+  )
   tab.press("x")
   tab.press("escape")
   expect cables(tab).size == 1 and tab.count(css("dialog")) == 0

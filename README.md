@@ -11,8 +11,9 @@ It's written in Stet, whose pages are experimental. It has been tried only in Ch
 ## How to play
 
 - Click the ground to lay a span from the yellow junction. Click a junction or a span to branch from there.
-- Drag a junction to move it, or drop it on another to join them.
+- Drag a junction to move it. Drop it on another junction, or on another branch's span, to join them.
 - **Tighten** slides the junctions to save cable, and often eases a sharp turn as it does. **Harvest** sends the bunches in.
+- **Advise** asks the foreman for the one change to your own cableway that saves most. The map shows it, and you choose "Do it" or "Leave it".
 - Fingers and the keyboard work too, and "How to play" lists the keys. `?farm=12` in the address opens that farm.
 
 ## The rules
@@ -26,9 +27,14 @@ The brief is SPEC.md. Where it's silent, these were chosen.
 - A span has a *fault* if a bunch would turn by over 60° on leaving it, if it's under 4 m long, or if its post is in a ditch. Spans may enter the shed from any side. A span of no length is under 4 m, and there's no turn into it.
 - A post has to be over 1.1 m from the middle of a ditch. That's measured to points half a meter apart at most, so between them it may be up to 5 cm nearer. A post that's aimed at a ditch goes on the bank.
 - You may lay a span that has a fault. It's paid for, but it and all that's beyond it are *closed*: they're drawn in red, and no bunch can reach them.
-- Only a drag joins two junctions. By keys, you cut the branch and lay it again.
+- Only a drag or the foreman's advice joins two branches. Otherwise, by keys, you cut the branch and lay it again.
 - A junction that's dropped on the next one out on its own branch merges with it, at that one's place, and its other branches then lead there too. Dropped on one that's farther out, it goes back. A drag from the shed or the ground that ends on a junction lays nothing.
-- Tighten keeps each plant that it brings into reach, even where letting go would be cheaper. Its message takes the hint's place for five seconds, or until you go on.
+- A junction that's dropped on another span joins it. A new junction goes where a click would put it, the spans that led to the dropped one lead there, and its own span goes. So too for a drag that starts on a span. A nearby junction comes first, and of several spans the nearest counts. It only moves if nothing lies beyond it, or if that span is its own or farther out on its branch.
+- Tighten keeps each plant that it brings into reach, even where letting go would be cheaper. Its message takes the hint's place for five seconds, or until you go on. If it finds nothing, it points to Advise.
+- For advice, the foreman tries cutting at each junction, removing each junction, and *rejoining* each span. A rejoined span keeps its upper post and all that's beyond it, and leads instead to the shed, another junction, or a new junction on another span, never on its own branch. New junctions are tried at most 2 m apart. Each rejoin is tried alone, and with removing the junction that it left.
+- A change qualifies if the price that's shown falls by $1 or more, every plant in reach stays in reach, no open span closes, and every span that it lays or alters is open. He offers the one that saves most, in whole dollars. A tie goes to a cut, then a removal, then a rejoin. Past that it goes by cents and by places on the map, and not by the order in which the cable was laid.
+- "Do it", or the key D, makes just that change, as one step to undo. The selected junction stays selected if it's still there, or else the shed is.
+- An offer, the search for one, or "No single change saves money" ends with "Leave it", Escape, any edit, Undo, Redo, Tighten, Harvest, a change of farm, or another tab's edit to this farm. Zooming, panning, aiming, Peek, selecting a junction and a drag that comes to nothing leave it standing. Asking stops a tightening, as Stop does, and calls off a harvest.
 - A full harvest earns one star, or two within 10% of the foreman's price, or three within 2%. His plans are good, but can be beaten. A harvest counts only once its last bunch is in, so one that's called off earns nothing.
 - The browser keeps each farm's cableway and its cheapest full harvest. Two tabs on one farm show the same cableway, and an edit in one calls off whatever the other is doing. Undo starts afresh after that, and doesn't outlast a reload or a change of farm.
 - A saved cableway opens as it was laid, and is judged by these rules. A best keeps its price and its cableway, even if that would now cost more. Its stars go by the foreman's price as it was when that farm was last open.

@@ -15,14 +15,33 @@ pub type Target = junction(Size) | span(Size, Point) | ground(Point)
 pub fn Draft.target_at(self, farm: Farm, point: Point, slack: Int) -> Target {
   if @junctions_near(farm, point, slack).first() is some(junction) { return :junction(junction) }
 
-  spans = List.filled_by(@cableway.size() - 1, i => i + 1)
-  span = spans
-      .filter(span => @cableway.line(span).is_within(slack * 3 / 4, point))
-      .min_by(span => distance(point, @cableway.line(span).stop_beside(point)))
-    else return :ground(point)
+  span = @span_near(point, slack) else return :ground(point)
   beside = @cableway.line(span).stop_beside(point)
   if @junctions_near(farm, beside, slack).first() is some(junction) { return :junction(junction) }
   :span(span, beside)
+}
+
+// What the selected junction would join if it were dropped at a point, or else the ground.
+fn Draft.landing_at(self, farm: Farm, point: Point, slack: Int) -> Target {
+  if @other_junction_near(farm, point, slack) is some(other) { return :junction(other) }
+
+  span = @span_near(point, slack) else return :ground(point)
+  is_tip = @cableway.junctions.all(junction => junction.next != @selected)
+  if is_tip or not @cableway.can_join(@selected, span) { return :ground(point) }
+  beside = @cableway.line(span).stop_beside(point)
+  if @other_junction_near(farm, beside, slack) is some(other) { return :junction(other) }
+  :span(span, beside)
+}
+
+fn Draft.span_near(self, point: Point, slack: Int) -> Size? {
+  spans: List<Size> = List.filled_by(@cableway.size() - 1, i => i + 1)
+  spans
+    .filter(span => @cableway.line(span).is_within(slack * 3 / 4, point))
+    .min_by(span => distance(point, @cableway.line(span).stop_beside(point)))
+}
+
+fn Draft.other_junction_near(self, farm: Farm, point: Point, slack: Int) -> Size? {
+  @junctions_near(farm, point, slack).first_where(near => near != @selected)
 }
 
 // Those that are near a point, or near where a post that's aimed there would go. The nearest come
@@ -74,8 +93,8 @@ pub fn Draft.click(edit self, farm: Farm, target: Target) {
 }
 
 // The draft that a drag from `held` to `point` would leave. From the shed or the ground, it lays a
-// span, unless there's a post there already. Anything else moves, and joins the junction that it's
-// dropped on, if there's one. If it can't join that, it goes back.
+// span, unless there's a post there already. Anything else moves, and joins the junction or the
+// span that it's dropped on, if there's one. If that's a junction that it can't join, it goes back.
 pub fn Draft.dragged(self, farm: Farm, held: Target, point: Point, slack: Int) -> Draft {
   var draft = copy self
   if held is not :ground(_) { draft.click(farm, held) }
@@ -84,12 +103,17 @@ pub fn Draft.dragged(self, farm: Farm, held: Target, point: Point, slack: Int) -
     return draft
   }
 
-  moving = draft.selected
-  other = draft.junctions_near(farm, point, slack).first_where(near => near != moving) else {
+  landing = draft.landing_at(farm, point, slack)
+  if landing is :ground(_) {
     draft.move_selected(farm, point)
     return draft
   }
 
+  // A new junction takes its span's number, and moves the later ones up.
+  var moving = draft.selected
+  if landing is :span(span, _) and span < moving { moving += 1 }
+  draft.click(farm, landing)
+  other = draft.selected
   joint = draft.cableway.at(other)
   if draft.cableway.can_join(moving, other) {
     draft.cableway.join(moving, other)

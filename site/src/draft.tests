@@ -186,12 +186,20 @@ test "whatever is dragged onto a junction, one post is left there, and it hasn't
       drop = Point { x: junction.at.x + miss.0, y: junction.at.y + miss.1 }
       places = draft.dragged(farm, held, drop, 200).cableway.junctions.map(post => post.at)
 
-      // A junction that's dropped near its own place only moves.
       is_its_own = held == :junction(span) and junction.at == line.from
       expect places.filter(place => distance(place, junction.at) <= 400)
-        == [if is_its_own { dry_spot(farm, drop) } else { junction.at }]
+        == [if is_its_own { dry_spot(farm, own_landing(draft, span, drop)) } else { junction.at }]
     }
   }
+}
+
+// A junction that's dropped near its own place only moves, unless it joins a span that passes
+// there.
+fn own_landing(draft: Draft, junction: Size, drop: Point) -> Point {
+  span = draft.span_near(drop, 200) else return drop
+  has_branches = draft.cableway.lines().any(line => line.to == draft.cableway.at(junction))
+  if not has_branches or draft.cableway.way_home(span).has(junction) { return drop }
+  draft.cableway.line(span).stop_beside(drop)
 }
 
 test "dropping any junction on any other matches a plain list of spans" (
@@ -220,6 +228,67 @@ test "dropping any junction on any other matches a plain list of spans" (
 
     lines = after.cableway.lines()
     expect lines.size == model.size and model.all(line => lines.has(line))
+    expect after.cableway.at(after.selected) == there
+  }
+}
+
+test "a junction that's dropped on another span hands its branches to a new junction there" {
+  joined = Draft { cableway: laid([(0, 10, 50), (1, 20, 60), (1, 40, 40)]), selected: 1 }
+  for held in [Target.junction(1), :span(2, spot(30, 40))] {
+    after = dragged(held, 10, 50)
+    expect after.cableway.at(after.selected) == spot(10, 50)
+    expect joined.cableway.lines().all(line => after.cableway.lines().has(line))
+
+    // A drag from a span takes only the part beyond it, and leaves the junction below as a tip.
+    expect after.cableway.size() == if held is :junction(_) { 4 } else { 5 }
+  }
+}
+
+test "a drop on a span goes to a junction that's near where the new one would be" {
+  draft = Draft { cableway: laid([(0, 20, 40), (0, 20, 60), (2, 40, 60)]) }
+  drop = Point { x: 1830, y: 4140 }
+  expect distance(drop, spot(20, 40)) > 200
+  expect draft.dragged(ditched_farm([]), :junction(2), drop, 200).cableway
+    == laid([(0, 20, 40), (1, 40, 60)])
+}
+
+test "a drop on a span over a ditch puts the new junction on the bank" {
+  farm = ditched_farm([])
+  draft = Draft { cableway: laid([(0, 70, 40), (0, 40, 60), (2, 70, 60)]) }
+  after = draft.dragged(farm, :junction(2), spot(50, 40), 200)
+  joint = after.cableway.at(after.selected)
+  expect farm.is_dry(joint) and distance(joint, spot(50, 40)) <= 150
+  expect after.cableway.lines().count(line => line.to == joint) == 2
+}
+
+test "dropping any junction on any span matches a plain list of spans" (
+  posts: List<(u8, Cell)>,
+  pick: u8,
+  along: u8,
+) {
+  farm = ditched_farm([])
+  draft = grown(farm, posts)
+  moving = 1 + Int(pick) % (draft.cableway.size() - 1)
+  (before, own) = (draft.cableway.lines(), draft.cableway.line(moving))
+  for line in before {
+    // Where spans overlap, a click says which one it is.
+    drop = line.stop(line.last_stop() * along / 255)
+    :span(span, _) = draft.target_at(farm, drop, 200) else continue
+    var clicked = copy draft
+    clicked.click(farm, draft.target_at(farm, drop, 200))
+
+    only_moves =
+      before.all(other => other.to != own.from) or draft.cableway.way_home(span).has(moving)
+    there = if only_moves { dry_spot(farm, drop) } else { clicked.cableway.at(clicked.selected) }
+    kept = if only_moves { before } else { clicked.cableway.lines().filter(other => other != own) }
+    model = kept.map(other => Line {
+      from: if other.from == own.from { there } else { other.from },
+      to: if other.to == own.from { there } else { other.to },
+    })
+
+    after = draft.dragged(farm, :junction(moving), drop, 200)
+    lines = after.cableway.lines()
+    expect lines.size == model.size and model.all(other => lines.has(other))
     expect after.cableway.at(after.selected) == there
   }
 }

@@ -52,6 +52,9 @@ view Help(on.close) {
           <li>
             "Drag a junction to move it, or drop it on another to join them. Farther out on its own branch, it can join only the next one."
           </li>
+          <li>
+            "Drop a junction on another span, and the spans beyond it lead there instead. A tip only moves, and so does one that's dropped on its own branch."
+          </li>
           <li>"Tighten slides your junctions, but which branches join is up to you."</li>
         </ul>
       </section>

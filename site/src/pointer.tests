@@ -140,3 +140,48 @@ test "a junction that's dropped farther out on its own branch goes back, and is 
   tab.click("Undo")
   expect cables(tab) == laid[..3]
 }
+
+const three_spans: List<Text> = [
+  "M4406 5305L1300 5311",
+  "M6400 2500L4406 5305",
+  "M8000 5300L4406 5305",
+]
+
+test "a junction that's dropped on another span joins it, as the drag shows, in one step to undo" {
+  tab = open_game()
+  click_at(tab, [(80, 53), (13, 53), (30, 30), (64, 25)])
+  laid = cables(tab)
+  expect text(tab, "#cost") == "$1,300"
+  aim(tab, 30, 30)
+  tab.pointer_down()
+  aim(tab, 44, 53)
+  expect cables(tab).sorted() == three_spans
+  tab.pointer_up()
+  expect cables(tab).sorted() == three_spans and tab.count(css(".span.closed")) == 0
+  expect text(tab, "#cost") == "$1,014"
+  tab.click("Undo")
+  expect cables(tab) == laid and text(tab, "#cost") == "$1,300"
+}
+
+test "so does a drag that starts on a span" {
+  tab = open_game()
+  click_at(tab, [(80, 53), (13, 53), (64, 25)])
+  drag(tab, (38, 39), (44, 53))
+  expect cables(tab).sorted() == three_spans and tab.count(css(".span.closed")) == 0
+  tab.click("Undo")
+  expect text(tab, "#cost") == "$1,252"
+}
+
+test "a tip that's dropped on a span only moves, and so does a junction on its own branch" {
+  tab = open_game()
+  click_at(tab, [(80, 53), (13, 53), (64, 25)])
+  drag(tab, (64, 25), (44, 53))
+  expect cables(tab) == ["M8000 5300L1300 5311", "M4400 5300L1300 5311"]
+  expect text(tab, "#cost") == "$980"
+
+  tab.click("Clear")
+  lay_a_row(tab)
+  drag(tab, (30, 55), (80, 52))
+  expect cables(tab).size == 4 and tab.count(css(".span.closed")) == 3
+  expect text(tab, "#cost") == "$1,370"
+}

@@ -175,3 +175,12 @@ pub fn Cableway.join(edit self, junction: Size, target: Size) {
 
   @cut(junction)
 }
+
+// Sends a span to `target`, with its upper post and all that's beyond it. They too go to the end of
+// the list, in the order that they had.
+pub fn Cableway.rejoin(edit self, span: Size, target: Size) {
+  require @can_join(span, target)
+
+  post = @extend(target, @at(span))
+  @join(span, post)
+}

@@ -1,0 +1,89 @@
+// The foreman's changes in the ticket's words, on a plain list in which no post is ever renumbered.
+import ./cableway { Cableway, shed }
+import ./change { Change, Rejoin }
+import ./geometry { Line, Point }
+
+// A post's name is its first number, and a new one's is `new_name`.
+pub data Post { name: Int, at: Point, leads_to: Int }
+
+pub const new_name = -1
+
+pub fn posts_of(cableway: Cableway) -> List<Post> {
+  List.filled_by(cableway.size(), name => Post {
+    name,
+    at: cableway.at(name),
+    leads_to: cableway.next(name),
+  })
+}
+
+pub fn named(posts: [Post], name: Int) -> Post {
+  posts.first_where(post => post.name == name) else panic("there's a loose piece")
+}
+
+pub fn line_of(posts: [Post], post: Post) -> Line {
+  Line { from: post.at, to: named(posts, post.leads_to).at }
+}
+
+// The names from a post to the shed, which is left out.
+pub fn way_from(posts: [Post], name: Int) -> List<Int> {
+  var way = List<Int>(), here = name
+  while here != shed {
+    if way.has(here) { panic("there's a loop") }
+    way.push(here)
+    here = named(posts, here).leads_to
+  }
+
+  way
+}
+
+fn led(posts: [Post], name: Int, leads_to: Int) -> List<Post> {
+  posts.map(post => if post.name == name { Post { ..post, leads_to } } else { post })
+}
+
+fn without(posts: [Post], name: Int) -> List<Post> {
+  leads_to = named(posts, name).leads_to
+  posts
+    .filter(post => post.name != name)
+    .map(post => if post.leads_to == name { Post { ..post, leads_to } } else { post })
+}
+
+pub fn after_change(posts: [Post], change: Change) -> List<Post> {
+  match change {
+    :cut(name) => posts.filter(post => not way_from(posts, post.name).has(name))
+    :remove(name) => without(posts, name)
+    :rejoin(rejoin) => {
+      rejoined = match rejoin.new_post {
+        none => led(posts, rejoin.span, rejoin.target)
+        some(at) => led(led(posts, rejoin.target, new_name), rejoin.span, new_name)
+          + [Post { name: new_name, at, leads_to: named(posts, rejoin.target).leads_to }]
+      }
+
+      left = named(posts, rejoin.span).leads_to
+      if rejoin.with_removal { without(rejoined, left) } else { rejoined }
+    }
+  }
+}
+
+// Every change that there is, with new junctions at the places that `places_on` gives.
+pub fn all_changes(posts: [Post], places_on: fn(Line) -> List<Point>) -> List<Change> {
+  var changes = List<Change>()
+  for post in posts[1..] {
+    changes.extend([:cut(post.name), :remove(post.name)])
+    for other in posts {
+      if way_from(posts, other.name).has(post.name) { continue }
+      var new_posts = List<Point?>()
+      if other.name != post.leads_to { new_posts.push(none) }
+      if other.name != shed {
+        for place in places_on(line_of(posts, other)) { new_posts.push(place) }
+      }
+
+      for new_post in new_posts {
+        rejoin = Rejoin { span: post.name, target: other.name, new_post }
+        changes.push(:rejoin(rejoin))
+        if post.leads_to != shed { changes.push(:rejoin(Rejoin { ..rejoin, with_removal: true })) }
+      }
+    }
+  }
+
+  changes
+}

@@ -1,7 +1,9 @@
-// The foreman's changes in the ticket's words, on a plain list in which no post is ever renumbered.
+// The foreman's advice in the ticket's words, on a plain list in which no post is ever renumbered.
 import ./cableway { Cableway, shed }
 import ./change { Change, Rejoin }
-import ./geometry { Line, Point }
+import ./farm { Farm }
+import ./geometry { Line, Point, is_gentle_turn }
+import ./pickups { nearest_stop }
 
 // A post's name is its first number, and a new one's is `new_name`.
 pub data Post { name: Int, at: Point, leads_to: Int }
@@ -86,4 +88,42 @@ pub fn all_changes(posts: [Post], places_on: fn(Line) -> List<Point>) -> List<Ch
   }
 
   changes
+}
+
+fn is_open(farm: Farm, posts: [Post], name: Int) -> Bool {
+  way = way_from(posts, name).map(passed => line_of(posts, named(posts, passed)))
+  for i, line in way {
+    if line.length() < 400 or not farm.is_dry(line.from) { return false }
+    if i > 0 and not is_gentle_turn(way[i - 1], line) { return false }
+  }
+
+  true
+}
+
+fn is_in_reach(farm: Farm, posts: [Post], plant: Point) -> Bool {
+  posts[1..].any(post => {
+    nearest_stop(farm, line_of(posts, post), plant) is not none and is_open(farm, posts, post.name)
+  })
+}
+
+fn price(farm: Farm, posts: [Post]) -> Int {
+  lines = posts[1..].map(post => line_of(posts, post))
+  (lines.sum(line => 10 * line.length() + 150_00 * farm.crossings(line)) + 50) / 100
+}
+
+// The dollars that a change saves, if it qualifies.
+pub fn saving_by(farm: Farm, before: [Post], change: Change) -> Int? {
+  after = after_change(before, change)
+  saving = price(farm, before) - price(farm, after)
+  if saving < 1 { return none }
+  for post in after[1..] {
+    must_be_open = not before.has(post) or is_open(farm, before, post.name)
+    if must_be_open and not is_open(farm, after, post.name) { return none }
+  }
+
+  for plant in farm.plants {
+    if not is_in_reach(farm, after, plant) and is_in_reach(farm, before, plant) { return none }
+  }
+
+  saving
 }

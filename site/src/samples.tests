@@ -1,6 +1,6 @@
 // Small farms and cableways for tests, which give their positions in whole meters.
 import ./cableway { Cableway }
-import ./farm { Farm }
+import ./farm { Farm, point_near }
 import ./geometry { Line, Point, meter }
 
 pub fn spot(x: Int, y: Int) -> Point { Point { x: x * meter, y: y * meter } }
@@ -34,4 +34,25 @@ pub fn scattered_cableway(spans: [(u8, Place)]) -> Cableway {
   }
 
   cableway
+}
+
+pub data Stride { onward: u8, aside: i8 } where onward <= 30 and -20 <= aside <= 20
+
+// Each span heads away from the shed, so most are open, where most scattered ones are closed.
+pub fn spreading_cableway(spans: [(u8, Stride)]) -> Cableway {
+  var cableway = laid([])
+  for (pick, stride) in spans {
+    from = Int(pick) % cableway.size()
+    at = copy cableway.at(from)
+    (x, y) = (at.x + Int(stride.onward) * meter, at.y + Int(stride.aside) * meter)
+    _ = cableway.extend(from, point_near(F64(x), F64(y)))
+  }
+
+  cableway
+}
+
+// There's a plant by each of the posts that are picked, so that not every branch can be cut.
+pub fn farm_round(cableway: Cableway, picks: [u8]) -> Farm {
+  posts = picks.map(pick => cableway.at(Int(pick) % cableway.size()))
+  Farm { ..ditched_farm([]), plants: posts.map(post => Point { ..post, y: post.y + 6 * meter }) }
 }

@@ -47,6 +47,13 @@ pub view Actions() {
       }
     </button>
     <button
+      data-tip="Ask the foreman for one change that saves money"
+      disabled={game.cableway.is_bare()}
+      on.click={game.ask_for_advice()}
+    >
+      <Icon name={icons.lightbulb}/>"Advise"
+    </button>
+    <button
       class="primary"
       disabled={game.cableway.is_bare()}
       on.click={game.start_or_skip_harvest()}

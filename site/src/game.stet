@@ -1,6 +1,7 @@
 // The farm that's being played, and the player's cableway on it.
 import router
 import extra/undo
+import ./adviser { Adviser }
 import ./cableway { Cableway }
 import ./cost
 import ./draft { Draft, Target }
@@ -8,6 +9,7 @@ import ./generator { FarmNumber, generate }
 import ./geometry { Point }
 import ./harvest { Harvest }
 import ./logbook { Best, fitted_to }
+import ./offer { Offer }
 import ./pickups { find_pickups }
 import ./saves
 import ./tightening { Tightening }
@@ -30,6 +32,10 @@ type Activity = idle | holding(Hold) | tightening(Tightening) | harvesting(Harve
 
 var activity = Activity.idle
 
+// The search for advice, and then its answer. It isn't an activity, since it outlasts a press on
+// the map, which may only be the start of a pinch.
+var adviser: Adviser? = none
+
 // The rules are proved of whatever farm and cableway they're given. These say that they're given
 // the player's, so that a harvest can't be credited to another farm or cable.
 tested claim if @activity is :harvesting(harvest) {
@@ -38,6 +44,10 @@ tested claim if @activity is :harvesting(harvest) {
 
 tested claim if @activity is :tightening(work) {
   work.farm == @farm and work.before == @draft.cableway
+}
+
+tested claim if @adviser is some(search) {
+  search.farm == @farm and search.cableway == @draft.cableway and @activity is :idle | :holding(_)
 }
 
 // Whatever the player has laid can be loaded again.
@@ -55,6 +65,15 @@ pub live is_tightening = @activity is :tightening(_)
 pub live harvest: Harvest? = if @activity is :harvesting(harvest) { harvest } else { none }
 pub live is_harvest_running = @harvest is some(harvest) and not harvest.is_over()
 pub live held: Target? = if @activity is :holding(hold) { hold.target } else { none }
+
+pub live has_asked = @adviser is not none
+pub live is_seeking_advice = @adviser is some(search) and not search.is_done()
+
+pub live offer: Offer? = if @adviser is some(search) and search.is_done() {
+  search.best
+} else {
+  none
+}
 
 pub live before_tightening: Cableway? = if @activity is :tightening(work) {
   work.before
@@ -93,6 +112,7 @@ task follow_other_tabs {
   if saved == @draft.cableway or not fits(@farm, saved) { return }
   @activity = :idle
   @just_saved = none
+  @adviser = none
   @draft = Draft { cableway: saved }
   @history.clear()
 }
@@ -111,13 +131,20 @@ pub fn open_farm(chosen: FarmNumber) {
 fn commit(next: Draft) {
   before = replace(edit @draft, next)
   if before.cableway == next.cableway { return }
+  @adviser = none
   @history.record(before)
   save()
 }
 
-// Ends whatever is going on. A drag is dropped, but tightening keeps what it has saved so far.
-// Everything that changes the draft calls this first.
+// Ends whatever is going on, advice included.
 pub fn interrupt() {
+  end_activity()
+  @adviser = none
+}
+
+// A drag is dropped, but tightening keeps what it has saved so far. Everything that changes the
+// draft calls this first.
+pub fn end_activity() {
   @just_saved = none
   if replace(edit @activity, :idle) is :tightening(work) {
     commit(Draft { ..@draft, cableway: work.now })
@@ -125,7 +152,7 @@ pub fn interrupt() {
 }
 
 fn change(make_change: fn(edit Draft)) {
-  interrupt()
+  end_activity()
   var next = copy @draft
   make_change(edit next)
   commit(next)
@@ -156,7 +183,7 @@ pub fn step_forward() {
 // A stray click doesn't cut a harvest short.
 pub fn press(point: Point, slack: Int) {
   if @is_harvest_running { return }
-  interrupt()
+  end_activity()
   @activity = :holding(Hold { target: @draft.target_at(@farm, point, slack) })
 }
 
@@ -175,7 +202,7 @@ pub fn release() {
 }
 
 pub fn cancel_press() {
-  if @held is not none { interrupt() }
+  if @held is not none { end_activity() }
 }
 
 pub fn toggle_tightening() {
@@ -209,6 +236,25 @@ task forget_saving {
 
   await sleep(5s)
   @just_saved = none
+}
+
+pub fn ask_for_advice() {
+  interrupt()
+  if not @draft.cableway.is_bare() { @adviser = Adviser(@farm, @draft.cableway) }
+}
+
+task seek_advice {
+  run while @is_seeking_advice
+
+  loop {
+    await sleep(4ms)
+    if edit @adviser is some(search) { search.think() }
+  }
+}
+
+pub fn take_advice() {
+  next = @offer?.taken(@farm, @draft) else return
+  change(draft => draft = next)
 }
 
 pub fn start_or_skip_harvest() {

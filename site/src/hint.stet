@@ -1,10 +1,12 @@
-// One or two sentences on what to do next, or on what Tighten has just done.
+// One or two sentences on what to do next, on what Tighten has just done, or on the foreman's
+// advice.
+import ./change { Change }
 import ./game
 
 live left = game.farm.plants.size - game.reached
 live first_fault = game.faults.filter_map(fault => fault).first().map(fault => copy fault)
 
-live advice: Text = match @first_fault {
+live next_step: Text = match @first_fault {
   some(:sharp) =>
     "Bunches can't take a turn of over 60°. Drag the junction back toward the shed, or try Tighten."
   some(:short) => "A span must be at least 4 m long. Drag its junctions apart, or remove one."
@@ -17,18 +19,52 @@ live advice: Text = match @first_fault {
 
 live report: Text? = match game.just_saved {
   some(saved) if saved > 0 => "Tightening saved ${saved.with_commas()}."
-  some(_) => "Tightening found nothing to save. Try joining the branches another way."
+  some(_) =>
+    "Tightening found nothing to save. Try Advise, which can join the branches another way."
+  none if game.offer is some(offer) =>
+    "{wording(offer.change)} to save ${offer.saving.with_commas()}"
+  none if game.is_seeking_advice => "The foreman is looking it over…"
+  none if game.has_asked => "No single change saves money."
   none => none
+}
+
+table wording(change: Change) -> Str {
+  :cut(_)    => "Cut this branch"
+  :remove(_) => "Remove this junction"
+  :rejoin(_) => "Rejoin this branch"
+}
+
+// In a short window the hint's place is out of sight. The page mustn't move under a drag, though.
+task show_advice {
+  restart on game.has_asked, game.is_seeking_advice
+
+  await next_draw()
+  if game.has_asked and game.is_idle { Window.scroll_into_view("notice") }
 }
 
 pub view Hint() {
   <div
+    id="notice"
     class="notice"
     class.bad={@first_fault is not none and @report is none}
-    class.good={game.just_saved is some(saved) and saved > 0}
+    class.good={game.offer is not none or (game.just_saved is some(saved) and saved > 0)}
     role="status"
   >
-    <p class="hint" class.set-aside={@report is not none}>{@advice}</p>
-    if @report is some(report) { <p class="report">{report}</p> }
+    <p class="hint" class.set-aside={@report is not none}>{@next_step}</p>
+    if @report is some(report) {
+      <div class="news">
+        <p class="report">{report}</p>
+        if game.offer is not none or game.is_seeking_advice { <Choices/> }
+      </div>
+    }
+  </div>
+}
+
+view Choices() {
+  <div class="choices">
+    if game.offer is not none {
+      <button class="primary" on.click={game.take_advice()}>"Do it"</button>
+    }
+    <button class="leave" on.click={game.interrupt()}>"Leave it"</button>
   </div>
 }

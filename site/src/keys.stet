@@ -10,16 +10,18 @@ import ./lens
 const aim_step = 2 * meter
 const slack = 150
 
-pub type Shortcut = tighten | harvest | undo | redo | remove | cut | cancel
+pub type Shortcut = tighten | advise | accept | harvest | undo | redo | remove | cut | cancel
 
 pub const commands: List<Command<Shortcut>> = [
   Command { id: :tighten, label: "Tighten, or stop", keys: "t" },
+  Command { id: :advise, label: "Advise", keys: "a" },
+  Command { id: :accept, label: "Do what's advised", keys: "d" },
   Command { id: :harvest, label: "Harvest, or skip", keys: "h" },
   Command { id: :undo, label: "Undo", keys: "mod+z" },
   Command { id: :redo, label: "Redo", keys: "mod+shift+z" },
   Command { id: :remove, label: "Remove the junction", keys: "backspace" },
   Command { id: :cut, label: "Cut the branch", keys: "x" },
-  Command { id: :cancel, label: "Call off a drag or a harvest", keys: "escape" },
+  Command { id: :cancel, label: "Call off a drag, advice or a harvest", keys: "escape" },
 ]
 
 // These do the same as others, so the help leaves them out.
@@ -35,6 +37,8 @@ pub fn press_anywhere(event: KeyEvent) {
   if event.repeat and shortcut is not (:undo | :redo) { return }
   match shortcut {
     :tighten => game.toggle_tightening()
+    :advise => game.ask_for_advice()
+    :accept => game.take_advice()
     :harvest => game.start_or_skip_harvest()
     :undo => game.step_back()
     :redo => game.step_forward()
@@ -68,7 +72,7 @@ pub fn press_on_map(event: KeyEvent) {
 }
 
 fn aim_at(point: Point) {
-  if not game.is_harvest_running { game.interrupt() }
+  if not game.is_harvest_running { game.end_activity() }
   aiming.point_at(point, slack)
   lens.center_on(point)
 }

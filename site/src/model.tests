@@ -82,7 +82,9 @@ pub fn all_changes(posts: [Post], places_on: fn(Line) -> List<Point>) -> List<Ch
       for new_post in new_posts {
         rejoin = Rejoin { span: post.name, target: other.name, new_post }
         changes.push(:rejoin(rejoin))
-        if post.leads_to != shed { changes.push(:rejoin(Rejoin { ..rejoin, with_removal: true })) }
+        if post.leads_to != shed {
+          changes.push(:rejoin(Rejoin { ..rejoin, with_removal: true }))
+        }
       }
     }
   }

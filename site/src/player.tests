@@ -1,6 +1,6 @@
 // What a player does and sees, for the page's tests. Positions are in meters.
 import json
-import test_tabs { BrowserTab, css, open_blank_tab }
+import test_tabs { BrowserTab, css, open_blank_tab, wait }
 import ./cableway { Cableway }
 
 pub const map = ".map"
@@ -48,6 +48,16 @@ pub fn price(tab: BrowserTab, selector: Str) -> Int {
 
 // Four spans in a row on the first farm, for $772.
 pub fn lay_a_row(tab: BrowserTab) { click_at(tab, [(30, 55), (50, 53), (70, 52), (90, 52)]) }
+
+// Two spans from the shed of the first farm, for $1,252, that would be cheaper as a fork.
+pub fn lay_a_vee(tab: BrowserTab) { click_at(tab, [(80, 53), (13, 53), (64, 25)]) }
+
+// Asks the foreman, and returns what he says.
+pub fn ask(tab: BrowserTab) -> Text {
+  tab.click("Advise")
+  wait(100ms)
+  text(tab, ".report")
+}
 
 // A cableway that reaches all of the first farm, with plenty of slack.
 pub fn lay_whole_farm(tab: BrowserTab) {

@@ -1,0 +1,115 @@
+// Asking the foreman, and taking or leaving what he says.
+import test_tabs { BrowserTab, css, wait }
+import ./player { ask, cables, click_at, lay_a_vee, lay_whole_farm, map, open_game, price, text }
+
+with test_tabs
+
+fn saving_of_rejoin(words: Str) -> Int {
+  words.strip_prefix("Rejoin this branch to save $")?.to_int() else panic("it isn't a rejoin")
+}
+
+fn selected_place(tab: BrowserTab) -> Text {
+  (tab.attribute(css(".junction.selected"), "transform") else "").cut(')').0 + ")"
+}
+
+test "on a bare farm there's nothing to ask about" {
+  tab = open_game()
+  expect tab.is_disabled("Advise")
+  for key in ["a", "d"] { tab.press_in(css(map), key) }
+  wait(100ms)
+  expect tab.count(css(".report")) == 0 and tab.is_disabled("Undo")
+}
+
+test "a branch that reaches nothing is cut, but only on Do it, and as one step to undo" {
+  tab = open_game()
+  click_at(tab, [(80, 53), (13, 53), (20, 30), (30, 15)])
+  (laid, saved) = (cables(tab), tab.stored(:local, "cableway"))
+  expect ask(tab) == "Cut this branch to save $422"
+  expect tab.is_visible("The foreman is pacing out his own plan…")
+  expect text(tab, "#cost") == "$1,092" and text(tab, "#reached") == "13 of 70"
+  expect cables(tab) == laid and tab.stored(:local, "cableway") == saved
+
+  tab.click("Do it")
+  expect cables(tab) == laid[..1] and tab.count(css(".dock.selected")) == 1
+  expect text(tab, "#cost") == "$670" and text(tab, "#reached") == "13 of 70"
+  expect cables(open_game()) == laid[..1]
+  expect ask(tab) == "No single change saves money." and not tab.is_visible("Do it")
+  tab.click("Undo")
+  expect cables(tab) == laid and text(tab, "#cost") == "$1,092" and tab.count(css(".report")) == 0
+
+  _ = ask(tab)
+  tab.reload()
+  expect cables(tab) == laid and tab.count(css(".report")) == 0
+}
+
+test "a needless bend is removed, and a closed span is cut" {
+  tab = open_game()
+  click_at(tab, [(45, 40), (80, 53)])
+  expect text(tab, "#cost") == "$719" and ask(tab) == "Remove this junction to save $49"
+  tab.click("Do it")
+  expect cables(tab) == ["M8000 5300L1300 5311"] and text(tab, "#cost") == "$670"
+  expect selected_place(tab) == "translate(8000 5300)"
+
+  click_at(tab, [(64, 25)])
+  expect text(tab, "#cost") == "$992" and tab.count(css(".span.closed")) == 1
+  expect ask(tab) == "Cut this branch to save $322"
+  tab.click("Do it")
+  expect text(tab, "#cost") == "$670"
+}
+
+test "where a cut would strand plants, a span is rejoined at a new junction" {
+  tab = open_game()
+  lay_a_vee(tab)
+  saving = saving_of_rejoin(ask(tab))
+  expect 286 <= saving <= 299 and text(tab, "#cost") == "$1,252"
+  tab.click("Do it")
+
+  // That's within 3 m of (48, 34).
+  expect cables(tab) == ["M4724 3424L1300 5311", "M6400 2500L4724 3424", "M8000 5300L4724 3424"]
+  expect tab.count(css(".span.closed")) == 0 and text(tab, "#reached") == "26 of 70"
+  expect price(tab, "#cost") == 1252 - saving and selected_place(tab) == "translate(6400 2500)"
+}
+
+test "a rejoin saves a crossing, and takes out the junction that it left" {
+  tab = open_game("/?farm=2")
+  click_at(tab, [(50, 29), (94, 29), (13, 29), (72, 11)])
+  (laid, in_reach) = (cables(tab), text(tab, "#reached"))
+  expect text(tab, "#cost") == "$1,727" and tab.count(css(".trestle")) == 2
+  expect ask(tab) == "Rejoin this branch to save $676"
+  tab.click("Do it")
+  expect cables(tab) == ["M7200 1100L1300 2908", "M9400 2900L7200 1100"]
+  expect text(tab, "#cost") == "$1,051" and tab.count(css(".trestle")) == 1
+  expect text(tab, "#reached") == in_reach and in_reach.starts_with("25 of")
+  tab.click("Undo")
+  expect cables(tab) == laid and text(tab, "#cost") == "$1,727"
+}
+
+test "after advice on a whole farm, the harvest packs every bunch at the new price" {
+  tab = open_game()
+  lay_whole_farm(tab)
+  saving = saving_of_rejoin(ask(tab))
+  expect 183 <= saving <= 196
+  tab.click("Do it")
+  tab.click("Harvest")
+  tab.click("Skip")
+  expect text(tab, ".outcome h2") == "All 70 bunches packed"
+  expect text(tab, "#best") == "Your best is ${(2372 - saving).with_commas()}"
+}
+
+test "it can be asked for and taken by keys alone" {
+  tab = open_game()
+  lay_a_vee(tab)
+  tab.press_in(css(map), "a")
+  wait(100ms)
+  tab.press("d")
+  expect text(tab, "#cost") == "$960"
+  tab.press("ctrl+z")
+  tab.press("a")
+  wait(100ms)
+  tab.press_in("Do it", "enter")
+  expect text(tab, "#cost") == "$960"
+
+  // The button has gone, and the keys still work.
+  tab.press("ctrl+z")
+  expect text(tab, "#cost") == "$1,252"
+}

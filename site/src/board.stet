@@ -6,6 +6,7 @@ import ./cables
 import ./game
 import ./keys
 import ./lens
+import ./marks
 import ./pointer
 import ./rival
 import ./scenery
@@ -52,7 +53,10 @@ pub view Board() {
       if rival.is_plan_shown and rival.plan is some(plan) {
         <g class="foreman"><cables.Tracing traced={plan}/></g>
       }
-      <cables.Cables/>
+      <cables.Spans/>
+      <marks.Spans/>
+      <cables.Junctions/>
+      <marks.Posts/>
       <cables.Faults/>
       if game.cableway.is_bare() and aiming.target is none {
         <scenery.Invitation from={game.farm.shed} scale={lens.mark_scale}/>

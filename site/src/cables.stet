@@ -35,10 +35,13 @@ pub view Tracing(traced: Cableway) {
   <path class="tracing" d={segments(traced.lines())}/>
 }
 
-pub view Cables() {
+pub view Spans() {
   for span in 1..game.cableway.size() {
     <Span line={game.cableway.line(span)} is_open={game.open[span]}/>
   }
+}
+
+pub view Junctions() {
   for junction in 0..game.cableway.size() {
     <g
       class="junction"

@@ -1,6 +1,8 @@
 // Asking the foreman, and taking or leaving what he says.
 import test_tabs { BrowserTab, css, wait }
-import ./player { ask, cables, click_at, lay_a_vee, lay_whole_farm, map, open_game, price, text }
+import ./player {
+  ask, cables, click_at, drag, lay_a_vee, lay_whole_farm, map, open_game, price, text,
+}
 
 with test_tabs
 
@@ -112,4 +114,146 @@ test "it can be asked for and taken by keys alone" {
   // The button has gone, and the keys still work.
   tab.press("ctrl+z")
   expect text(tab, "#cost") == "$1,252"
+}
+
+const vee_offer = "Rejoin this branch to save $292"
+
+fn is_standing(tab: BrowserTab) -> Bool {
+  text(tab, ".report") == vee_offer and tab.is_visible("Do it") and tab.count(css(".laid")) == 1
+}
+
+fn has_ended(tab: BrowserTab) -> Bool {
+  tab.count(css(".report, .marks")) == 0 and not tab.is_visible("Do it")
+}
+
+test "zooming and Peek leave an offer standing, Escape ends it, and it's the same when asked again" {
+  set_time_limit(2m)
+  tab = open_game()
+  lay_a_vee(tab)
+  _ = ask(tab)
+  wait(6s)
+  for button in ["Zoom in", "Peek"] { tab.click(button) }
+  expect is_standing(tab) and tab.count(css(".tracing")) == 1
+  tab.press("escape")
+  expect has_ended(tab) and text(tab, "#cost") == "$1,252"
+
+  // The button's tooltip is up by now, and mustn't take the key.
+  _ = ask(tab)
+  wait(1s)
+  expect is_standing(tab)
+  tab.press("escape")
+  expect has_ended(tab)
+}
+
+test "so do a pinch, a pan, aiming and selecting a junction" {
+  tab = open_game()
+  lay_a_vee(tab)
+  _ = ask(tab)
+  click_at(tab, [(80, 53)])
+  tab.finger_down(css(map), 5000.0, 7000.0)
+  tab.finger_move(css(map), 4800.0, 7000.0)
+  tab.finger_down(css(map), 7000.0, 7000.0, finger: 2)
+  tab.finger_move(css(map), 9000.0, 7000.0, finger: 2)
+  tab.finger_up(finger: 2)
+  tab.finger_up()
+  expect tab.is_enabled("Zoom out")
+  drag(tab, (50, 65), (55, 65))
+  tab.press_in(css(map), "left")
+  expect is_standing(tab)
+  tab.click("Do it")
+  expect text(tab, "#cost") == "$960" and selected_place(tab) == "translate(8000 5300)"
+}
+
+type Ending = button(Text) | key(Text) | click | drag
+
+const endings: List<Ending> = [
+  :button("Leave it"), :key("escape"), :click, :drag, :key("shift+left"), :button("Remove"),
+  :button("Cut"), :button("Clear"), :button("Undo"), :button("Redo"), :button("Tighten"),
+  :button("Harvest"),
+]
+
+test "an offer, or the search for one, ends with each of these, and can't be taken after" {
+  set_time_limit(3m)
+  tab = open_game()
+  tab.set_frame_rate(4)
+  for is_answered in [true, false] {
+    for ending in endings {
+      // This leaves something to undo and to redo.
+      lay_a_vee(tab)
+      tab.click("Cut")
+      tab.click("Undo")
+      tab.click("Advise")
+      if is_answered { wait(10ms) }
+      expect text(tab, ".report")
+        == if is_answered { vee_offer } else { "The foreman is looking it over…" }
+      match ending {
+        :button(label) => tab.click(label)
+        :key(key) => tab.press_in(css(map), key)
+        :click => click_at(tab, [(97, 10)])
+        :drag => drag(tab, (64, 25), (64, 20))
+      }
+
+      wait(10ms)
+      left = cables(tab)
+      tab.press("d")
+      expect has_ended(tab) and cables(tab) == left
+      if tab.is_enabled("Clear") { tab.click("Clear") }
+    }
+  }
+}
+
+test "a change of farm ends it, and it doesn't come back" {
+  tab = open_game()
+  lay_a_vee(tab)
+  _ = ask(tab)
+  for name in ["2. El Arroyo", "1. La Semilla"] {
+    tab.click(css(".current"))
+    tab.click(css(".tile", showing: name))
+    expect has_ended(tab)
+  }
+}
+
+test "another tab's edit ends it, but not one to another farm" {
+  (tab, other, elsewhere) = (open_game(), open_game(), open_game("/?farm=2"))
+  lay_a_vee(tab)
+  _ = ask(tab)
+  click_at(elsewhere, [(20, 30)])
+  expect ask(other) == vee_offer and is_standing(tab)
+  click_at(other, [(20, 30)])
+  expect cables(tab).has("M2000 3000L1300 5311") and has_ended(tab)
+
+  // Both tabs have the same advice, and it's taken only once.
+  expect ask(tab) == ask(other)
+  other.click("Do it")
+  tab.press("d")
+  expect has_ended(tab) and cables(tab) == cables(other) and tab.is_disabled("Undo")
+}
+
+test "asking calls off a harvest, and no best is kept" {
+  set_time_limit(2m)
+  tab = open_game()
+  tab.set_frame_rate(4)
+  lay_whole_farm(tab)
+  tab.click("Harvest")
+  wait(1s)
+  expect tab.is_visible("Skip") and ask(tab).starts_with("Rejoin")
+  wait(1m)
+  expect tab.is_visible("Do it") and tab.count(css(".outcome, #best")) == 0
+}
+
+test "asking stops a tightening, and the advice is for the cable as it was left" {
+  tab = open_game()
+  lay_a_vee(tab)
+  tab.click("Tighten")
+  wait(300ms)
+  tightened = price(tab, "#cost")
+  saving = saving_of_rejoin(ask(tab))
+  wait(500ms)
+  expect tab.is_visible("Tighten") and price(tab, "#cost") == tightened and tightened < 1252
+  tab.click("Do it")
+  expect price(tab, "#cost") == tightened - saving
+  for cost in [tightened, 1252] {
+    tab.click("Undo")
+    expect price(tab, "#cost") == cost
+  }
 }

@@ -53,9 +53,18 @@ view Help(on.close) {
             "Drag a junction to move it, or drop it on another to join them. Farther out on its own branch, it can join only the next one."
           </li>
           <li>
-            "Drop a junction on another span, and the spans beyond it lead there instead. A tip only moves, and so does one that's dropped on its own branch."
+            "Drop a junction on another span, and the spans beyond it lead there instead. It only moves if it has none, or if that span is on its own branch."
           </li>
-          <li>"Tighten slides your junctions, but which branches join is up to you."</li>
+          <li>"Tighten slides your junctions, but never changes which branches join."</li>
+        </ul>
+        <h3>"Advice"</h3>
+        <ul>
+          <li>
+            "Advise asks the foreman for the one change that saves most: to cut a branch, remove a junction, or rejoin a branch somewhere else. It never strands a plant or closes a span."
+          </li>
+          <li>
+            "Cable that would go is crossed out, and new cable is hollow and blue. Choose Do it or Leave it. Any edit also ends the offer."
+          </li>
         </ul>
       </section>
       <section>

@@ -1,5 +1,5 @@
 import test_tabs { BrowserTab, css, wait }
-import ./player { lay_a_row, open_game, price, text }
+import ./player { ask, lay_a_row, lay_a_vee, open_game, price, text }
 
 with test_tabs
 
@@ -24,7 +24,7 @@ test "after three tightenings only the third's message shows, and it covers noth
   tighten(tab)
   expect price(tab, "#cost") == before and before < 772
   expect tab.count(css(".report")) == 1
-  expect text(tab, ".report").starts_with("Tightening found nothing to save.")
+  expect text(tab, ".report").starts_with("Tightening found nothing to save. Try Advise")
   for (width, height) in [(1800, 932), (390, 844)] {
     tab.resize(width, height)
     box = tab.bounding_box(css(".report"))
@@ -72,5 +72,39 @@ test "the message goes as soon as the cable changes, in this tab or another" {
     expect tab.count(css(".report")) == 1
     editor.click(button)
     expect tab.count(css(".report")) == 0
+  }
+}
+
+test "in a window of any shape, an offer comes into view and covers nothing" {
+  set_time_limit(2m)
+  lay_a_vee(open_game())
+  for (width, height) in [(320, 256), (360, 640), (390, 844), (844, 390), (1280, 540)] {
+    // A new tab starts at the top of the page.
+    tab = open_game()
+    tab.resize(width, height)
+    expect ask(tab).starts_with("Rejoin") and covers_nothing(tab)
+    expect not tab.overflows_horizontally(css("html"))
+    others = tab.bounding_boxes(css(".stage, .actions, .tools, .ledger, .targets, .current"))
+    boxes = tab.bounding_boxes(css(".report, .choices button"))
+    expect boxes.size == 3
+    for box in boxes {
+      expect box.y >= 0.0 and box.y + box.height <= F64(height)
+      expect not others.any(other => box.overlaps(other))
+    }
+
+    expect height < 390 or tab.bounding_box(css(".map")).y >= 0.0
+  }
+}
+
+test "on a phone, a finger can ask, and leave the advice or take it" {
+  tab = open_game()
+  lay_a_vee(tab)
+  tab.resize(360, 640)
+  for (choice, cost) in [("Leave it", 1252), ("Do it", 960)] {
+    tab.tap("Advise")
+    wait(100ms)
+    expect tab.bounding_box(choice).height >= 40.0
+    tab.tap(choice)
+    expect price(tab, "#cost") == cost and tab.is_visible(css(".hint"))
   }
 }

@@ -68,3 +68,13 @@ test "Shift and an arrow move a junction over a ditch" {
   press_times(tab, "shift+right", 12)
   expect tab.count(css(".trestle")) == 1 and tab.count(css(".span.closed")) == 0
 }
+
+test "the help explains advice and dropping on a span, and lists the keys for advice" {
+  tab = open_tab("/")
+  tab.click("How to play")
+  for words in ["Advise asks the foreman", "is crossed out", "Drop a junction on another span"] {
+    expect tab.has_text(css("dialog"), words)
+  }
+
+  expect tab.has_text(css(".shortcuts"), "Do what's advised")
+}

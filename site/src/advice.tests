@@ -1,7 +1,10 @@
 // Asking the foreman, and taking or leaving what he says.
 import test_tabs { BrowserTab, css, wait }
+import ./generator { generate }
+import ./samples { fan }
 import ./player {
-  ask, cables, click_at, drag, lay_a_vee, lay_whole_farm, map, open_game, price, text,
+  ask, cables, click_at, drag, lay_a_vee, lay_whole_farm, load_cableway, map, open_game, price,
+  text,
 }
 
 with test_tabs
@@ -256,4 +259,27 @@ test "asking stops a tightening, and the advice is for the cable as it was left"
     tab.click("Undo")
     expect price(tab, "#cost") == cost
   }
+}
+
+test "a hard cableway of 30 spans gets its answer within half a second of waiting" {
+  set_time_limit(2m)
+  tab = open_game("/?farm=20")
+  load_cableway(tab, 20, fan(generate(20), 30))
+  before = price(tab, "#cost")
+  tab.click("Advise")
+  wait(500ms)
+  saving = text(tab, ".report").cut('$').1?.replace(",", "").to_int() else panic("there's no offer")
+  tab.click("Do it")
+  expect price(tab, "#cost") == before - saving
+}
+
+test "on a cableway of 300 spans, the page answers while he thinks" {
+  set_time_limit(2m)
+  tab = open_game("/?farm=20")
+  load_cableway(tab, 20, fan(generate(20), 300))
+  expect ask(tab) == "The foreman is looking it over…"
+  tab.click("Zoom in")
+  expect tab.is_enabled("Zoom out") and text(tab, ".report") == "The foreman is looking it over…"
+  tab.click("Leave it")
+  expect has_ended(tab)
 }

@@ -1,20 +1,20 @@
 // The foreman's search for the one change that saves most. It passes over what plainly can't
 // qualify, or can't beat his best so far, and offer.stet checks the rest.
 import ./cableway { Cableway, shed }
-import ./change { Change, Rejoin, changed }
+import ./change { Change, Rejoin }
 import ./cost { cost, dollars }
 import ./estimate { Estimator }
 import ./farm { Farm }
-import ./geometry { Line, Point, is_gentle_turn }
+import ./geometry { Line }
 import ./offer { Offer, offer_of }
-import ./pickups { find_pickups, passes_close_enough }
-import ./track { open_spans, shortest_span }
+import ./trial { Need, Trial, needs_of }
 
 // Stops are half a meter apart at most, so new junctions are 2 m apart at most.
 const stops_between_posts = 4
 
-// How much he does at a time. Estimating one change is a unit of work.
-const work_at_a_time = 10_000
+// How much he does at a time. Looking at one rejoin is a unit of work, and the rest is reckoned
+// by the size of the cableway.
+const work_at_a_time = 20_000
 
 // The lowest rank is the best. Its last part is made of places, so that a tie doesn't depend on the
 // order in which the cable was laid.
@@ -29,9 +29,8 @@ pub type Adviser {
   pub readonly best: Offer? = none,
   to_beat: Rank,
   estimator: Estimator,
-  // The plants that are in reach. One that a change would strand goes to the front, since the next
-  // change is likely to strand it too.
-  plants: List<Point>,
+  // A need that a rejoin doesn't meet goes to the front, since the next is likely to fail it too.
+  needs: List<Need>,
   // The best of these comes last.
   waiting: List<Candidate> = [],
   // He goes through every pair of a span and a target, and this is how many he has done.
@@ -42,11 +41,6 @@ pub type Adviser {
 pub fn Adviser.new(farm: Farm, cableway: Cableway) -> Adviser {
   claim result.farm == farm and result.cableway == cableway
 
-  var plants = List<Point>()
-  for i, pickup in find_pickups(farm, cableway) {
-    if pickup is not none { plants.push(farm.plants[i]) }
-  }
-
   var changes = List<Change>()
   for junction in 1..cableway.size() { changes.extend([:cut(junction), :remove(junction)]) }
   var adviser = Adviser {
@@ -54,7 +48,7 @@ pub fn Adviser.new(farm: Farm, cableway: Cableway) -> Adviser {
     cableway,
     to_beat: Rank { price: dollars(cost(farm, cableway)), kind: 0, cents: 0, places: [] },
     estimator: Estimator(farm, cableway),
-    plants,
+    needs: needs_of(farm, cableway),
   }
 
   adviser.line_up(changes)
@@ -65,7 +59,7 @@ pub fn Adviser.is_done(self) -> Bool {
   @waiting.is_empty() and @pairs_done == (@cableway.size() - 1) * @cableway.size()
 }
 
-// This takes about a frame, however large the cableway is.
+// This takes about a frame, so the page can fit it in while the player works.
 pub fn Adviser.think(edit self) {
   claim @farm == old @farm and @cableway == old @cableway
 
@@ -80,7 +74,9 @@ fn Adviser.try_next_pair(edit self) -> Int {
   (span, target) = (1 + @pairs_done / @cableway.size(), @pairs_done % @cableway.size())
   @pairs_done += 1
   all = rejoins(@cableway, span, target)
-  @line_up(all.filter(rejoin => may_be_open(@cableway, rejoin)).map(rejoin => :rejoin(rejoin)))
+  gentle =
+    all.filter(rejoin => Trial { farm: @farm, cableway: @cableway, rejoin }.merges_gently(span))
+  @line_up(gentle.map(rejoin => :rejoin(rejoin)))
   1 + all.size + @cableway.size() / 50
 }
 
@@ -97,16 +93,6 @@ fn rejoins(cableway: Cableway, span: Size, target: Size) -> List<Rejoin> {
 
   if cableway.next(span) == shed { return alone }
   alone + alone.map(rejoin => Rejoin { ..rejoin, with_removal: true })
-}
-
-// Whether the rejoined span would be long enough, and would merge gently.
-fn may_be_open(cableway: Cableway, rejoin: Rejoin) -> Bool {
-  joint = rejoin.new_post else cableway.at(rejoin.target)
-  line = Line { from: cableway.at(rejoin.span), to: joint }
-  var onward = cableway.next(rejoin.target)
-  if rejoin.with_removal and onward == cableway.next(rejoin.span) { onward = cableway.next(onward) }
-  (rejoin.target == shed or is_gentle_turn(line, Line { from: joint, to: cableway.at(onward) }))
-    and line.length() >= shortest_span
 }
 
 fn Adviser.line_up(edit self, changes: [Change]) {
@@ -141,24 +127,16 @@ fn ends(line: Line) -> List<Int> { [line.from.x, line.from.y, line.to.x, line.to
 
 fn Adviser.weigh(edit self, candidate: Candidate) -> Int {
   if candidate.rank >= @to_beat { return 1 }
-  size = @cableway.size()
-  if not @keeps_plants(changed(@cableway, candidate.change).cableway) { return 5 * size }
+  if candidate.change is :rejoin(rejoin)
+      and Trial { farm: @farm, cableway: @cableway, rejoin }.first_unmet(@needs) is some(unmet) {
+    need = @needs.remove(unmet)
+    @needs.insert(0, need)
+    return @cableway.size() + 5 * unmet
+  }
+
   if offer_of(@farm, @cableway, candidate.change) is some(offer) {
     (@best, @to_beat) = (offer, candidate.rank)
   }
 
-  200 * size
-}
-
-fn Adviser.keeps_plants(edit self, after: Cableway) -> Bool {
-  open = open_spans(@farm, after)
-  var lines = List<Line>()
-  for span in 1..after.size() {
-    if open[span] { lines.push(after.line(span)) }
-  }
-
-  lost = @plants.find_where(plant => not lines.any(line => passes_close_enough(@farm, line, plant)))
-    else return true
-  @plants.swap(0, lost)
-  false
+  100 * @cableway.size()
 }

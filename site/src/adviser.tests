@@ -1,6 +1,6 @@
 import ./farm { point_near }
 import ./generator { FarmNumber, generate }
-import ./geometry { squared_distance }
+import ./geometry { Point, squared_distance }
 import ./model { all_changes, posts_of, saving_by }
 import ./samples { Place, Stride, ditched_farm, farm_round, laid, spot, spreading_cableway }
 
@@ -28,12 +28,19 @@ fn matches_model(farm: Farm, cableway: Cableway) -> Bool {
     == qualified.sorted().first()
 }
 
-test "his advice saves as much as the best of every change, by the plain model" (
+test "step by step, his advice saves as much as the best of every change, by the plain model" (
   spans: List<(u8, Stride)>,
   picks: List<u8>,
 ) {
-  cableway = spreading_cableway(spans[..min(spans.size, 7)])
-  expect matches_model(farm_round(cableway, picks[..min(picks.size, 12)]), cableway)
+  var cableway = spreading_cableway(spans[..min(spans.size, 7)])
+  farm = farm_round(cableway, picks[..min(picks.size, 12)])
+
+  // The later steps save little, so they try his sums and his ties hardest.
+  loop {
+    expect matches_model(farm, cableway)
+    offer = advice(farm, cableway) else break
+    cableway = offer.after.cableway
+  }
 }
 
 test "so it does on real farms, whose ditches bend" (

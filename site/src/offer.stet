@@ -4,7 +4,7 @@ import ./change { Change, Changed, changed }
 import ./cost { cost, dollars }
 import ./draft { Draft }
 import ./farm { Farm }
-import ./pickups { find_pickups, is_stranded }
+import ./pickups { is_in_reach, is_stranded }
 import ./track { fits, is_open, open_spans }
 
 // What the Advise button promises.
@@ -81,12 +81,10 @@ fn strands_none(farm: Farm, before: Cableway, after: Cableway) -> Bool {
     if is_stranded(farm, after, plant) { is_stranded(farm, before, plant) }
   }
 
-  (had, has) = (find_pickups(farm, before), find_pickups(farm, after))
-  for i in 0..farm.plants.size {
-    if had[i] is not none and has[i] is none { return false }
-  }
-
-  true
+  (was_open, is_open_now) = (open_spans(farm, before), open_spans(farm, after))
+  farm.plants.all(plant => {
+    is_in_reach(farm, after, is_open_now, plant) or not is_in_reach(farm, before, was_open, plant)
+  })
 }
 
 // The draft once the advice has been taken, if it was worked out for this farm and cableway.

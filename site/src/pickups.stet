@@ -87,6 +87,19 @@ fn nearest_pickup(farm: Farm, cableway: Cableway, open: [Bool], plant: Point) ->
   best
 }
 
+// On a large cableway this is much quicker than finding the pickup, since any span will do.
+pub fn is_in_reach(farm: Farm, cableway: Cableway, open: [Bool], plant: Point) -> Bool {
+  proved require open.size == cableway.size()
+  proved require every span, flag in open { flag == is_open(farm, cableway, span) }
+  claim result == not is_stranded(farm, cableway, plant)
+
+  for span in 1..cableway.size() {
+    if open[span] and nearest_stop(farm, cableway.line(span), plant) is not none { return true }
+  }
+
+  false
+}
+
 // Every stop is tried, since the one beside the plant may be across a ditch when another isn't.
 pub fn nearest_stop(farm: Farm, line: Line, plant: Point) -> Int? {
   claim if result is some(best) {

@@ -56,3 +56,13 @@ pub fn farm_round(cableway: Cableway, picks: [u8]) -> Farm {
   posts = picks.map(pick => cableway.at(Int(pick) % cableway.size()))
   Farm { ..ditched_farm([]), plants: posts.map(post => Point { ..post, y: post.y + 6 * meter }) }
 }
+
+// Long spans that all meet at one junction, far from the straight way home. Nearly every rejoin
+// saves money if that junction is removed too, which is the hardest case that a search has found.
+pub fn fan(farm: Farm, span_count: Int) -> Cableway {
+  var cableway = Cableway(farm.shed)
+  hub = cableway.extend(0, spot(14, 80))
+  for i in 1..span_count - 2 { _ = cableway.extend(hub, spot(120 - i % 5, i % 28)) }
+  _ = cableway.extend(cableway.extend(hub, spot(109, 88)), spot(114, 11))
+  cableway
+}

@@ -13,7 +13,7 @@ It's written in Stet, whose pages are experimental. It has been tried only in Ch
 - Click the ground to lay a span from the yellow junction. Click a junction or a span to branch from there.
 - Drag a junction to move it. Drop it on another junction, or on another branch's span, to join them.
 - **Tighten** slides the junctions to save cable, and often eases a sharp turn as it does. **Harvest** sends the bunches in.
-- **Advise** asks the foreman for the one change to your own cableway that saves most. The map shows it, and you choose "Do it" or "Leave it".
+- **Advise**, or the key A, asks the foreman for the one change to your own cableway that saves most. The map shows it, and you choose "Do it" or "Leave it".
 - Fingers and the keyboard work too, and "How to play" lists the keys. `?farm=12` in the address opens that farm.
 
 ## The rules
@@ -33,6 +33,7 @@ The brief is SPEC.md. Where it's silent, these were chosen.
 - Tighten keeps each plant that it brings into reach, even where letting go would be cheaper. Its message takes the hint's place for five seconds, or until you go on. If it finds nothing, it points to Advise.
 - For advice, the foreman tries cutting at each junction, removing each junction, and *rejoining* each span. A rejoined span keeps its upper post and all that's beyond it, and leads instead to the shed, another junction, or a new junction on another span, never on its own branch. New junctions are tried at most 2 m apart. Each rejoin is tried alone, and with removing the junction that it left.
 - A change qualifies if the price that's shown falls by $1 or more, every plant in reach stays in reach, no open span closes, and every span that it lays or alters is open. He offers the one that saves most, in whole dollars. A tie goes to a cut, then a removal, then a rejoin. Past that it goes by cents and by places on the map, and not by the order in which the cable was laid.
+- An offer takes the hint's place, which is scrolled into view if need be. On the map, cable that would go is crossed out, and new cable is a hollow blue line. A junction that would go has a cross, and a new one has a plus. The bill and the plants stay as they are.
 - "Do it", or the key D, makes just that change, as one step to undo. The selected junction stays selected if it's still there, or else the shed is.
 - An offer, the search for one, or "No single change saves money" ends with "Leave it", Escape, any edit, Undo, Redo, Tighten, Harvest, a change of farm, or another tab's edit to this farm. Zooming, panning, aiming, Peek, selecting a junction and a drag that comes to nothing leave it standing. Asking stops a tightening, as Stop does, and calls off a harvest.
 - A full harvest earns one star, or two within 10% of the foreman's price, or three within 2%. His plans are good, but can be beaten. A harvest counts only once its last bunch is in, so one that's called off earns nothing.
@@ -44,7 +45,7 @@ The brief is SPEC.md. Where it's silent, these were chosen.
 
 These hold for every farm and cableway, for calls that return. Finding the pickups is proved to end and never to panic, but the rest isn't.
 
-- **There's one way home.** No edit, and no saved cableway, can make a loop or a loose piece, and no edit moves the shed. Laying a span, splitting one, moving or removing a junction, and merging one with the next one out change just the spans that they should (cableway.stet).
+- **There's one way home.** No edit, no rejoin by hand or by advice, and no saved cableway can make a loop or a loose piece, and no edit moves the shed. Laying a span, splitting one, moving or removing a junction, and merging one with the next one out change just the spans that they should (cableway.stet).
 - **Branches merge gently.** A turn counts as gentle exactly when it's 60° or less, and from an open span there's no fault and no sharp turn all the way to the shed. A turn into or out of a span of no length is never called too sharp (geometry.stet, track.stet).
 - **No span passes over a ditch without paying.** It has at least one crossing exactly when some place on it is within 1.05 m of a ditch's middle line, with nothing rounded, and it costs the same in both directions. How many crossings it then has is only tested (geometry.stet, stretches.stet, farm.stet, cost.stet).
 - **No bunch is hung above a ditch or carried over one.** A carry is allowed exactly when it's 10 m at most and no place on it, its stop included, is within 1.05 m of a ditch's middle line (farm.stet).
@@ -53,6 +54,7 @@ These hold for every farm and cableway, for calls that return. Finding the picku
 - **Each bunch goes to its nearest reachable cable.** It's hung at the nearest stop of an open span that it can be carried to, and is stranded exactly when there's none. The stops run from end to end of a span, half a meter apart at most, and are on it to within a centimeter each way (pickups.stet, track.stet, geometry.stet).
 - **It arrives exactly once.** Its ride starts at that stop and follows the spans to the shed. The shed's record has each bunch once from its time of arrival, and never has a stranded one. A harvest is over exactly when all the rest are in (harvest.stet, trip.stet).
 - **Tightening does no harm.** No step of it raises the cost, strands a plant, gives a span a fault that it didn't have, shrinks one that's too short, takes a junction off the farm or changes which branches join. The search that slides the junctions isn't proved. Each of its proposals is checked as the page runs, by a proved check, and dropped if it fails (tightening.stet).
+- **Advice does what it says.** Taking it lowers the price that's shown by exactly the dollars named, which are at least one. It strands no plant and leaves every junction on the farm. Any span that's closed afterward lies exactly where a closed one lay before. An offer can be taken only on the farm and cableway that it was worked out for. The search isn't proved. Each change that it picks is checked as the page runs, by a proved check, and dropped if it fails (offer.stet, adviser.stet).
 - **A best price is earned.** The logbook changes one only for a harvest in which every plant's bunch has been packed, and then to the cost of that harvest's cableway. It never raises one, and work on one farm changes no other's entry. Its stars follow from that price and the foreman's, as above. A price that's been edited by hand in the browser's storage is believed (harvest.stet, logbook.stet, stars.stet).
 - **The foreman doesn't cheat.** If he has a plan, it starts at the farm's shed, stays on the farm, has no closed span and strands no plant. That too is by a check on each of his attempts, as the page runs (foreman.stet).
 
@@ -60,14 +62,16 @@ The compiler also checks that the page saves only by the four functions in saves
 
 ## What's only tested
 
-- That the page gives those rules the right things: that a harvest or a tightening is of the farm and cable that are shown, and that a price is kept under that farm's number. game.stet has three `tested claim`s for this, which are tried after each event in the page's tests.
+- That the page gives those rules the right things: that a harvest, a tightening or an offer is of the farm and cable that are shown, and that a price is kept under that farm's number. game.stet has four `tested claim`s for this, which are tried after each event in the page's tests.
 - That a span has one crossing for each separate stretch, against a plain walk along lines round the bends and ends of generated ditches. Also where its trestles go, and that a span that leads straight away from a post on the bank pays nothing.
-- That cutting a branch and dropping a junction on another change the spans that they should, against a plain list of spans, and that a drop leaves one post in that place or changes nothing. Also what a click, a drag or a key means, and that a post that's aimed at a ditch finds dry ground.
+- That cutting a branch, rejoining a span, and dropping a junction on another or on a span change the spans that they should, against a plain list of spans, and that a drop leaves one post in that place or changes nothing. Also what a click, a drag or a key means, and that a post that's aimed at a ditch finds dry ground.
 - That a pickup is within half a meter of the shortest carry to anywhere on the cable, against a plain model that has no stops, on a farm with one straight ditch.
 - That tightening saves anything, and that the foreman finds a plan, which is tried on 40 farms.
+- That the advice is the qualifying change that saves most, and that there's none only when no change qualifies, against a plain model that tries every change on cableways of up to seven spans. That model also tells apart two spans that lie in the same place, which the proof doesn't. How ties go, which junction is selected afterward, that asking changes nothing, and what ends an offer are tested by examples.
+- That advice on a hard cableway of 30 spans comes in time, and that the page answers while he thinks about 300. The tests count his turns, on a simulated clock. By hand, the hardest 30 spans that a search found took under a second, and a turn on 1,000 spans about 10 ms.
 - That a farm can be harvested in full, and that its number gives the farm that it always has. All 9,999 are tried.
 - How bunches move during the harvest, undo, saving in the browser, and that two tabs keep in step.
-- All that the page draws, what its controls do, and that Tighten's message covers nothing. The green ground round the cable is an approximation, and the color of a plant is what says whether it's in reach.
+- All that the page draws, what its controls do, and that Tighten's message and the foreman's offer cover nothing. The green ground round the cable is an approximation, and the color of a plant is what says whether it's in reach.
 
 ## The code
 
@@ -75,10 +79,10 @@ It's all in site/src, with tests and styles beside each file. The algebra behind
 
 | | Files |
 |-|-|
-| Rules | geometry, stretches, farm, cableway, track, pickups, cost, tightening, trip, harvest, draft, stars, logbook |
-| Searches and shapes | generator, slider, sketch, foreman, reach, paths |
+| Rules | geometry, stretches, farm, cableway, track, pickups, cost, tightening, change, offer, trip, harvest, draft, stars, logbook |
+| Searches and shapes | generator, slider, sketch, foreman, adviser, estimate, trial, reach, paths |
 | State and input | game, saves, lens, pointer, keys |
-| The map | board, scenery, cables, aiming, bunches |
+| The map | board, scenery, cables, marks, aiming, bunches |
 | The rest of the page | app, ledger, controls, hint, outcome, rival, picker, help |
 
-The page uses Stet's look, icons, dialog, tooltips, shortcuts, undo and gestures. From extra/zoomable it takes the zoom rules and the buttons, but not the `Zoomable` frame, whose drags, double clicks and arrow keys are all needed here for laying cable. The bill is three fixed lines, so it isn't an extra/data_table. Tighten's message isn't a toast, since those float over the page, up to three at once.
+The page uses Stet's look, icons, dialog, tooltips, shortcuts, undo and gestures. From extra/zoomable it takes the zoom rules and the buttons, but not the `Zoomable` frame, whose drags, double clicks and arrow keys are all needed here for laying cable. The bill is three fixed lines, so it isn't an extra/data_table. Tighten's message and the foreman's offer aren't toasts or dialogs, since those cover the page.

@@ -27,6 +27,7 @@ pub type Adviser {
   pub readonly farm: Farm,
   pub readonly cableway: Cableway,
   pub readonly best: Offer? = none,
+  // At first this is below every change that leaves the price as it is.
   to_beat: Rank,
   estimator: Estimator,
   // A need that a rejoin doesn't meet goes to the front, since the next is likely to fail it too.

@@ -8,11 +8,15 @@ A puzzle in a web page. Lay the cheapest branching cableway that passes close to
 
 It's written in Stet, whose pages are experimental. It has been tried only in Chromium.
 
+## An open question
+
+Should a spare junction go even if that puts $1 on the price? Each span's length is rounded down to a centimeter, so one straight span often costs ten cents more than the two that it replaces. Tighten lets those cents pass only while the price that's shown doesn't rise, and the cost is no more than when it was pressed. So now and then a junction stays on a straight run for no reason that the player can see. Remove still takes it out.
+
 ## How to play
 
 - Click the ground to lay a span from the yellow junction. Click a junction or a span to branch from there.
 - Drag a junction to move it. Drop it on another junction, or on another branch's span, to join them.
-- **Tighten** slides the junctions to save cable, and often eases a sharp turn as it does. **Harvest** sends the bunches in.
+- **Tighten** slides the junctions to save cable, and often eases a sharp turn as it does. It then takes out the spare junctions along straight runs. **Harvest** sends the bunches in.
 - **Advise**, or the key A, asks the foreman for the one change to your own cableway that saves most. The map shows it, and you choose "Do it" or "Leave it".
 - Fingers and the keyboard work too, and "How to play" lists the keys. `?farm=12` in the address opens that farm.
 
@@ -30,7 +34,11 @@ The brief is SPEC.md. Where it's silent, these were chosen.
 - Only a drag or the foreman's advice joins two branches. Otherwise, by keys, you cut the branch and lay it again.
 - A junction that's dropped on the next one out on its own branch merges with it, at that one's place, and its other branches then lead there too. Dropped on one that's farther out, it goes back. A drag from the shed or the ground that ends on a junction lays nothing.
 - A junction that's dropped on another span joins it. A new junction goes where a click would put it, the spans that led to the dropped one lead there, and its own span goes. So too for a drag that starts on a span. A nearby junction comes first, and of several spans the nearest counts. It only moves if nothing lies beyond it, or if that span is its own or farther out on its branch.
-- Tighten keeps each plant that it brings into reach, even where letting go would be cheaper. Its message takes the hint's place for five seconds, or until you go on. If it finds nothing, it points to Advise.
+- Tighten keeps each plant that it brings into reach, even where letting go would be cheaper.
+- A junction is *spare* if just one span leads to it, that span is open, and bunches turn there by less than 3°. The shed is never spare. A tightening that runs to its end takes out spare junctions as Remove does, one at a time and the straightest first, and measures the turns afresh after each. Nothing slides afterward. One that's stopped or cut short takes none out.
+- Tightening does no harm, and that comes first. So a spare junction stays if taking it out would strand a plant, give a span a fault that it didn't have, raise the price that's shown, or bring the cost to even a cent over what it was before Tighten. The next straightest is then tried, and the one that stayed is tried again after each that goes.
+- The sliding and the clearing are one step to undo. If the selected junction goes, the nearest one that's left on its way to the shed is selected, or else the shed.
+- Tighten's message gives the fall in the price that's shown, and how many junctions went. It takes the hint's place for five seconds, or until you go on. If the price didn't fall and none went, it points to Advise.
 - For advice, the foreman tries cutting at each junction, removing each junction, and *rejoining* each span. A rejoined span keeps its upper post and all that's beyond it, and leads instead to the shed, another junction, or a new junction on another span, never on its own branch. New junctions are tried at most 2 m apart. Each rejoin is tried alone, and with removing the junction that it left.
 - A change qualifies if the price that's shown falls by $1 or more, every plant in reach stays in reach, no open span closes, and every span that it lays or alters is open. He offers the one that saves most, in whole dollars. A tie goes to a cut, then a removal, then a rejoin. Past that it goes by cents and by places on the map, and not by the order in which the cable was laid.
 - An offer takes the hint's place, which is scrolled into view if need be. On the map, cable that would go is crossed out, and new cable is a hollow blue line. A junction that would go has a cross, and a new one has a plus. The bill and the plants stay as they are.

@@ -131,7 +131,18 @@ pub fn is_gentle_turn(first: Line, second: Line) -> Bool {
   along > 0 and 4 * along * along >= dot(first, first) * dot(second, second)
 }
 
-// The same turn in degrees, from 0 to 180. It's for showing and steering, and decides no rule.
+// Whether that turn is under 3 degrees, whose tangent is 0.0524077792830412…
+pub fn is_slight_turn(first: Line, second: Line) -> Bool {
+  spec aside = sideways(first, second).abs() * 1_000_000_000_000
+  claim if aside < 52_407_779_283 * onward(first, second) { result }
+  claim if result { aside < 52_407_779_284 * onward(first, second) }
+
+  // This fraction is so close above the tangent that no two lines have a turn in between.
+  cross(first, second).abs() * 561_366_488 < dot(first, second) * 29_419_971
+}
+
+// The same turn in degrees, from 0 to 180. It's for showing, steering and ranking, and sets no
+// limit.
 pub fn turn_degrees(first: Line, second: Line) -> F64 {
   F64(cross(first, second).abs()).atan2(F64(dot(first, second))).to_degrees()
 }

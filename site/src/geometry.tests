@@ -34,6 +34,21 @@ test "the exact test of a turn agrees with its angle" (first: Line, second: Line
   expect is_gentle_turn(first, second) == (turn_degrees(first, second) <= 60.0)
 }
 
+test "a turn is slight under 3 degrees, to either side" {
+  east = line(0, 0, 1000, 0)
+  expect is_slight_turn(east, east)
+  for y in [524, -524] { expect is_slight_turn(east, line(0, 0, 10_000, y)) }
+  for y in [525, -525] { expect not is_slight_turn(east, line(0, 0, 10_000, y)) }
+  expect not is_slight_turn(east, line(1000, 0, 0, 0))
+  expect not is_slight_turn(east, line(5, 5, 5, 5))
+}
+
+test "the exact test of a slight turn agrees with its angle" (x: u8, y: u8, dx: i8, dy: i8) {
+  first = line(0, 0, 400 + Int(x) * 5, Int(y) * 5)
+  second = line(0, 0, first.to.x + dx, first.to.y + dy)
+  expect is_slight_turn(first, second) == (turn_degrees(first, second) < 3.0)
+}
+
 test "stops run from end to end, with about half a meter between them at most" (span: Line) {
   expect span.stop(0) == span.from and span.stop(span.last_stop()) == span.to
   for number in 0..span.last_stop() {

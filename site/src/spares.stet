@@ -1,0 +1,48 @@
+// The junctions that only stand along a straight run of cable.
+import ./cableway { Cableway, shed }
+import ./farm { Farm }
+import ./geometry { is_slight_turn, turn_degrees }
+import ./track { is_open, open_spans }
+
+// Just one span leads to it, that span is open, and bunches turn there by less than 3°.
+pub spec fn is_spare(farm: Farm, cableway: Cableway, junction: Int) -> Bool {
+  shed < junction < cableway.size() and any span in 1..cableway.size() {
+    (every other in 1..cableway.size() { (cableway.next(other) == junction) == (other == span) })
+      and is_open(farm, cableway, span)
+      and is_slight_turn(cableway.line(span), cableway.line(junction))
+  }
+}
+
+type Feeders = no_span | one(Size) | several
+
+// The straightest comes first.
+pub fn spare_junctions(farm: Farm, cableway: Cableway) -> List<Size> {
+  claim every junction in result { is_spare(farm, cableway, junction) }
+  claim every junction in 0..cableway.size() {
+    if is_spare(farm, cableway, junction) { result.has(junction) }
+  }
+
+  open = open_spans(farm, cableway)
+  var spares = List<Size>(), turns = List.filled(cableway.size(), 0.0)
+  for junction, feeders in feeders_of(cableway) {
+    :one(span) = feeders else continue
+    if junction == shed or not open[span] { continue }
+    if is_slight_turn(cableway.line(span), cableway.line(junction)) {
+      spares.push(junction)
+      turns[junction] = turn_degrees(cableway.line(span), cableway.line(junction))
+    }
+  }
+
+  spares.sorted_by(junction => turns[junction])
+}
+
+// The spans that lead to each junction.
+fn feeders_of(cableway: Cableway) -> List<Feeders> {
+  var feeders = List.filled(cableway.size(), Feeders.no_span)
+  for span in 1..cableway.size() {
+    next = cableway.next(span)
+    feeders[next] = if feeders[next] is :no_span { :one(span) } else { :several }
+  }
+
+  feeders
+}

@@ -1,8 +1,9 @@
-// The foreman's advice in the ticket's words, on a plain list in which no post is ever renumbered.
+// The foreman's advice and Tighten's clearing in their tickets' words, on a plain list in which no
+// post is ever renumbered.
 import ./cableway { Cableway, shed }
 import ./change { Change, Rejoin }
 import ./farm { Farm }
-import ./geometry { Line, Point, is_gentle_turn }
+import ./geometry { Line, Point, is_gentle_turn, turn_degrees }
 import ./pickups { nearest_stop }
 
 // A post's name is its first number, and a new one's is `new_name`.
@@ -108,10 +109,12 @@ fn is_in_reach(farm: Farm, posts: [Post], plant: Point) -> Bool {
   })
 }
 
-fn price(farm: Farm, posts: [Post]) -> Int {
+fn cents(farm: Farm, posts: [Post]) -> Int {
   lines = posts[1..].map(post => line_of(posts, post))
-  (lines.sum(line => 10 * line.length() + 150_00 * farm.crossings(line)) + 50) / 100
+  lines.sum(line => 10 * line.length() + 150_00 * farm.crossings(line))
 }
+
+fn price(farm: Farm, posts: [Post]) -> Int { (cents(farm, posts) + 50) / 100 }
 
 // The dollars that a change saves, if it qualifies.
 pub fn saving_by(farm: Farm, before: [Post], change: Change) -> Int? {
@@ -128,4 +131,33 @@ pub fn saving_by(farm: Farm, before: [Post], change: Change) -> Int? {
   }
 
   saving
+}
+
+// The turn at a post, in degrees, if it's spare.
+fn spare_turn(farm: Farm, posts: [Post], post: Post) -> F64? {
+  [feeder] = posts.filter(other => other.leads_to == post.name) else return none
+  turn = turn_degrees(line_of(posts, feeder), line_of(posts, post))
+  if is_open(farm, posts, feeder.name) and turn < 3.0 { turn } else { none }
+}
+
+fn is_too_sharp(posts: [Post], name: Int) -> Bool {
+  post = named(posts, name)
+  onward = line_of(posts, named(posts, post.leads_to))
+  onward.length() > 0 and not is_gentle_turn(line_of(posts, post), onward)
+}
+
+fn harms(farm: Farm, before: [Post], after: [Post], budget: Int) -> Bool {
+  price(farm, after) > price(farm, before)
+    or cents(farm, after) > budget
+    or after[1..].any(post => is_too_sharp(after, post.name) and not is_too_sharp(before, post.name))
+    or farm.plants.any(at => is_in_reach(farm, before, at) and not is_in_reach(farm, after, at))
+}
+
+pub fn without_spares(farm: Farm, posts: [Post], budget: Int) -> List<Post> {
+  straightest = posts[1..]
+    .filter(post => spare_turn(farm, posts, post) is not none)
+    .filter(post => not harms(farm, posts, without(posts, post.name), budget))
+    .min_by(post => spare_turn(farm, posts, post) else 180.0)
+  post = straightest else return posts
+  without_spares(farm, without(posts, post.name), budget)
 }

@@ -4,7 +4,7 @@ import ./change { Change, Changed, changed }
 import ./cost { cost, dollars }
 import ./draft { Draft }
 import ./farm { Farm }
-import ./pickups { is_in_reach, is_stranded }
+import ./pickups { is_stranded, strands_none }
 import ./track { fits, is_open, open_spans }
 
 // What the Advise button promises.
@@ -74,17 +74,6 @@ fn closes_none(farm: Farm, before: Cableway, after: Changed) -> Bool {
   }
 
   true
-}
-
-fn strands_none(farm: Farm, before: Cableway, after: Cableway) -> Bool {
-  claim result == every plant in farm.plants {
-    if is_stranded(farm, after, plant) { is_stranded(farm, before, plant) }
-  }
-
-  (was_open, is_open_now) = (open_spans(farm, before), open_spans(farm, after))
-  farm.plants.all(plant => {
-    is_in_reach(farm, after, is_open_now, plant) or not is_in_reach(farm, before, was_open, plant)
-  })
 }
 
 // The draft once the advice has been taken, if it was worked out for this farm and cableway.

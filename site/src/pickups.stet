@@ -100,6 +100,17 @@ pub fn is_in_reach(farm: Farm, cableway: Cableway, open: [Bool], plant: Point) -
   false
 }
 
+pub fn strands_none(farm: Farm, before: Cableway, after: Cableway) -> Bool {
+  claim result == every plant in farm.plants {
+    if is_stranded(farm, after, plant) { is_stranded(farm, before, plant) }
+  }
+
+  (was_open, is_open_now) = (open_spans(farm, before), open_spans(farm, after))
+  farm.plants.all(plant => {
+    is_in_reach(farm, after, is_open_now, plant) or not is_in_reach(farm, before, was_open, plant)
+  })
+}
+
 // Every stop is tried, since the one beside the plant may be across a ditch when another isn't.
 pub fn nearest_stop(farm: Farm, line: Line, plant: Point) -> Int? {
   claim if result is some(best) {

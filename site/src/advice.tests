@@ -4,17 +4,13 @@ import ./generator { generate }
 import ./samples { fan }
 import ./player {
   ask, cables, click_at, drag, lay_a_vee, lay_whole_farm, load_cableway, map, open_game, price,
-  text,
+  selected_place, text,
 }
 
 with test_tabs
 
 fn saving_of_rejoin(words: Str) -> Int {
   words.strip_prefix("Rejoin this branch to save $")?.to_int() else panic("it isn't a rejoin")
-}
-
-fn selected_place(tab: BrowserTab) -> Text {
-  (tab.attribute(css(".junction.selected"), "transform") else "").cut(')').0 + ")"
 }
 
 test "on a bare farm there's nothing to ask about" {

@@ -12,7 +12,7 @@ import ./logbook { Best, fitted_to }
 import ./offer { Offer }
 import ./pickups { find_pickups }
 import ./saves
-import ./tightening { Tightening }
+import ./tightening { Report, Tightening }
 import ./track { fault, fits, open_spans }
 
 pub var number: FarmNumber = linked_farm() else saves.book.last_farm
@@ -24,8 +24,8 @@ var history = undo.History<Draft>.new()
 // What's pressed on the map, and the draft that letting go would leave, once it has been dragged.
 data Hold { target: Target, dragged: Draft? = none }
 
-// How many dollars the tightening that has just ended saved.
-pub var just_saved: Int? = none
+// What the tightening that has just ended did.
+pub var just_tightened: Report? = none
 
 // Only one thing happens to the cableway at a time.
 type Activity = idle | holding(Hold) | tightening(Tightening) | harvesting(Harvest)
@@ -111,7 +111,7 @@ task follow_other_tabs {
   saved = saves.book.entry(@number).cableway else return
   if saved == @draft.cableway or not fits(@farm, saved) { return }
   @activity = :idle
-  @just_saved = none
+  @just_tightened = none
   @adviser = none
   @draft = Draft { cableway: saved }
   @history.clear()
@@ -145,7 +145,7 @@ pub fn interrupt() {
 // A drag is dropped, but tightening keeps what it has saved so far. Everything that changes the
 // draft calls this first.
 pub fn end_activity() {
-  @just_saved = none
+  @just_tightened = none
   if replace(edit @activity, :idle) is :tightening(work) {
     commit(Draft { ..@draft, cableway: work.now })
   }
@@ -219,23 +219,19 @@ task tighten {
   loop {
     _ = await Window.next_frame()
     if edit @activity is :tightening(work) { work.advance() }
-    if @activity is :tightening(work) and work.is_done() {
-      saved = dollars_saved(work)
-      interrupt()
-      @just_saved = saved
+    if @activity is :tightening(work) and work.ending(@draft.selected) is some((next, report)) {
+      @activity = :idle
+      commit(next)
+      @just_tightened = report
     }
   }
 }
 
-fn dollars_saved(work: Tightening) -> Int {
-  cost.dollars(cost.cost(@farm, work.before)) - cost.dollars(cost.cost(@farm, work.now))
-}
-
-task forget_saving {
-  run while @just_saved is not none
+task forget_report {
+  run while @just_tightened is not none
 
   await sleep(5s)
-  @just_saved = none
+  @just_tightened = none
 }
 
 pub fn ask_for_advice() {

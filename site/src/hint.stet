@@ -2,6 +2,7 @@
 // advice.
 import ./change { Change }
 import ./game
+import ./tightening { Report }
 
 live left = game.farm.plants.size - game.reached
 live first_fault = game.faults.filter_map(fault => fault).first().map(fault => copy fault)
@@ -17,15 +18,27 @@ live next_step: Text = match @first_fault {
   none => "Every plant is in reach. Tighten the cable to save money, and then bring in the harvest."
 }
 
-live report: Text? = match game.just_saved {
-  some(saved) if saved > 0 => "Tightening saved ${saved.with_commas()}."
-  some(_) =>
-    "Tightening found nothing to save. Try Advise, which can join the branches another way."
+live report: Text? = match game.just_tightened {
+  some(done) => summary(done)
   none if game.offer is some(offer) =>
     "{wording(offer.change)} to save ${offer.saving.with_commas()}"
   none if game.is_seeking_advice => "The foreman is looking it over…"
   none if game.has_asked => "No single change saves money."
   none => none
+}
+
+live has_gained = game.just_tightened is some(done) and (done.saving > 0 or done.taken_out > 0)
+
+fn summary(done: Report) -> Text {
+  saved = "saved ${done.saving.with_commas()}"
+  took_out = "took out {done.taken_out.with_noun("spare junction")}"
+  match (done.saving > 0, done.taken_out > 0) {
+    (true, true) => "Tightening {saved} and {took_out}."
+    (true, false) => "Tightening {saved}."
+    (false, true) => "Tightening {took_out}."
+    (false, false) =>
+      "Tightening found nothing to save. Try Advise, which can join the branches another way."
+  }
 }
 
 table wording(change: Change) -> Str {
@@ -47,7 +60,7 @@ pub view Hint() {
     id="notice"
     class="notice"
     class.bad={@first_fault is not none and @report is none}
-    class.good={game.offer is not none or (game.just_saved is some(saved) and saved > 0)}
+    class.good={game.offer is not none or @has_gained}
     role="status"
   >
     <p class="hint" class.set-aside={@report is not none}>{@next_step}</p>

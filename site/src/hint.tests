@@ -1,13 +1,7 @@
 import test_tabs { BrowserTab, css, wait }
-import ./player { ask, lay_a_row, lay_a_vee, open_game, price, text }
+import ./player { ask, lay_a_row, lay_a_vee, open_game, price, text, tighten }
 
 with test_tabs
-
-fn tighten(tab: BrowserTab) {
-  tab.click("Tighten")
-  wait(2100ms)
-  expect tab.is_visible("Tighten")
-}
 
 fn covers_nothing(tab: BrowserTab) -> Bool {
   others =
@@ -56,7 +50,8 @@ test "the message gives way to the hint after five seconds, and no button moves"
   tighten(tab)
   buttons = tab.bounding_boxes(css(".panel button"))
   wait(4s)
-  expect text(tab, ".report") == "Tightening saved ${772 - price(tab, "#cost")}."
+  expect text(tab, ".report")
+    == "Tightening saved ${772 - price(tab, "#cost")} and took out 2 spare junctions."
   expect not tab.is_visible(css(".hint"))
   wait(1s)
   expect tab.count(css(".report")) == 0 and tab.is_visible(css(".hint"))

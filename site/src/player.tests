@@ -42,6 +42,10 @@ pub fn attributes(tab: BrowserTab, class: Str, name: Str, part: Str = "") -> Lis
 // The path of each span that's drawn, from its upper end to its lower, in centimeters.
 pub fn cables(tab: BrowserTab) -> List<Text> { attributes(tab, ".span", "d", part: ".cable") }
 
+pub fn selected_place(tab: BrowserTab) -> Text {
+  (tab.attribute(css(".junction.selected"), "transform") else "").cut(')').0 + ")"
+}
+
 pub fn price(tab: BrowserTab, selector: Str) -> Int {
   text(tab, selector).replace("$", "").replace(",", "").to_int() else panic("it isn't a price")
 }
@@ -51,6 +55,12 @@ pub fn lay_a_row(tab: BrowserTab) { click_at(tab, [(30, 55), (50, 53), (70, 52),
 
 // Two spans from the shed of the first farm, for $1,252, that would be cheaper as a fork.
 pub fn lay_a_vee(tab: BrowserTab) { click_at(tab, [(80, 53), (13, 53), (64, 25)]) }
+
+pub fn tighten(tab: BrowserTab) {
+  tab.click("Tighten")
+  wait(2100ms)
+  expect tab.is_visible("Tighten")
+}
 
 // Asks the foreman, and returns what he says.
 pub fn ask(tab: BrowserTab) -> Text {

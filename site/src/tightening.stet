@@ -1,6 +1,9 @@
-// Tightening slides the junctions to save cable. The slider proposes, and this file decides.
+// Tightening slides the junctions to save cable. The slider proposes, and this file decides. At its
+// end, it clears away the spare junctions.
 import ./cableway { Cableway, shed }
-import ./cost { cost }
+import ./clearing { Clearing }
+import ./cost { cost, dollars }
+import ./draft { Draft }
 import ./farm { Farm }
 import ./pickups { find_pickups, is_stranded }
 import ./slider { Slider }
@@ -8,7 +11,10 @@ import ./track { fault, fits, is_no_worse, merges_gently }
 
 const round_count = 120
 
-// What the Tighten button promises.
+// This many tries at taking out a junction are about as much work as a round of sliding.
+const tries_at_a_time = 40
+
+// What the Tighten button promises of the sliding.
 pub spec fn does_no_harm(farm: Farm, before: Cableway, after: Cableway) -> Bool {
   // The same branches join, and the shed stays where it is.
   after.size() == before.size()
@@ -59,15 +65,26 @@ fn is_harmless(farm: Farm, before: Cableway, after: Cableway) -> Bool {
   cost(farm, after) <= cost(farm, before)
 }
 
-// It goes a round at a time, so that the player can watch, and can stop it at any point.
+// It goes a round at a time, so that the player can watch, and can stop it at any point. `now` is
+// what stopping would leave, so it has every junction.
 pub type Tightening {
   pub readonly farm: Farm,
   pub readonly before: Cableway,
   pub readonly now: Cableway,
   slider: Slider,
   round: Int = 0,
+  clearing: Clearing? = none,
 }
   claim does_no_harm(@farm, @before, @now)
+  claim if @clearing is some(clearing) {
+    @round >= round_count
+      and clearing.farm == @farm
+      and clearing.slid == @now
+      and clearing.budget == cost(@farm, @before)
+  }
+
+// `saving` is in dollars, and `taken_out` counts junctions.
+pub data Report { saving: Int, taken_out: Int }
 
 pub fn Tightening.new(farm: Farm, cableway: Cableway) -> Tightening {
   claim result.farm == farm and result.before == cableway and result.now == cableway
@@ -75,13 +92,20 @@ pub fn Tightening.new(farm: Farm, cableway: Cableway) -> Tightening {
   Tightening { farm, before: cableway, now: cableway, slider: Slider(farm, cableway, 1) }
 }
 
-pub fn Tightening.is_done(self) -> Bool { @round >= round_count }
+pub fn Tightening.is_done(self) -> Bool { @clearing is some(clearing) and clearing.is_done() }
 
 pub fn Tightening.advance(edit self) {
   claim @farm == old @farm and @before == old @before
 
   // The player sees every round, so none may take away what an earlier one gained.
   claim does_no_harm(@farm, old @now, @now)
+
+  if @round < round_count { @slide() }
+  if @round >= round_count { @clear_spares() }
+}
+
+fn Tightening.slide(edit self) {
+  require @round < round_count
 
   shake(edit @slider, @farm, F64(@round) / F64(round_count))
   @round += 1
@@ -92,6 +116,41 @@ pub fn Tightening.advance(edit self) {
     // A slider holds only the plants that it began with, and this round may have reached more.
     @slider = Slider(@farm, @now, @round + 1)
   }
+}
+
+fn Tightening.clear_spares(edit self) {
+  require @round >= round_count
+
+  var clearing = @clearing.take() else Clearing(@farm, @now, cost(@farm, @before))
+  for _ in 0..tries_at_a_time { clearing.try_next() }
+  @clearing = clearing
+}
+
+// The draft that it leaves and what to tell the player, once it has run to its end.
+pub fn Tightening.ending(self, selected: Size) -> (Draft, Report)? {
+  claim (result is not none) == @is_done()
+  claim if result is some((draft, report)) {
+    report.saving == dollars(cost(@farm, @before)) - dollars(cost(@farm, draft.cableway))
+      and report.taken_out == @before.size() - draft.cableway.size()
+  }
+
+  // From start to end, the cost doesn't rise, no plant is stranded, and it can be loaded again.
+  claim if result is some((draft, _)) {
+    cost(@farm, draft.cableway) <= cost(@farm, @before)
+      and (if fits(@farm, @before) { fits(@farm, draft.cableway) })
+      and every plant in @farm.plants {
+        if is_stranded(@farm, draft.cableway, plant) { is_stranded(@farm, @before, plant) }
+      }
+  }
+
+  clearing = try @clearing
+  if not clearing.is_done() { return none }
+  report = Report {
+    saving: dollars(cost(@farm, @before)) - dollars(cost(@farm, clearing.now)),
+    taken_out: @before.size() - clearing.now.size(),
+  }
+
+  (Draft { cableway: clearing.now, selected: clearing.nearest_left(selected) }, report)
 }
 
 // The moves start small and few, so that the cable is seen to slide. They then grow bold, and

@@ -1,0 +1,124 @@
+// What the player sees when Tighten clears away spare junctions.
+import test_tabs { BrowserTab, css, wait }
+import ./player {
+  cables, click_at, lay_a_row, lay_whole_farm, open_game, price, selected_place, text, tighten,
+}
+
+with test_tabs
+
+// The count of spans, the price and the plants in reach.
+fn figures(tab: BrowserTab) -> (Int, Int, Int) {
+  (cables(tab).size, price(tab, "#cost"), tab.count(css(".plant.reached")))
+}
+
+// Whether the selected junction is within a meter, each way, of a place that's in centimeters.
+fn is_selected_near(tab: BrowserTab, x: Int, y: Int) -> Bool {
+  place = selected_place(tab).replace("translate(", "").replace(")", "")
+  [across, down] = place.words().list().filter_map(word => word.to_int()) else return false
+  (across - x).abs() <= 100 and (down - y).abs() <= 100
+}
+
+test "a bend that's pulled straight loses its junction, and it's all one step to undo" {
+  set_time_limit(2m)
+  tab = open_game()
+  click_at(tab, [(45, 40), (80, 53)])
+  laid = cables(tab)
+  expect figures(tab) == (2, 719, 13)
+  tighten(tab)
+  expect text(tab, ".good .report") == "Tightening saved $74 and took out 1 spare junction."
+  expect figures(tab) == (1, 645, 13) and is_selected_near(tab, 77_50, 53_00)
+
+  cleared = cables(tab)
+  tab.click("Undo")
+  expect cables(tab) == laid and price(tab, "#cost") == 719
+  expect selected_place(tab) == "translate(8000 5300)"
+  tab.click("Redo")
+  expect cables(tab) == cleared
+  tab.reload()
+  expect cables(tab) == cleared
+  tighten(tab)
+  expect text(tab, ".report").starts_with("Tightening found nothing to save.")
+}
+
+test "a junction stays if its turn grows to 3 degrees as the others go" {
+  set_time_limit(2m)
+  tab = open_game()
+  lay_a_row(tab)
+  tighten(tab)
+  expect text(tab, ".report") == "Tightening saved $127 and took out 2 spare junctions."
+  expect figures(tab) == (2, 645, 13)
+}
+
+test "a tightening that's stopped or cut short takes none out, even near its end" {
+  set_time_limit(2m)
+  tab = open_game()
+  lay_a_row(tab)
+  for (time, button) in [(500ms, "Stop"), (1700ms, "Stop"), (1700ms, "Advise")] {
+    tab.click("Tighten")
+    wait(time)
+    tab.click(button)
+    wait(500ms)
+    expect cables(tab).size == 4 and price(tab, "#cost") < 772
+    tab.click("Undo")
+  }
+}
+
+test "a selected junction that goes passes the selection toward the shed" {
+  set_time_limit(2m)
+  tab = open_game()
+  lay_a_row(tab)
+  click_at(tab, [(50, 53)])
+  tighten(tab)
+  expect tab.count(css(".dock.selected")) == 1
+  tab.click("Undo")
+  expect selected_place(tab) == "translate(5000 5300)"
+  click_at(tab, [(70, 52)])
+  tighten(tab)
+  expect is_selected_near(tab, 70_00, 53_00)
+}
+
+test "a junction goes even if nothing is saved, and Undo brings it back" {
+  set_time_limit(2m)
+  tab = open_game()
+  click_at(tab, [(80, 53)])
+  tighten(tab)
+  click_at(tab, [(45, 53)])
+  split = cables(tab)
+  expect figures(tab) == (2, 645, 13)
+  tighten(tab)
+  expect text(tab, ".good .report") == "Tightening took out 1 spare junction."
+  expect figures(tab) == (1, 645, 13)
+  tab.click("Undo")
+  expect cables(tab) == split
+}
+
+test "a span that's cleared over a ditch shows in another tab, and carries the harvest" {
+  set_time_limit(2m)
+  (tab, other) = (open_game("/?farm=2"), open_game("/?farm=2"))
+  click_at(tab, [(50, 29), (94, 29)])
+  expect price(tab, "#cost") == 960
+  tighten(tab)
+  expect text(tab, ".report") == "Tightening saved $26 and took out 1 spare junction."
+  expect figures(tab) == (1, 934, 14) and tab.count(css(".trestle")) == 1
+  expect cables(other) == cables(tab)
+  tab.click("Harvest")
+  tab.click("Skip")
+  expect text(tab, ".outcome").starts_with("14 packed,")
+}
+
+test "where no junction is spare, the message gives just the saving" {
+  set_time_limit(2m)
+  tab = open_game()
+  lay_whole_farm(tab)
+  expect price(tab, "#cost") == 2372
+  tighten(tab)
+  expect text(tab, ".report") == "Tightening saved $392." and figures(tab) == (8, 1980, 70)
+}
+
+test "a spare junction that holds a plant in reach stays" {
+  set_time_limit(2m)
+  tab = open_game()
+  click_at(tab, [(35, 45), (61, 37), (84, 45)])
+  tighten(tab)
+  expect text(tab, ".report") == "Tightening saved $40." and figures(tab) == (3, 710, 14)
+}

@@ -149,7 +149,9 @@ fn is_too_sharp(posts: [Post], name: Int) -> Bool {
 fn harms(farm: Farm, before: [Post], after: [Post], budget: Int) -> Bool {
   price(farm, after) > price(farm, before)
     or cents(farm, after) > budget
-    or after[1..].any(post => is_too_sharp(after, post.name) and not is_too_sharp(before, post.name))
+    or after[1..].any(
+      post => is_too_sharp(after, post.name) and not is_too_sharp(before, post.name)
+    )
     or farm.plants.any(at => is_in_reach(farm, before, at) and not is_in_reach(farm, after, at))
 }
 

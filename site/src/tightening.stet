@@ -12,7 +12,7 @@ import ./track { fault, fits, is_no_worse, merges_gently }
 const round_count = 120
 
 // This many tries at taking out a junction are about as much work as a round of sliding.
-const tries_at_a_time = 40
+const tries_at_a_time = 100
 
 // What the Tighten button promises of the sliding.
 pub spec fn does_no_harm(farm: Farm, before: Cableway, after: Cableway) -> Bool {

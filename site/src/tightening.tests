@@ -51,6 +51,45 @@ test "nor is its post slid into a ditch" {
   expect farm.is_dry(tightened(farm, chain(farm, [(87, 34), (60, 6)])).at(2))
 }
 
+fn ended(farm: Farm, cableway: Cableway) -> (Draft, Report) {
+  var tightening = Tightening(farm, cableway)
+  while not tightening.is_done() { tightening.advance() }
+  tightening.ending(shed) else panic("it's done")
+}
+
+test "a junction goes for ten cents of rounding, but stays if they'd show as a dollar" {
+  farm = generate(1)
+  (unseen, seen) =
+    (chain(farm, [(38, 52), (64, 46)]), chain(farm, [(28, 62), (43, 68), (66, 78), (85, 68)]))
+  (draft, report) = ended(farm, unseen)
+  expect cost(farm, tightened(farm, unseen)) == 481_00 and cost(farm, draft.cableway) == 481_10
+  expect report == Report { saving: 36, taken_out: 1 }
+
+  expect cost(farm, tightened(farm, seen)) == 412_40
+  expect ended(farm, seen).1 == Report { saving: 389, taken_out: 0 }
+}
+
+test "a long clearing is spread over many rounds, and a stop in any of them takes none out" {
+  set_time_limit(2m)
+  farm = generate(1)
+  var before = Cableway(farm.shed)
+  for slope in -1..=2 {
+    var tip: Size = shed
+    for i in 1..=20 { tip = before.extend(tip, spot(13 + 5 * i, 53 - slope * i)) }
+  }
+
+  var tightening = Tightening(farm, before), rounds = 0
+  while tightening.ending(shed) is none {
+    expect tightening.now.size() == 81
+    tightening.advance()
+    rounds += 1
+  }
+
+  (draft, report) = tightening.ending(shed) else panic("it's done")
+  expect rounds > round_count and report.taken_out > 0
+  expect draft.cableway.size() == 81 - report.taken_out
+}
+
 test "the check refuses each kind of harm" {
   farm = ditched_farm([(40, 40)])
   before = laid([(0, 20, 40), (1, 35, 40), (1, 30, 45)])

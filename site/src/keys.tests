@@ -78,3 +78,11 @@ test "the help explains advice and dropping on a span, and lists the keys for ad
 
   expect tab.has_text(css(".shortcuts"), "Do what's advised")
 }
+
+test "the help explains spare junctions" {
+  tab = open_tab("/")
+  tab.click("How to play")
+  for words in ["takes out spare junctions", "less than 3°", "One stays if"] {
+    expect tab.has_text(css("dialog"), words)
+  }
+}

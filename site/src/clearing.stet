@@ -12,11 +12,6 @@ fn without(cableway: Cableway, junction: Size) -> Cableway {
   rest
 }
 
-// The number that a junction had before `removed` was taken out.
-fn earlier(junction: Int, removed: Int) -> Int {
-  if junction < removed { junction } else { junction + 1 }
-}
-
 // Even a slight turn can be what reaches a plant, misses a ditch or eases the next turn.
 spec fn is_harmless_removal(farm: Farm, before: Cableway, junction: Size, budget: Int) -> Bool {
   after = without(before, junction)
@@ -30,13 +25,11 @@ spec fn is_harmless_removal(farm: Farm, before: Cableway, junction: Size, budget
       if is_stranded(farm, after, plant) { is_stranded(farm, before, plant) }
     })
     // No span gets a fault if it had none, and one that had another doesn't become too sharp.
-    and (every span in 1..after.size() { is_as_sound(farm, before, after, junction, span) })
-}
-
-fn is_as_sound(farm: Farm, before: Cableway, after: Cableway, removed: Int, span: Int) -> Bool {
-  origin = earlier(span, removed)
-  (fault(farm, after, span) is none or fault(farm, before, origin) is not none)
-    and (merges_gently(after, span) or not merges_gently(before, origin))
+    and (every span in 1..after.size() {
+      origin = if span >= junction { span + 1 } else { span }
+      (if fault(farm, before, origin) is none { fault(farm, after, span) is none })
+        and (if merges_gently(before, origin) { merges_gently(after, span) })
+    })
 }
 
 fn can_go(farm: Farm, before: Cableway, junction: Size, budget: Int) -> Bool {
@@ -47,7 +40,9 @@ fn can_go(farm: Farm, before: Cableway, junction: Size, budget: Int) -> Bool {
   price = cost(farm, after)
   if price > budget or dollars(price) > dollars(cost(farm, before)) { return false }
   for span in 1..after.size() {
-    if not is_as_sound(farm, before, after, junction, span) { return false }
+    origin = if span < junction { span } else { span + 1 }
+    if fault(farm, after, span) is not none and fault(farm, before, origin) is none { return false }
+    if not merges_gently(after, span) and merges_gently(before, origin) { return false }
   }
 
   strands_none(farm, before, after)

@@ -13,7 +13,8 @@ pub spec fn is_spare(farm: Farm, cableway: Cableway, junction: Int) -> Bool {
   }
 }
 
-type Feeders = no_span | one(Size) | several
+// Of several spans, just the first two are named.
+type Feeders = no_span | one(Size) | several(Size, Size)
 
 // The straightest comes first.
 pub fn spare_junctions(farm: Farm, cableway: Cableway) -> List<Size> {
@@ -25,6 +26,11 @@ pub fn spare_junctions(farm: Farm, cableway: Cableway) -> List<Size> {
   open = open_spans(farm, cableway)
   var spares = List<Size>(), turns = List.filled(cableway.size(), 0.0)
   for junction, feeders in feeders_of(cableway) {
+    invariant every found in spares { is_spare(farm, cableway, found) }
+    invariant every done in 0..junction {
+      if is_spare(farm, cableway, done) { spares.has(done) }
+    }
+
     :one(span) = feeders else continue
     if junction == shed or not open[span] { continue }
     if is_slight_turn(cableway.line(span), cableway.line(junction)) {
@@ -36,12 +42,33 @@ pub fn spare_junctions(farm: Farm, cableway: Cableway) -> List<Size> {
   spares.sorted_by(junction => turns[junction])
 }
 
+// Whether these are the spans below the number `end` that lead to a junction.
+spec fn describes(feeders: Feeders, cableway: Cableway, junction: Int, end: Int) -> Bool {
+  match feeders {
+    :no_span => every span in 1..end { cableway.next(span) != junction }
+    :one(only) => 1 <= only < end
+      and every span in 1..end { (cableway.next(span) == junction) == (span == only) }
+    :several(first, second) => 1 <= first < second < end
+      and cableway.next(first) == junction
+      and cableway.next(second) == junction
+  }
+}
+
 // The spans that lead to each junction.
 fn feeders_of(cableway: Cableway) -> List<Feeders> {
+  claim result.size == cableway.size()
+  claim every junction, found in result { describes(found, cableway, junction, cableway.size()) }
+
   var feeders = List.filled(cableway.size(), Feeders.no_span)
   for span in 1..cableway.size() {
+    invariant every junction, found in feeders { describes(found, cableway, junction, span) }
+
     next = cableway.next(span)
-    feeders[next] = if feeders[next] is :no_span { :one(span) } else { :several }
+    match feeders[next] {
+      :no_span => feeders[next] = :one(span)
+      :one(first) => feeders[next] = :several(first, span)
+      :several(_, _) => {}
+    }
   }
 
   feeders

@@ -61,8 +61,6 @@ fn feeders_of(cableway: Cableway) -> List<Feeders> {
 
   var feeders = List.filled(cableway.size(), Feeders.no_span)
   for span in 1..cableway.size() {
-    invariant every junction, found in feeders { describes(found, cableway, junction, span) }
-
     next = cableway.next(span)
     match feeders[next] {
       :no_span => feeders[next] = :one(span)

@@ -10,7 +10,7 @@ It's written in Stet, whose pages are experimental. It has been tried only in Ch
 
 ## An open question
 
-Should a spare junction go even if that puts $1 on the price? Each span's length is rounded down to a centimeter, so one straight span often costs ten cents more than the two that it replaces. Tighten lets those cents pass only while the price that's shown doesn't rise, and the cost is no more than when it was pressed. So now and then a junction stays on a straight run for no reason that the player can see. Remove still takes it out.
+Should a spare junction go even if that puts $1 on the price? Each span's length is rounded down to a centimeter, so one straight span often costs ten cents more than the two that it replaces. Tighten lets those cents pass only while the price that's shown doesn't rise, and the cost is no more than when it was pressed. So a junction sometimes stays on a straight run for no reason that the player can see, and on a run of a dozen or more, most may stay. Remove still takes them out.
 
 ## How to play
 
@@ -61,7 +61,9 @@ These hold for every farm and cableway, for calls that return. Finding the picku
 - **No open span has its post in a ditch.** A post within 1.05 m of a ditch's middle is always a fault, and one over 1.12 m from them all is never in a ditch (farm.stet).
 - **Each bunch goes to its nearest reachable cable.** It's hung at the nearest stop of an open span that it can be carried to, and is stranded exactly when there's none. The stops run from end to end of a span, half a meter apart at most, and are on it to within a centimeter each way (pickups.stet, track.stet, geometry.stet).
 - **It arrives exactly once.** Its ride starts at that stop and follows the spans to the shed. The shed's record has each bunch once from its time of arrival, and never has a stranded one. A harvest is over exactly when all the rest are in (harvest.stet, trip.stet).
-- **Tightening does no harm.** No step of it raises the cost, strands a plant, gives a span a fault that it didn't have, shrinks one that's too short, takes a junction off the farm or changes which branches join. The search that slides the junctions isn't proved. Each of its proposals is checked as the page runs, by a proved check, and dropped if it fails (tightening.stet).
+- **Tightening does no harm.** No round of the sliding raises the cost, strands a plant, gives a span a fault that it didn't have, shrinks one that's too short, takes a junction off the farm or changes which branches join. The search that slides the junctions isn't proved. Each of its proposals is checked as the page runs, by a proved check, and dropped if it fails. From its start to the end of the clearing, too, the cost doesn't rise by a cent and no plant is stranded (tightening.stet).
+- **Only spare junctions are cleared away.** Each step of the clearing takes out one junction that's spare at that moment, as Remove does, or changes nothing. No step strands a plant, gives a fault to a span that had none, makes a turn too sharp, raises the price that's shown or goes over the cost before Tighten. Any spare junction that's left at the end would have done one of those. The limit of 3° is proved to twelve places of its tangent. What a stopped tightening leaves has every junction (geometry.stet, spares.stet, clearing.stet, tightening.stet).
+- **Tighten's figures are true.** Its saving is the fall in the price that's shown, and its count is how many fewer junctions there are. Putting them into words is only tested (tightening.stet).
 - **Advice does what it says.** Taking it lowers the price that's shown by exactly the dollars named, which are at least one. It strands no plant and leaves every junction on the farm. Any span that's closed afterward lies exactly where a closed one lay before. An offer can be taken only on the farm and cableway that it was worked out for. The search isn't proved. Each change that it picks is checked as the page runs, by a proved check, and dropped if it fails (offer.stet, adviser.stet).
 - **A best price is earned.** The logbook changes one only for a harvest in which every plant's bunch has been packed, and then to the cost of that harvest's cableway. It never raises one, and work on one farm changes no other's entry. Its stars follow from that price and the foreman's, as above. A price that's been edited by hand in the browser's storage is believed (harvest.stet, logbook.stet, stars.stet).
 - **The foreman doesn't cheat.** If he has a plan, it starts at the farm's shed, stays on the farm, has no closed span and strands no plant. That too is by a check on each of his attempts, as the page runs (foreman.stet).
@@ -74,6 +76,7 @@ The compiler also checks that the page saves only by the four functions in saves
 - That a span has one crossing for each separate stretch, against a plain walk along lines round the bends and ends of generated ditches. Also where its trestles go, and that a span that leads straight away from a post on the bank pays nothing.
 - That cutting a branch, rejoining a span, and dropping a junction on another or on a span change the spans that they should, against a plain list of spans, and that a drop leaves one post in that place or changes nothing. Also what a click, a drag or a key means, and that a post that's aimed at a ditch finds dry ground.
 - That a pickup is within half a meter of the shortest carry to anywhere on the cable, against a plain model that has no stops, on a farm with one straight ditch.
+- That the straightest spare junction goes first, and which junction is selected afterward, against a plain model on cableways of up to 14 spans. That the sliding and the clearing are one step to undo is tested by examples. By hand, on 1,000 spans in straight rows, the sliding took about half a minute and the clearing about 20 seconds more, a little in each frame.
 - That tightening saves anything, and that the foreman finds a plan, which is tried on 40 farms.
 - That the advice is the qualifying change that saves most, and that there's none only when no change qualifies, against a plain model that tries every change on cableways of up to seven spans. That model also tells apart two spans that lie in the same place, which the proof doesn't. How ties go, which junction is selected afterward, that asking changes nothing, and what ends an offer are tested by examples.
 - That advice on a hard cableway of 30 spans comes in time, and that the page answers while he thinks about 300. The tests count his turns, on a simulated clock. By hand, the hardest 30 spans that a search found took under a second, and a turn on 1,000 spans about 10 ms.
@@ -87,7 +90,7 @@ It's all in site/src, with tests and styles beside each file. The algebra behind
 
 | | Files |
 |-|-|
-| Rules | geometry, stretches, farm, cableway, track, pickups, cost, tightening, change, offer, trip, harvest, draft, stars, logbook |
+| Rules | geometry, stretches, farm, cableway, track, pickups, cost, tightening, spares, clearing, change, offer, trip, harvest, draft, stars, logbook |
 | Searches and shapes | generator, slider, sketch, foreman, adviser, estimate, trial, reach, paths |
 | State and input | game, saves, lens, pointer, keys |
 | The map | board, scenery, cables, marks, aiming, bunches |

@@ -51,7 +51,13 @@ The brief is SPEC.md. Where it's silent, these were chosen.
 
 ## What's proved
 
-These hold for every farm and cableway, for calls that return. Finding the pickups is proved to end and never to panic, but the rest isn't.
+These rules hold for every farm and cableway, within three limits.
+
+- The proofs are about the rules, and not the page. It's only tested that the page gives them the right farm and cableway, and shows and saves their answers.
+- The searches behind Tighten, Advise and the foreman's plan aren't proved. A proved check judges each thing that they propose, as the page runs, and drops what fails. So they can miss a saving.
+- Only finding where the bunches are hung is proved never to crash or get stuck.
+
+The rules are these.
 
 - **There's one way home.** No edit, no rejoin by hand or by advice, and no saved cableway can make a loop or a loose piece, and no edit moves the shed. Laying a span, splitting one, moving or removing a junction, and merging one with the next one out change just the spans that they should (cableway.stet).
 - **Branches merge gently.** A turn counts as gentle exactly when it's 60° or less, and from an open span there's no fault and no sharp turn all the way to the shed. A turn into or out of a span of no length is never called too sharp (geometry.stet, track.stet).
@@ -61,12 +67,12 @@ These hold for every farm and cableway, for calls that return. Finding the picku
 - **No open span has its post in a ditch.** A post within 1.05 m of a ditch's middle is always a fault, and one over 1.12 m from them all is never in a ditch (farm.stet).
 - **Each bunch goes to its nearest reachable cable.** It's hung at the nearest stop of an open span that it can be carried to, and is stranded exactly when there's none. The stops run from end to end of a span, half a meter apart at most, and are on it to within a centimeter each way (pickups.stet, track.stet, geometry.stet).
 - **It arrives exactly once.** Its ride starts at that stop and follows the spans to the shed. The shed's record has each bunch once from its time of arrival, and never has a stranded one. A harvest is over exactly when all the rest are in (harvest.stet, trip.stet).
-- **Tightening does no harm.** No round of the sliding raises the cost, strands a plant, gives a span a fault that it didn't have, shrinks one that's too short, takes a junction off the farm or changes which branches join. The search that slides the junctions isn't proved. Each of its proposals is checked as the page runs, by a proved check, and dropped if it fails. From its start to the end of the clearing, too, the cost doesn't rise by a cent and no plant is stranded (tightening.stet).
-- **Only spare junctions are cleared away.** Each step of the clearing takes out one junction that's spare at that moment, as Remove does, or changes nothing. No step strands a plant, gives a fault to a span that had none, makes a turn too sharp, raises the price that's shown or goes over the cost before Tighten. Any spare junction that's left at the end would have done one of those. The limit of 3° is proved to twelve places of its tangent. What a stopped tightening leaves has every junction (geometry.stet, spares.stet, clearing.stet, tightening.stet).
-- **Tighten's figures are true.** Its saving is the fall in the price that's shown, and its count is how many fewer junctions there are. Putting them into words is only tested (tightening.stet).
-- **Advice does what it says.** Taking it lowers the price that's shown by exactly the dollars named, which are at least one. It strands no plant and leaves every junction on the farm. Any span that's closed afterward lies exactly where a closed one lay before. An offer can be taken only on the farm and cableway that it was worked out for. The search isn't proved. Each change that it picks is checked as the page runs, by a proved check, and dropped if it fails (offer.stet, adviser.stet).
+- **Tightening does no harm.** From its start to its end, the cost doesn't rise by a cent and no plant is stranded. That holds for each round of the sliding too. The sliding keeps every junction, within the farm's edges, and never changes which branches join. Nor does it give a span a fault that it didn't have, or shrink one that's too short (tightening.stet).
+- **Only spare junctions are cleared away.** Each step of the clearing takes out one junction that's spare at that moment, as Remove does, or changes nothing. No step strands a plant, gives a fault to a span that had none, makes a turn too sharp, raises the price that's shown or goes over the cost before Tighten. Any spare junction that's left at the end would have done one of those. It's only tested that Tighten ends with just what these steps made, and that Stop leaves every junction (geometry.stet, spares.stet, clearing.stet).
+- **Tighten's figures are true.** Its saving is the fall in the price that's shown, and its count is how many fewer junctions there are (tightening.stet).
+- **Advice saves what it says.** Taking it lowers the price that's shown by exactly the dollars named, which are at least one. It strands no plant, and puts no junction past the farm's edge. Any span that's closed afterward lies exactly where a closed one lay before. An offer can be taken only on the farm and cableway that it was worked out for. It's only tested that it makes just the change that's named and marked on the map (offer.stet, adviser.stet).
 - **A best price is earned.** The logbook changes one only for a harvest in which every plant's bunch has been packed, and then to the cost of that harvest's cableway. It never raises one, and work on one farm changes no other's entry. Its stars follow from that price and the foreman's, as above. A price that's been edited by hand in the browser's storage is believed (harvest.stet, logbook.stet, stars.stet).
-- **The foreman doesn't cheat.** If he has a plan, it starts at the farm's shed, stays on the farm, has no closed span and strands no plant. That too is by a check on each of his attempts, as the page runs (foreman.stet).
+- **The foreman doesn't cheat.** If he has a plan, it starts at the farm's shed, stays within the farm's edges, has no closed span and strands no plant. His price sets the stars, and it's only tested that it's the cost of that plan (foreman.stet).
 
 The compiler also checks that the page saves only by the four functions in saves.stet (app.stet).
 

@@ -50,6 +50,18 @@ pub fn price(tab: BrowserTab, selector: Str) -> Int {
   text(tab, selector).replace("$", "").replace(",", "").to_int() else panic("it isn't a price")
 }
 
+// The count of spans, the price and the plants in reach.
+pub fn figures(tab: BrowserTab) -> (Int, Int, Int) {
+  (cables(tab).size, price(tab, "#cost"), tab.count(css(".plant.reached")))
+}
+
+// Whether the selected junction is within a meter, each way, of a place that's in centimeters.
+pub fn is_selected_near(tab: BrowserTab, x: Int, y: Int) -> Bool {
+  place = selected_place(tab).replace("translate(", "").replace(")", "")
+  [across, down] = place.words().list().filter_map(word => word.to_int()) else return false
+  (across - x).abs() <= 100 and (down - y).abs() <= 100
+}
+
 // Four spans in a row on the first farm, for $772.
 pub fn lay_a_row(tab: BrowserTab) { click_at(tab, [(30, 55), (50, 53), (70, 52), (90, 52)]) }
 

@@ -1,22 +1,11 @@
 // What the player sees when Tighten clears away spare junctions.
-import test_tabs { BrowserTab, css, wait }
+import test_tabs { css, wait }
 import ./player {
-  cables, click_at, lay_a_row, lay_whole_farm, open_game, price, selected_place, text, tighten,
+  cables, click_at, figures, is_selected_near, lay_a_row, lay_whole_farm, open_game, price,
+  selected_place, text, tighten,
 }
 
 with test_tabs
-
-// The count of spans, the price and the plants in reach.
-fn figures(tab: BrowserTab) -> (Int, Int, Int) {
-  (cables(tab).size, price(tab, "#cost"), tab.count(css(".plant.reached")))
-}
-
-// Whether the selected junction is within a meter, each way, of a place that's in centimeters.
-fn is_selected_near(tab: BrowserTab, x: Int, y: Int) -> Bool {
-  place = selected_place(tab).replace("translate(", "").replace(")", "")
-  [across, down] = place.words().list().filter_map(word => word.to_int()) else return false
-  (across - x).abs() <= 100 and (down - y).abs() <= 100
-}
 
 test "a bend that's pulled straight loses its junction, and it's all one step to undo" {
   set_time_limit(2m)

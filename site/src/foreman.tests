@@ -1,3 +1,4 @@
+import ./cost { dollars }
 import ./generator { generate }
 import ./samples { ditched_farm, laid }
 
@@ -29,5 +30,14 @@ test "he has a plan for a farm within his first few attempts" {
     }
 
     expect foreman.plan is not none
+  }
+}
+
+// He shares the player's way of laying cable, and Tighten's slider. The stars go by these prices.
+test "his prices stay as they have been" {
+  set_time_limit(2m)
+  for (number, price) in [(1, 1729), (2, 1959), (5, 2052), (8, 2417)] {
+    farm = generate(number)
+    expect plan_for(farm) is some(plan) and dollars(cost(farm, plan)) == price
   }
 }

@@ -3,6 +3,7 @@ import math { pi }
 import ./cableway { Cableway, shed }
 import ./farm { Farm, bank_distance, point_near, shifted }
 import ./geometry { Point, distance, meter }
+import ./room { is_harmless_split }
 
 const nudge_step = meter / 2
 
@@ -82,6 +83,10 @@ pub fn dry_spot(farm: Farm, point: Point) -> Point {
 }
 
 pub fn Draft.click(edit self, farm: Farm, target: Target) {
+  claim if target is :span(span, _) {
+    self == old self or is_harmless_split(farm, old @cableway, @cableway, span)
+  }
+
   match target {
     :junction(junction) => @selected = junction
     :ground(point) => @selected = @cableway.extend(@selected, dry_spot(farm, point))

@@ -1,5 +1,5 @@
-// The foreman's advice and Tighten's clearing in their tickets' words, on a plain list in which no
-// post is ever renumbered.
+// The foreman's advice, Tighten's clearing and a click on a span in their tickets' words, on a plain
+// list in which no post is ever renumbered.
 import ./cableway { Cableway, shed }
 import ./change { Change, Rejoin }
 import ./farm { Farm }
@@ -50,6 +50,10 @@ fn without(posts: [Post], name: Int) -> List<Post> {
     .map(post => if post.leads_to == name { Post { ..post, leads_to } } else { post })
 }
 
+pub fn with_new_post(posts: [Post], span: Int, at: Point) -> List<Post> {
+  led(posts, span, new_name) + [Post { name: new_name, at, leads_to: named(posts, span).leads_to }]
+}
+
 pub fn after_change(posts: [Post], change: Change) -> List<Post> {
   match change {
     :cut(name) => posts.filter(post => not way_from(posts, post.name).has(name))
@@ -57,8 +61,7 @@ pub fn after_change(posts: [Post], change: Change) -> List<Post> {
     :rejoin(rejoin) => {
       rejoined = match rejoin.new_post {
         none => led(posts, rejoin.span, rejoin.target)
-        some(at) => led(led(posts, rejoin.target, new_name), rejoin.span, new_name)
-          + [Post { name: new_name, at, leads_to: named(posts, rejoin.target).leads_to }]
+        some(at) => led(with_new_post(posts, rejoin.target, at), rejoin.span, new_name)
       }
 
       left = named(posts, rejoin.span).leads_to
@@ -114,6 +117,10 @@ fn cents(farm: Farm, posts: [Post]) -> Int {
   lines.sum(line => 10 * line.length() + 150_00 * farm.crossings(line))
 }
 
+fn crossings(farm: Farm, posts: [Post]) -> Int {
+  posts[1..].sum(post => farm.crossings(line_of(posts, post)))
+}
+
 fn price(farm: Farm, posts: [Post]) -> Int { (cents(farm, posts) + 50) / 100 }
 
 // The dollars that a change saves, if it qualifies.
@@ -162,4 +169,14 @@ pub fn without_spares(farm: Farm, posts: [Post], budget: Int) -> List<Post> {
     .min_by(post => spare_turn(farm, posts, post) else 180.0)
   post = straightest else return posts
   without_spares(farm, without(posts, post.name), budget)
+}
+
+// Whether a new post on a span would close open cable, strand a plant or add a crossing.
+pub fn new_post_harms(farm: Farm, before: [Post], span: Int, at: Point) -> Bool {
+  after = with_new_post(before, span, at)
+  before[1..].any(post => is_open(farm, before, post.name) and not is_open(farm, after, post.name))
+    or crossings(farm, after) > crossings(farm, before)
+    or farm.plants.any(
+      plant => not is_in_reach(farm, after, plant) and is_in_reach(farm, before, plant)
+    )
 }

@@ -31,9 +31,11 @@ The brief is SPEC.md. Where it's silent, these were chosen.
 - A span has a *fault* if a bunch would turn by over 60° on leaving it, if it's under 4 m long, or if its post is in a ditch. Spans may enter the shed from any side. A span of no length is under 4 m, and there's no turn into it.
 - A post has to be over 1.1 m from the middle of a ditch. That's measured to points half a meter apart at most, so between them it may be up to 5 cm nearer. A post that's aimed at a ditch goes on the bank.
 - You may lay a span that has a fault. It's paid for, but it and all that's beyond it are *closed*: they're drawn in red, and no bunch can reach them.
+- A click on a span, by mouse, finger or key, never closes open cable, strands a plant or adds a crossing. The junction goes at the stop beside the click, or on the bank if that's in a ditch. If it would do harm there, it goes at a harmless place within 1 m of there, as near the span's line as is found. Drags, and clicks on the ground, may make faults.
+- If no such place is found, the cableway, the selection and Undo stay as they are, and "There's no room for a junction just there" shows as Tighten's message does. That's rare, except near a span's end or a ditch.
 - Only a drag or the foreman's advice joins two branches. Otherwise, by keys, you cut the branch and lay it again.
 - A junction that's dropped on the next one out on its own branch merges with it, at that one's place, and its other branches then lead there too. Dropped on one that's farther out, it goes back. A drag from the shed or the ground that ends on a junction lays nothing.
-- A junction that's dropped on another span joins it. A new junction goes where a click would put it, the spans that led to the dropped one lead there, and its own span goes. So too for a drag that starts on a span. A nearby junction comes first, and of several spans the nearest counts. It only moves if nothing lies beyond it, or if that span is its own or farther out on its branch.
+- A junction that's dropped on another span joins it. A new junction goes where a click would have put it before the drag, or at the stop or bank beside the drop if that click would be refused. The spans that led to the dropped one lead there, and its own span goes. So too for a drag that starts on a span. A nearby junction comes first, and of several spans the nearest counts. It only moves if nothing lies beyond it, or if that span is its own or farther out on its branch.
 - Tighten keeps each plant that it brings into reach, even where letting go would be cheaper.
 - A junction is *spare* if just one span leads to it, that span is open, and bunches turn there by less than 3°. The shed is never spare. A tightening that runs to its end takes out spare junctions as Remove does, one at a time and the straightest first, and measures the turns afresh after each. Nothing slides afterward. One that's stopped or cut short takes none out.
 - Tightening does no harm, and that comes first. So a spare junction stays if taking it out would strand a plant, give a span a fault that it didn't have, raise the price that's shown, or bring the cost to even a cent over what it was before Tighten. The next straightest is then tried, and the one that stayed is tried again after each that goes.
@@ -43,7 +45,7 @@ The brief is SPEC.md. Where it's silent, these were chosen.
 - A change qualifies if the price that's shown falls by $1 or more, every plant in reach stays in reach, no open span closes, and every span that it lays or alters is open. He offers the one that saves most, in whole dollars. A tie goes to a cut, then a removal, then a rejoin. Past that it goes by cents and by places on the map, and not by the order in which the cable was laid.
 - An offer takes the hint's place, which is scrolled into view if need be. On the map, cable that would go is crossed out, and new cable is a hollow blue line. A junction that would go has a cross, and a new one has a plus. The bill and the plants stay as they are.
 - "Do it", or the key D, makes just that change, as one step to undo. The selected junction stays selected if it's still there, or else the shed is.
-- An offer, the search for one, or "No single change saves money" ends with "Leave it", Escape, any edit, Undo, Redo, Tighten, Harvest, a change of farm, or another tab's edit to this farm. Zooming, panning, aiming, Peek, selecting a junction and a drag that comes to nothing leave it standing. Asking stops a tightening, as Stop does, and calls off a harvest.
+- An offer, the search for one, or "No single change saves money" ends with "Leave it", Escape, any edit, a click that finds no room, Undo, Redo, Tighten, Harvest, a change of farm, or another tab's edit to this farm. Zooming, panning, aiming, Peek, selecting a junction and a drag that comes to nothing leave it standing. Asking stops a tightening, as Stop does, and calls off a harvest.
 - A full harvest earns one star, or two within 10% of the foreman's price, or three within 2%. His plans are good, but can be beaten. A harvest counts only once its last bunch is in, so one that's called off earns nothing.
 - The browser keeps each farm's cableway and its cheapest full harvest. Two tabs on one farm show the same cableway, and an edit in one calls off whatever the other is doing. Undo starts afresh after that, and doesn't outlast a reload or a change of farm.
 - A saved cableway opens as it was laid, and is judged by these rules. A best keeps its price and its cableway, even if that would now cost more. Its stars go by the foreman's price as it was when that farm was last open.
@@ -54,7 +56,7 @@ The brief is SPEC.md. Where it's silent, these were chosen.
 These rules hold for every farm and cableway, within three limits.
 
 - The proofs are about the rules, and not the page. It's only tested that the page gives them the right farm and cableway, and shows and saves their answers.
-- The searches behind Tighten, Advise and the foreman's plan aren't proved. A proved check judges each thing that they propose, as the page runs, and drops what fails. So they can miss a saving.
+- The searches behind Tighten, Advise, the foreman's plan and a click on a span aren't proved. A proved check judges each thing that they propose, as the page runs, and drops what fails. So they can miss a saving, or a place for a junction.
 - Only finding where the bunches are hung is proved never to crash or get stuck.
 
 The rules are these.
@@ -67,6 +69,7 @@ The rules are these.
 - **No open span has its post in a ditch.** A post within 1.05 m of a ditch's middle is always a fault, and one over 1.12 m from them all is never in a ditch (farm.stet).
 - **Each bunch goes to its nearest reachable cable.** It's hung at the nearest stop of an open span that it can be carried to, and is stranded exactly when there's none. The stops run from end to end of a span, half a meter apart at most, and are on it to within a centimeter each way (pickups.stet, track.stet, geometry.stet).
 - **It arrives exactly once.** Its ride starts at that stop and follows the spans to the shed. The shed's record has each bunch once from its time of arrival, and never has a stranded one. A harvest is over exactly when all the rest are in (harvest.stet, trip.stet).
+- **A click on a span does no harm.** It closes no open cable, strands no plant and adds no crossing, and one that's refused changes nothing. Its junction goes within 1 m of its usual place, and the search always takes that very place if it's harmless. Finding that usual place from the click is only tested (room.stet, draft.stet).
 - **Tightening does no harm.** From its start to its end, the cost doesn't rise by a cent and no plant is stranded. That holds for each round of the sliding too. The sliding keeps every junction, within the farm's edges, and never changes which branches join. Nor does it give a span a fault that it didn't have, or shrink one that's too short (tightening.stet).
 - **Only spare junctions are cleared away.** Each step of the clearing takes out one junction that's spare at that moment, as Remove does, or changes nothing. No step strands a plant, gives a fault to a span that had none, makes a turn too sharp, raises the price that's shown or goes over the cost before Tighten. Any spare junction that's left at the end would have done one of those. It's only tested that Tighten ends with just what these steps made, and that Stop leaves every junction (geometry.stet, spares.stet, clearing.stet).
 - **Tighten's figures are true.** Its saving is the fall in the price that's shown, and its count is how many fewer junctions there are (tightening.stet).
@@ -81,6 +84,7 @@ The compiler also checks that the page saves only by the four functions in saves
 - That the page gives those rules the right things: that a harvest, a tightening or an offer is of the farm and cable that are shown, and that a price is kept under that farm's number. game.stet has four `tested claim`s for this, which are tried after each event in the page's tests.
 - That a span has one crossing for each separate stretch, against a plain walk along lines round the bends and ends of generated ditches. Also where its trestles go, and that a span that leads straight away from a post on the bank pays nothing.
 - That cutting a branch, rejoining a span, and dropping a junction on another or on a span change the spans that they should, against a plain list of spans, and that a drop leaves one post in that place or changes nothing. Also what a click, a drag or a key means, and that a post that's aimed at a ditch finds dry ground.
+- That a click on a span is seldom refused. On eight tightened farms, none is that's over 5 m from the span's ends and 3 m from a ditch. Also where a drop on a span joins.
 - That a pickup is within half a meter of the shortest carry to anywhere on the cable, against a plain model that has no stops, on a farm with one straight ditch.
 - That the straightest spare junction goes first, and which junction is selected afterward, against a plain model on cableways of up to 14 spans. That the sliding and the clearing are one step to undo is tested by examples. By hand, on 1,000 spans in straight rows, the sliding took about half a minute and the clearing about 20 seconds more, a little in each frame.
 - That tightening saves anything, and that the foreman finds a plan, which is tried on 40 farms.
@@ -96,7 +100,7 @@ It's all in site/src, with tests and styles beside each file. The algebra behind
 
 | | Files |
 |-|-|
-| Rules | geometry, stretches, farm, cableway, track, pickups, cost, tightening, spares, clearing, change, offer, trip, harvest, draft, stars, logbook |
+| Rules | geometry, stretches, farm, cableway, track, pickups, cost, tightening, spares, clearing, change, offer, trip, harvest, room, draft, stars, logbook |
 | Searches and shapes | generator, slider, sketch, foreman, adviser, estimate, trial, reach, paths |
 | State and input | game, saves, lens, pointer, keys |
 | The map | board, scenery, cables, marks, aiming, bunches |

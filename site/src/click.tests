@@ -1,8 +1,8 @@
 // What the player sees after a click on a span.
-import test_tabs { css }
+import test_tabs { css, wait }
 import ./player {
-  cables, click_at, figures, is_selected_near, lay_whole_farm, open_game, selected_place, text,
-  tighten,
+  ask, cables, click_at, drag, figures, is_selected_near, lay_whole_farm, map, open_game,
+  selected_place, text, tighten,
 }
 
 with test_tabs
@@ -54,4 +54,48 @@ test "where there's no room, the page says so, and nothing changes" {
   expect selected_place(tab) == "translate(8000 5300)"
   tab.click("Undo")
   expect cables(tab) == laid[..2]
+}
+
+test "a finger and the keys are refused too, and each time the message shows for five seconds" {
+  set_time_limit(2m)
+  tab = open_game()
+  tab.set_frame_rate(4)
+  click_at(tab, [(40, 53), (46, 53)])
+  laid = cables(tab)
+  tab.finger_down(css(map), 4300.0, 5300.0)
+  tab.finger_up()
+  expect text(tab, ".report") == no_room and not tab.is_visible(css(".hint"))
+  tab.press_in(css(map), "left")
+  expect tab.count(css(".report")) == 0
+  for _ in 0..2 {
+    tab.press("enter")
+    wait(4s)
+    expect text(tab, ".report") == no_room
+  }
+
+  wait(1100ms)
+  expect tab.is_visible(css(".hint")) and cables(tab) == laid
+}
+
+test "a refused click ends an offer for good, and leaves Redo" {
+  set_time_limit(2m)
+  tab = open_game()
+  tab.set_frame_rate(4)
+  click_at(tab, [(40, 53), (46, 53), (80, 53), (13, 53), (64, 25), (97, 10)])
+  tab.click("Undo")
+  laid = cables(tab)
+  expect ask(tab).starts_with("Rejoin")
+  click_at(tab, [(43, 53)])
+  expect text(tab, ".report") == no_room and not tab.is_visible("Do it")
+  wait(6s)
+  tab.press("d")
+  expect tab.count(css(".report")) == 0 and cables(tab) == laid and tab.is_enabled("Redo")
+}
+
+test "a span can be dragged from where a click is refused, though that makes faults" {
+  tab = open_game()
+  click_at(tab, [(40, 53), (46, 53)])
+  drag(tab, (43, 53), (43, 51))
+  expect cables(tab) == ["M4000 5300L1300 5311", "M4300 5100L4000 5300", "M4600 5300L4300 5100"]
+  expect tab.count(css(".span.closed")) == 2 and tab.count(css(".report")) == 0
 }

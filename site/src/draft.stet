@@ -2,8 +2,8 @@
 import math { pi }
 import ./cableway { Cableway, shed }
 import ./farm { Farm, bank_distance, point_near, shifted }
-import ./geometry { Point, distance, meter }
-import ./room { is_harmless_split }
+import ./geometry { Point, distance, meter, squared_distance }
+import ./room { find_room, is_harmless_split }
 
 const nudge_step = meter / 2
 
@@ -82,19 +82,39 @@ pub fn dry_spot(farm: Farm, point: Point) -> Point {
   point
 }
 
-pub fn Draft.click(edit self, farm: Farm, target: Target) {
-  claim if target is :span(span, _) {
-    self == old self or is_harmless_split(farm, old @cableway, @cableway, span)
+// Returns false if it's on a span that has no room for a junction there.
+pub fn Draft.click(edit self, farm: Farm, target: Target) -> ignorable Bool {
+  claim if not result { target is :span(_, _) and self == old self }
+  claim if result and target is :span(span, point) {
+    is_harmless_split(farm, old @cableway, @cableway, span)
+      and squared_distance(@cableway.at(@selected), dry_spot(farm, point)) <= 100 * 100
   }
 
+  if target is :span(span, point) {
+    @split(span, @room_at(farm, span, point) else return false)
+  } else {
+    @build_at(farm, target)
+  }
+
+  true
+}
+
+fn Draft.room_at(self, farm: Farm, span: Size, point: Point) -> Point? {
+  find_room(farm, @cableway, span, dry_spot(farm, point))
+}
+
+// Selects the junction at a target, and first puts one there if need be, whatever harm that does.
+pub fn Draft.build_at(edit self, farm: Farm, target: Target) {
   match target {
     :junction(junction) => @selected = junction
     :ground(point) => @selected = @cableway.extend(@selected, dry_spot(farm, point))
-    :span(span, point) => {
-      @cableway.split(span, dry_spot(farm, point))
-      @selected = span
-    }
+    :span(span, point) => @split(span, dry_spot(farm, point))
   }
+}
+
+fn Draft.split(edit self, span: Size, at: Point) {
+  @cableway.split(span, at)
+  @selected = span
 }
 
 // The draft that a drag from `held` to `point` would leave. From the shed or the ground, it lays a
@@ -102,7 +122,7 @@ pub fn Draft.click(edit self, farm: Farm, target: Target) {
 // span that it's dropped on, if there's one. If that's a junction that it can't join, it goes back.
 pub fn Draft.dragged(self, farm: Farm, held: Target, point: Point, slack: Int) -> Draft {
   var draft = copy self
-  if held is not :ground(_) { draft.click(farm, held) }
+  if held is not :ground(_) { draft.build_at(farm, held) }
   if held is :ground(_) or draft.selected == shed {
     if draft.posts_near(farm, point, slack).is_empty() { draft.click(farm, :ground(point)) }
     return draft
@@ -114,10 +134,17 @@ pub fn Draft.dragged(self, farm: Farm, held: Target, point: Point, slack: Int) -
     return draft
   }
 
-  // A new junction takes its span's number, and moves the later ones up.
   var moving = draft.selected
-  if landing is :span(span, _) and span < moving { moving += 1 }
-  draft.click(farm, landing)
+  if landing is :span(span, beside) {
+    // A new junction takes its span's number, and moves the later ones up. This one goes where a
+    // click would have put it before the drag, which may have begun by making another.
+    origin = if held is :span(_, _) and span > moving { span - 1 } else { span }
+    draft.split(span, @room_at(farm, origin, beside) else dry_spot(farm, beside))
+    if span < moving { moving += 1 }
+  } else {
+    draft.click(farm, landing)
+  }
+
   other = draft.selected
   joint = draft.cableway.at(other)
   if draft.cableway.can_join(moving, other) {

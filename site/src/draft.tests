@@ -275,7 +275,10 @@ test "dropping any junction on any span matches a plain list of spans" (
     drop = line.stop(line.last_stop() * along / 255)
     :span(span, _) = draft.target_at(farm, drop, 200) else continue
     var clicked = copy draft
-    clicked.click(farm, draft.target_at(farm, drop, 200))
+    if not clicked.click(farm, draft.target_at(farm, drop, 200)) {
+      clicked.cableway.split(span, dry_spot(farm, drop))
+      clicked.selected = span
+    }
 
     only_moves =
       before.all(other => other.to != own.from) or draft.cableway.way_home(span).has(moving)

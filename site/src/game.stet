@@ -24,8 +24,10 @@ var history = undo.History<Draft>.new()
 // What's pressed on the map, and the draft that letting go would leave, once it has been dragged.
 data Hold { target: Target, dragged: Draft? = none }
 
-// What the tightening that has just ended did.
-pub var just_tightened: Report? = none
+// What has just happened, which is shown in the hint's place for a while.
+pub type News = tightened(Report) | no_room
+
+pub var news: News? = none
 
 // Only one thing happens to the cableway at a time.
 type Activity = idle | holding(Hold) | tightening(Tightening) | harvesting(Harvest)
@@ -111,7 +113,7 @@ task follow_other_tabs {
   saved = saves.book.entry(@number).cableway else return
   if saved == @draft.cableway or not fits(@farm, saved) { return }
   @activity = :idle
-  @just_tightened = none
+  @news = none
   @adviser = none
   @draft = Draft { cableway: saved }
   @history.clear()
@@ -145,7 +147,7 @@ pub fn interrupt() {
 // A drag is dropped, but tightening keeps what it has saved so far. Everything that changes the
 // draft calls this first.
 pub fn end_activity() {
-  @just_tightened = none
+  @news = none
   if replace(edit @activity, :idle) is :tightening(work) {
     commit(Draft { ..@draft, cableway: work.now })
   }
@@ -197,7 +199,10 @@ pub fn release() {
   :holding(hold) = copy @activity else return
   change(draft => match hold.dragged {
     some(dragged) => draft = dragged
-    none => draft.click(@farm, hold.target)
+    none => if not draft.click(@farm, hold.target) {
+      @adviser = none
+      announce(:no_room)
+    }
   })
 }
 
@@ -222,16 +227,17 @@ task tighten {
     if @activity is :tightening(work) and work.ending(@draft.selected) is some((next, report)) {
       @activity = :idle
       commit(next)
-      @just_tightened = report
+      announce(:tightened(report))
     }
   }
 }
 
-task forget_report {
-  run while @just_tightened is not none
+action announce(latest: News) {
+  restart if running
 
+  @news = latest
   await sleep(5s)
-  @just_tightened = none
+  @news = none
 }
 
 pub fn ask_for_advice() {

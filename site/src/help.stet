@@ -48,7 +48,9 @@ view Help(on.close) {
           <li>
             "Click the ground to lay a span from the yellow junction. Its pale fan shows the gentle turns."
           </li>
-          <li>"Click a junction or a span to branch from there."</li>
+          <li>
+            "Click a junction or a span to branch from there. A click on a span never closes cable, strands a plant or adds a crossing. Its junction moves by up to 1 m to avoid that, or else you're told that there's no room."
+          </li>
           <li>
             "Drag a junction to move it, or drop it on another to join them. Farther out on its own branch, it can join only the next one."
           </li>

@@ -1,5 +1,4 @@
-// One or two sentences on what to do next, on what Tighten has just done, or on the foreman's
-// advice.
+// One or two sentences on what to do next, on what has just happened, or on the foreman's advice.
 import ./change { Change }
 import ./game
 import ./tightening { Report }
@@ -18,8 +17,10 @@ live next_step: Text = match @first_fault {
   none => "Every plant is in reach. Tighten the cable to save money, and then bring in the harvest."
 }
 
-live report: Text? = match game.just_tightened {
-  some(done) => summary(done)
+live report: Text? = match game.news {
+  some(:tightened(done)) => summary(done)
+  some(:no_room) =>
+    "There's no room for a junction just there. Try farther along, or drag the span."
   none if game.offer is some(offer) =>
     "{wording(offer.change)} to save ${offer.saving.with_commas()}"
   none if game.is_seeking_advice => "The foreman is looking it over…"
@@ -27,7 +28,7 @@ live report: Text? = match game.just_tightened {
   none => none
 }
 
-live has_gained = game.just_tightened is some(done) and (done.saving > 0 or done.taken_out > 0)
+live has_gained = game.news is some(:tightened(done)) and (done.saving > 0 or done.taken_out > 0)
 
 fn summary(done: Report) -> Text {
   saved = "saved ${done.saving.with_commas()}"

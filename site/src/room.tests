@@ -1,7 +1,11 @@
-import ./draft { Draft, dry_spot }
+import random
+import ./cost { cost }
+import ./draft { Draft, Target, dry_spot }
+import ./generator { generate }
 import ./geometry { squared_distance }
 import ./model { new_post_harms, posts_of }
-import ./samples { Stride, farm_round, spreading_cableway }
+import ./samples { Stride, ditched_farm, farm_round, laid, spot, spreading_cableway }
+import ./sketch
 import ./tightening { Tightening }
 
 // Tightening leaves no centimeter to spare at a plant, a turn or a ditch.
@@ -28,10 +32,10 @@ test "a click anywhere on any span does no harm, and moves from its place only t
     line = before.cableway.line(span)
     for stop in 0..=line.last_stop() by 7 {
       var after = copy before
-      after.click(farm, :span(span, line.stop(stop)))
+      has_room = after.click(farm, :span(span, line.stop(stop)))
       usual = dry_spot(farm, line.stop(stop))
-      if after == before {
-        expect new_post_harms(farm, posts, span, usual)
+      if not has_room {
+        expect after == before and new_post_harms(farm, posts, span, usual)
         continue
       }
 
@@ -41,6 +45,54 @@ test "a click anywhere on any span does no harm, and moves from its place only t
       expect place == usual or new_post_harms(farm, posts, span, usual)
       after.remove_selected()
       expect after.cableway == before.cableway
+    }
+  }
+}
+
+test "on a whole farm that's been tightened, there's room wherever no end or ditch is near" {
+  set_time_limit(2m)
+  var moved = 0
+  for number in 1..=8 {
+    farm = generate(number)
+    var rng = random.new(number)
+    cableway = tightened(farm, sketch.complete(farm, Cableway(farm.shed), 59.0, edit rng))
+    for span in 1..cableway.size() {
+      line = cableway.line(span)
+      for stop in 0..=line.last_stop() by 3 {
+        wanted = line.stop(stop)
+        if [line.from, line.to].any(end => squared_distance(end, wanted) < 500 * 500) { continue }
+        if farm.ditches.any(ditch => ditch.is_within(300, wanted)) { continue }
+        place = find_room(farm, cableway, span, wanted) else panic("there's no room")
+        expect cost(farm, with_junction(cableway, span, place)) <= cost(farm, cableway) + 10
+        if place != wanted { moved += 1 }
+      }
+    }
+  }
+
+  expect moved >= 10
+}
+
+test "near a span's end, the junction moves along it by up to a meter" {
+  (farm, cableway) = (ditched_farm([]), laid([(0, 20, 40)]))
+  expect find_room(farm, cableway, 1, spot(3, 40)) == spot(4, 40)
+  expect find_room(farm, cableway, 1, Point { x: 2_99, y: 40_00 }) is none
+  expect find_room(farm, cableway, 1, Point { x: 16_50, y: 40_00 }) == spot(16, 40)
+}
+
+test "a closed span takes a junction even near its end" {
+  cableway = laid([(0, 20, 40), (1, 20, 60)])
+  expect find_room(ditched_farm([]), cableway, 2, spot(20, 42)) == spot(20, 42)
+}
+
+test "a drop joins where a click would put a junction, or at the stop beside it if there's no room" {
+  // The span that's dropped on comes after the one that's dragged, so a drag renumbers it.
+  draft = Draft { cableway: laid([(0, 20, 60), (1, 40, 60), (0, 20, 40)]) }
+  for held in [Target.junction(1), :span(2, spot(30, 60))] {
+    for (aimed, joined) in [(10, 10_00), (17, 16_00), (18, 17_94)] {
+      joint = Point { x: joined, y: 40_00 }
+      after = draft.dragged(ditched_farm([]), held, spot(aimed, 40), 100)
+      expect after.cableway.at(after.selected) == joint
+      expect after.cableway.lines().has(Line { from: spot(40, 60), to: joint })
     }
   }
 }

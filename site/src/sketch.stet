@@ -26,8 +26,8 @@ pub fn complete(farm: Farm, cableway: Cableway, widest_turn: F64, edit rng: Rng)
   // Each span reaches at least one more plant, so this many are enough.
   for _ in 0..stranded.size {
     idea = best_idea(farm, draft.cableway, stranded, widest_turn, edit rng) else break
-    draft.click(farm, idea.anchor.target)
-    draft.click(farm, :ground(idea.end))
+    draft.build_at(farm, idea.anchor.target)
+    draft.build_at(farm, :ground(idea.end))
     line = draft.cableway.line(draft.selected)
     stranded.retain(plant => not passes_close_enough(farm, line, plant))
   }

@@ -111,3 +111,23 @@ test "a spare junction that holds a plant in reach stays" {
   tighten(tab)
   expect text(tab, ".report") == "Tightening saved $40." and figures(tab) == (3, 710, 14)
 }
+
+test "a straight run loses all its junctions, though rounding puts some of the saving back" {
+  set_time_limit(2m)
+  tab = open_game()
+  click_at(tab, List.filled_by(14, i => (19 + 6 * i, 50 - 3 * i)))
+  expect cables(tab).size == 14 and price(tab, "#cost") == 939
+  tighten(tab)
+  expect text(tab, ".report") == "Tightening saved $12 and took out 13 spare junctions."
+  expect figures(tab) == (1, 927, 23)
+}
+
+test "along a run that's nearly straight, only the junctions that hold a plant stay" {
+  set_time_limit(2m)
+  tab = open_game()
+  click_at(tab, [(31, 58), (49, 62), (68, 67), (86, 71), (104, 76)])
+  expect price(tab, "#cost") == 938
+  tighten(tab)
+  expect text(tab, ".report") == "Tightening saved $34 and took out 2 spare junctions."
+  expect figures(tab) == (3, 904, 19)
+}

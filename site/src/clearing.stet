@@ -1,6 +1,6 @@
 // The end of a tightening, which takes out the spare junctions that can go without harm.
 import ./cableway { Cableway, shed }
-import ./cost { cost, dollars }
+import ./cost { bill, cost, dollars }
 import ./farm { Farm }
 import ./pickups { is_stranded, strands_none }
 import ./spares { is_spare, spare_junctions }
@@ -17,9 +17,10 @@ spec fn is_harmless_removal(farm: Farm, before: Cableway, junction: Size, budget
   after = without(before, junction)
 
   // Lengths are rounded down, so one span may cost ten cents more than the two that it replaces.
-  // That's let pass only if it doesn't show, and the sliding has paid for it.
-  dollars(cost(farm, after)) <= dollars(cost(farm, before))
-    and cost(farm, after) <= budget
+  // That's let pass if the sliding has paid for it.
+  cost(farm, after) <= budget
+    // No crossing is added, even if the sliding has paid for one.
+    and bill(farm, after).crossings <= bill(farm, before).crossings
     // No plant becomes stranded.
     and (every plant in farm.plants {
       if is_stranded(farm, after, plant) { is_stranded(farm, before, plant) }
@@ -60,7 +61,8 @@ pub type Clearing {
   // How many of `spares` have been tried, and have to stay.
   tried: Size = 0,
 }
-  claim cost(@farm, @now) <= @budget and dollars(cost(@farm, @now)) <= dollars(cost(@farm, @slid))
+  claim cost(@farm, @now) <= @budget
+  claim bill(@farm, @now).crossings <= bill(@farm, @slid).crossings
   claim if fits(@farm, @slid) { fits(@farm, @now) }
   claim every plant in @farm.plants {
     if is_stranded(@farm, @now, plant) { is_stranded(@farm, @slid, plant) }

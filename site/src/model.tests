@@ -154,7 +154,7 @@ fn is_too_sharp(posts: [Post], name: Int) -> Bool {
 }
 
 fn harms(farm: Farm, before: [Post], after: [Post], budget: Int) -> Bool {
-  price(farm, after) > price(farm, before)
+  crossings(farm, after) > crossings(farm, before)
     or cents(farm, after) > budget
     or after[1..].any(
       post => is_too_sharp(after, post.name) and not is_too_sharp(before, post.name)

@@ -2,7 +2,7 @@
 // end, it clears away the spare junctions.
 import ./cableway { Cableway, shed }
 import ./clearing { Clearing }
-import ./cost { cost, dollars }
+import ./cost { bill, cost, dollars }
 import ./draft { Draft }
 import ./farm { Farm }
 import ./pickups { find_pickups, is_stranded }
@@ -141,6 +141,11 @@ pub fn Tightening.ending(self, selected: Size) -> (Draft, Report)? {
       and every plant in @farm.plants {
         if is_stranded(@farm, draft.cableway, plant) { is_stranded(@farm, @before, plant) }
       }
+  }
+
+  // The clearing adds no crossing to those that the sliding left.
+  claim if result is some((draft, _)) {
+    bill(@farm, draft.cableway).crossings <= bill(@farm, @now).crossings
   }
 
   clearing = try @clearing

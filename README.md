@@ -8,10 +8,6 @@ A puzzle in a web page. Lay the cheapest branching cableway that passes close to
 
 It's written in Stet, whose pages are experimental. It has been tried only in Chromium.
 
-## An open question
-
-Should a spare junction go even if that puts $1 on the price? Each span's length is rounded down to a centimeter, so one straight span often costs ten cents more than the two that it replaces. Tighten lets those cents pass only while the price that's shown doesn't rise, and the cost is no more than when it was pressed. So a junction sometimes stays on a straight run for no reason that the player can see, and on a run of a dozen or more, most may stay. Remove still takes them out.
-
 ## How to play
 
 - Click the ground to lay a span from the yellow junction. Click a junction or a span to branch from there.
@@ -38,7 +34,8 @@ The brief is SPEC.md. Where it's silent, these were chosen.
 - A junction that's dropped on another span joins it. A new junction goes where a click would have put it before the drag, or at the stop or bank beside the drop if that click would be refused. The spans that led to the dropped one lead there, and its own span goes. So too for a drag that starts on a span. A nearby junction comes first, and of several spans the nearest counts. It only moves if nothing lies beyond it, or if that span is its own or farther out on its branch.
 - Tighten keeps each plant that it brings into reach, even where letting go would be cheaper.
 - A junction is *spare* if just one span leads to it, that span is open, and bunches turn there by less than 3°. The shed is never spare. A tightening that runs to its end takes out spare junctions as Remove does, one at a time and the straightest first, and measures the turns afresh after each. Nothing slides afterward. One that's stopped or cut short takes none out.
-- Tightening does no harm, and that comes first. So a spare junction stays if taking it out would strand a plant, give a span a fault that it didn't have, raise the price that's shown, or bring the cost to even a cent over what it was before Tighten. The next straightest is then tried, and the one that stayed is tried again after each that goes.
+- Tightening does no harm, and that comes first. So a spare junction stays if taking it out would strand a plant, give a span a fault that it didn't have, add a crossing, or bring the cost to even a cent over what it was before Tighten. The next straightest is then tried, and the one that stayed is tried again after each that goes. Any other goes, even if that puts dollars back on the price that the sliding reached.
+- That last condition is a limit on the clearing. Each span's length is rounded down to a centimeter, so one straight span often costs ten cents more than the two that it replaces. If the sliding saved nothing, such a junction stays, though the run is straight. Remove still takes it out.
 - The sliding and the clearing are one step to undo. If the selected junction goes, the nearest one that's left on its way to the shed is selected, or else the shed.
 - Tighten's message gives the fall in the price that's shown, and how many junctions went. It takes the hint's place for five seconds, or until you go on. If the price didn't fall and none went, it points to Advise.
 - For advice, the foreman tries cutting at each junction, removing each junction, and *rejoining* each span. A rejoined span keeps its upper post and all that's beyond it, and leads instead to the shed, another junction, or a new junction on another span, never on its own branch. New junctions are tried at most 2 m apart. Each rejoin is tried alone, and with removing the junction that it left.
@@ -71,7 +68,7 @@ The rules are these.
 - **It arrives exactly once.** Its ride starts at that stop and follows the spans to the shed. The shed's record has each bunch once from its time of arrival, and never has a stranded one. A harvest is over exactly when all the rest are in (harvest.stet, trip.stet).
 - **A click on a span does no harm.** It closes no open cable, strands no plant and adds no crossing, and one that's refused changes nothing. Its junction goes within 1 m of its usual place, and the search always takes that very place if it's harmless. Finding that usual place from the click is only tested (room.stet, draft.stet).
 - **Tightening does no harm.** From its start to its end, the cost doesn't rise by a cent and no plant is stranded. That holds for each round of the sliding too. The sliding keeps every junction, within the farm's edges, and never changes which branches join. Nor does it give a span a fault that it didn't have, or shrink one that's too short (tightening.stet).
-- **Only spare junctions are cleared away.** Each step of the clearing takes out one junction that's spare at that moment, as Remove does, or changes nothing. No step strands a plant, gives a fault to a span that had none, makes a turn too sharp, raises the price that's shown or goes over the cost before Tighten. Any spare junction that's left at the end would have done one of those. It's only tested that Tighten ends with just what these steps made, and that Stop leaves every junction (geometry.stet, spares.stet, clearing.stet).
+- **Only spare junctions are cleared away.** Each step of the clearing takes out one junction that's spare at that moment, as Remove does, or changes nothing. No step strands a plant, gives a fault to a span that had none, makes a turn too sharp, adds a crossing or goes over the cost before Tighten. Any spare junction that's left at the end would have done one of those. It's only tested that Tighten ends with just what these steps made, and that Stop leaves every junction (geometry.stet, spares.stet, clearing.stet).
 - **Tighten's figures are true.** Its saving is the fall in the price that's shown, and its count is how many fewer junctions there are (tightening.stet).
 - **Advice saves what it says.** Taking it lowers the price that's shown by exactly the dollars named, which are at least one. It strands no plant, and puts no junction past the farm's edge. Any span that's closed afterward lies exactly where a closed one lay before. An offer can be taken only on the farm and cableway that it was worked out for. It's only tested that it makes just the change that's named and marked on the map (offer.stet, adviser.stet).
 - **A best price is earned.** The logbook changes one only for a harvest in which every plant's bunch has been packed, and then to the cost of that harvest's cableway. It never raises one, and work on one farm changes no other's entry. Its stars follow from that price and the foreman's, as above. A price that's been edited by hand in the browser's storage is believed (harvest.stet, logbook.stet, stars.stet).

@@ -1,6 +1,6 @@
 // The end of a tightening, which takes out the spare junctions that can go without harm.
 import ./cableway { Cableway, shed }
-import ./cost { bill, cost, dollars }
+import ./cost { bill, cost }
 import ./farm { Farm }
 import ./pickups { is_stranded, strands_none }
 import ./spares { is_spare, spare_junctions }
@@ -38,8 +38,8 @@ fn can_go(farm: Farm, before: Cableway, junction: Size, budget: Int) -> Bool {
   claim result == is_harmless_removal(farm, before, junction, budget)
 
   after = without(before, junction)
-  price = cost(farm, after)
-  if price > budget or dollars(price) > dollars(cost(farm, before)) { return false }
+  charges = bill(farm, after)
+  if charges.total() > budget or charges.crossings > bill(farm, before).crossings { return false }
   for span in 1..after.size() {
     origin = if span < junction { span } else { span + 1 }
     if fault(farm, after, span) is not none and fault(farm, before, origin) is none { return false }

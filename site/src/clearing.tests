@@ -54,12 +54,14 @@ fn diagonal(second: Int) -> Cableway {
   cableway
 }
 
-test "ten cents of rounding are let pass only if they don't show, and the sliding saved them" {
+test "ten cents of rounding are let pass if the sliding saved them, even where they show" {
   farm = ditched_farm([])
   expect cost(farm, diagonal(400)) == 113_00
   expect cost(farm, finished(farm, diagonal(400), saved: 10).now) == 113_10
   expect is_left_alone(farm, diagonal(400), saved: 0)
-  expect cost(farm, diagonal(403)) == 113_40 and is_left_alone(farm, diagonal(403))
+  expect cost(farm, diagonal(403)) == 113_40
+  expect cost(farm, finished(farm, diagonal(403), saved: 10).now) == 113_50
+  expect is_left_alone(farm, diagonal(403), saved: 9)
 }
 
 // A span carries on from a junction, nearly straight unless it `veers` by about 59°. A plant by its

@@ -59,7 +59,7 @@ view Help(on.close) {
           </li>
           <li>"Tighten slides your junctions, but never changes which branches join."</li>
           <li>
-            "If it runs to its end, Tighten also takes out spare junctions, where just one open span leads in and turns by less than 3°. One stays if losing it would strand a plant, make a turn too sharp or raise the cost. One Undo takes it all back."
+            "If it runs to its end, Tighten also takes out spare junctions, where just one open span leads in and turns by less than 3°. One stays if losing it would strand a plant, make a turn too sharp, add a crossing or bring the cost over what it was before Tighten. One Undo takes it all back."
           </li>
         </ul>
         <h3>"Advice"</h3>

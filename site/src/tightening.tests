@@ -1,5 +1,5 @@
 import ./generator { generate }
-import ./geometry { distance }
+import ./geometry { Point, distance }
 import ./samples { Place, ditched_farm, laid, scattered_cableway, scattered_farm, spot }
 
 fn tightened(farm: Farm, cableway: Cableway) -> Cableway {
@@ -57,7 +57,7 @@ fn ended(farm: Farm, cableway: Cableway) -> (Draft, Report) {
   tightening.ending(shed) else panic("it's done")
 }
 
-test "a junction goes for ten cents of rounding, but stays if they'd show as a dollar" {
+test "a junction goes for ten cents of rounding, even if they show as a dollar" {
   farm = generate(1)
   (unseen, seen) =
     (chain(farm, [(38, 52), (64, 46)]), chain(farm, [(28, 62), (43, 68), (66, 78), (85, 68)]))
@@ -66,28 +66,30 @@ test "a junction goes for ten cents of rounding, but stays if they'd show as a d
   expect report == Report { saving: 36, taken_out: 1 }
 
   expect cost(farm, tightened(farm, seen)) == 412_40
-  expect ended(farm, seen).1 == Report { saving: 389, taken_out: 0 }
+  expect ended(farm, seen).1 == Report { saving: 388, taken_out: 3 }
 }
 
 test "a long clearing is spread over many rounds, and a stop in any of them takes none out" {
   set_time_limit(2m)
   farm = generate(1)
   var before = Cableway(farm.shed)
-  for slope in -1..=2 {
+  for slope in -3..=3 {
     var tip: Size = shed
-    for i in 1..=20 { tip = before.extend(tip, spot(13 + 5 * i, 53 - slope * i)) }
+    for i in 1..=20 {
+      tip = before.extend(tip, Point { x: 13_00 + 5_00 * i, y: 53_00 - 50 * slope * i })
+    }
   }
 
   var tightening = Tightening(farm, before), rounds = 0
   while tightening.ending(shed) is none {
-    expect tightening.now.size() == 81
+    expect tightening.now.size() == 141
     tightening.advance()
     rounds += 1
   }
 
   (draft, report) = tightening.ending(shed) else panic("it's done")
   expect rounds > round_count and report.taken_out > 0
-  expect draft.cableway.size() == 81 - report.taken_out
+  expect draft.cableway.size() == 141 - report.taken_out
 }
 
 test "the check refuses each kind of harm" {

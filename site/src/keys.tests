@@ -1,5 +1,5 @@
 import test_tabs { BrowserTab, css, open_tab }
-import ./player { aim, cables, click_at, map, open_game, text }
+import ./player { aim, cables, click_at, figures, map, open_game, text }
 
 with test_tabs
 
@@ -45,6 +45,20 @@ test "Escape or Undo in the middle of a drag drops it" {
     tab.pointer_up()
     expect cables(tab) == laid[..spans]
   }
+}
+
+test "during a drag, Backspace, X and Shift with an arrow do nothing, and the drag goes on" {
+  tab = open_game()
+  click_at(tab, [(40, 53), (70, 45), (100, 50)])
+  aim(tab, 40, 53)
+  tab.pointer_down()
+  aim(tab, 40, 60)
+  for key in ["backspace", "x", "shift+up"] { tab.press(key) }
+  tab.pointer_up()
+  expect figures(tab) == (3, 918, 11) and cables(tab)[2] == "M10000 5000L7000 4500"
+  tab.press("backspace")
+  expect figures(tab) == (2, 880, 10)
+  expect cables(tab) == ["M7000 4500L1300 5311", "M10000 5000L7000 4500"]
 }
 
 test "while the help is open, the shortcuts leave the cable alone" {

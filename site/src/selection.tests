@@ -1,0 +1,85 @@
+// Remove, Cut and Shift with an arrow act on the yellow junction or on none, whatever is going on.
+import test_tabs { BrowserTab, css, wait }
+import ./player { aim, attributes, cables, click_at, map, open_game, selected_place }
+
+with test_tabs
+
+type Command = key(Text) | button(Text)
+
+const commands: List<Command> = [
+  :key("backspace"), :key("delete"), :key("x"), :key("shift+up"), :button("Remove"), :button("Cut"),
+]
+
+// The mouse may be busy, so a button is pressed by the keyboard.
+fn give(tab: BrowserTab, command: Command) {
+  match command {
+    :key(key) => tab.press_in(css(map), key)
+    :button(label) => tab.press_in(label, "enter")
+  }
+}
+
+fn posts(tab: BrowserTab) -> List<Text> {
+  attributes(tab, ".junction", "transform").map(transform => transform.cut(')').0 + ")")
+}
+
+// The tip is selected.
+fn with_a_branch() -> BrowserTab {
+  tab = open_game()
+  tab.set_frame_rate(4)
+  click_at(tab, [(40, 53), (70, 45), (100, 50)])
+  tab
+}
+
+test "whatever is being dragged, they do nothing, and the drag goes on until Escape" {
+  set_time_limit(3m)
+  tab = with_a_branch()
+  laid = cables(tab)
+
+  // These are another junction, the selected one, a span, the shed and the ground.
+  for (x, y) in [(40, 53), (100, 50), (55, 49), (13, 53), (110, 20)] {
+    aim(tab, x, y)
+    tab.pointer_down()
+    aim(tab, 60, 70)
+    dragged = cables(tab)
+    for command in commands {
+      give(tab, command)
+      expect cables(tab) == dragged and selected_place(tab) == "translate(6000 7000)"
+    }
+
+    aim(tab, 65, 75)
+    expect selected_place(tab) == "translate(6500 7500)"
+    tab.press_in(css(map), "escape")
+    tab.pointer_up()
+    expect cables(tab) == laid
+  }
+}
+
+type Doing = nothing | pressing | tightening | advising | harvesting
+
+test "at any other time, they act on the yellow junction alone" {
+  set_time_limit(3m)
+  tab = with_a_branch()
+  laid = cables(tab)
+  for doing in Doing.all {
+    for command in [Command.key("backspace"), :key("x"), :key("shift+up")] {
+      match doing {
+        :nothing => {}
+        :pressing => {
+          aim(tab, 40, 53)
+          tab.pointer_down()
+        }
+        :tightening => tab.press("t")
+        :advising => tab.press("a")
+        :harvesting => tab.press("h")
+      }
+
+      wait(300ms)
+      (before, yellow) = (posts(tab), selected_place(tab))
+      give(tab, command)
+      after = posts(tab)
+      expect before.filter(post => not after.has(post)) == [yellow]
+      if doing == :pressing { tab.pointer_up() }
+      while cables(tab) != laid { tab.press("ctrl+z") }
+    }
+  }
+}

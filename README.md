@@ -32,6 +32,7 @@ The brief is SPEC.md. Where it's silent, these were chosen.
 - Only a drag or the foreman's advice joins two branches. Otherwise, by keys, you cut the branch and lay it again.
 - A junction that's dropped on the next one out on its own branch merges with it, at that one's place, and its other branches then lead there too. Dropped on one that's farther out, it goes back. A drag from the shed or the ground that ends on a junction lays nothing.
 - A junction that's dropped on another span joins it. A new junction goes where a click would have put it before the drag, or at the stop or bank beside the drop if that click would be refused. The spans that led to the dropped one lead there, and its own span goes. So too for a drag that starts on a span. A nearby junction comes first, and of several spans the nearest counts. It only moves if nothing lies beyond it, or if that span is its own or farther out on its branch.
+- Remove, Cut and Shift with an arrow act only on the yellow junction. While something is being dragged they do nothing, and the drag goes on. Escape calls it off. A press that hasn't yet moved isn't a drag, and nor is panning.
 - Tighten keeps each plant that it brings into reach, even where letting go would be cheaper.
 - A junction is *spare* if just one span leads to it, that span is open, and bunches turn there by less than 3°. The shed is never spare. A tightening that runs to its end takes out spare junctions as Remove does, one at a time and the straightest first, and measures the turns afresh after each. Nothing slides afterward. One that's stopped or cut short takes none out.
 - Tightening does no harm, and that comes first. So a spare junction stays if taking it out would strand a plant, give a span a fault that it didn't have, add a crossing, or bring the cost to even a cent over what it was before Tighten. The next straightest is then tried, and the one that stayed is tried again after each that goes. Any other goes, even if that puts dollars back on the price that the sliding reached.

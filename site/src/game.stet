@@ -160,9 +160,15 @@ fn change(make_change: fn(edit Draft)) {
   commit(next)
 }
 
-pub fn nudge_selected(way: (Int, Int)) { change(draft => draft.nudge_selected(@farm, way)) }
-pub fn remove_junction() { change(draft => draft.remove_selected()) }
-pub fn cut_branch() { change(draft => draft.cut_selected()) }
+// During a drag the yellow junction is the dragged one, which isn't yet the draft's selection.
+fn change_selected(make_change: fn(edit Draft)) {
+  if @activity is :holding(hold) and hold.dragged is not none { return }
+  change(make_change)
+}
+
+pub fn nudge_selected(way: (Int, Int)) { change_selected(draft => draft.nudge_selected(@farm, way)) }
+pub fn remove_junction() { change_selected(draft => draft.remove_selected()) }
+pub fn cut_branch() { change_selected(draft => draft.cut_selected()) }
 
 pub fn clear() {
   change(draft => draft = Draft { cableway: Cableway(@farm.shed) })

@@ -75,7 +75,7 @@ view Help(on.close) {
       <section>
         <h3>"Keys"</h3>
         <p>
-          "On the map, the arrows aim and Enter clicks. With Shift, the arrows move the junction."
+          "On the map, the arrows aim and Enter clicks. With Shift, the arrows move the junction. During a drag, Remove, Cut and Shift with an arrow do nothing."
         </p>
         <shortcuts.Sheet commands={keys.commands}/>
       </section>

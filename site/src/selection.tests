@@ -54,6 +54,16 @@ test "whatever is being dragged, they do nothing, and the drag goes on until Esc
   }
 }
 
+test "nor do the buttons act while a finger drags" {
+  tab = with_a_branch()
+  tab.finger_down(css(map), 4000.0, 5300.0)
+  tab.finger_move(css(map), 4000.0, 5800.0)
+  for label in ["Remove", "Cut"] { tab.click(label) }
+  tab.finger_move(css(map), 4000.0, 6000.0)
+  tab.finger_up()
+  expect cables(tab) == ["M4000 6000L1300 5311", "M7000 4500L4000 6000", "M10000 5000L7000 4500"]
+}
+
 type Doing = nothing | pressing | tightening | advising | harvesting
 
 test "at any other time, they act on the yellow junction alone" {

@@ -55,10 +55,16 @@ pub fn figures(tab: BrowserTab) -> (Int, Int, Int) {
   (cables(tab).size, price(tab, "#cost"), tab.count(css(".plant.reached")))
 }
 
+// In centimeters.
+pub fn selected_at(tab: BrowserTab) -> (Int, Int) {
+  place = selected_place(tab).replace("translate(", "").replace(")", "")
+  [x, y] = place.words().list().filter_map(word => word.to_int()) else panic("none is selected")
+  (x, y)
+}
+
 // Whether the selected junction is within a meter, each way, of a place that's in centimeters.
 pub fn is_selected_near(tab: BrowserTab, x: Int, y: Int) -> Bool {
-  place = selected_place(tab).replace("translate(", "").replace(")", "")
-  [across, down] = place.words().list().filter_map(word => word.to_int()) else return false
+  (across, down) = selected_at(tab)
   (across - x).abs() <= 100 and (down - y).abs() <= 100
 }
 

@@ -1,8 +1,11 @@
-// What the player sees when Tighten clears away spare junctions.
+// What the player sees when Tighten runs to its end.
 import test_tabs { css, wait }
+import ./cableway { Cableway }
+import ./generator { generate }
+import ./geometry { Point }
 import ./player {
-  cables, click_at, figures, is_selected_near, lay_a_row, lay_whole_farm, open_game, price,
-  selected_place, text, tighten,
+  cables, click_at, figures, is_selected_near, lay_a_row, lay_whole_farm, load_cableway, open_game,
+  price, selected_at, selected_place, text, tighten,
 }
 
 with test_tabs
@@ -130,4 +133,21 @@ test "along a run that's nearly straight, only the junctions that hold a plant s
   tighten(tab)
   expect text(tab, ".report") == "Tightening saved $34 and took out 2 spare junctions."
   expect figures(tab) == (3, 904, 19)
+}
+
+test "a branch that's too sharp doesn't keep another from being pulled in" {
+  set_time_limit(2m)
+  var sharp = Cableway(generate(2).shed)
+  _ = sharp.extend(sharp.extend(0, Point { x: 50_53, y: 17_21 }), Point { x: 28_30, y: 3_61 })
+  tab = open_game("/?farm=2")
+  load_cableway(tab, 2, sharp)
+  click_at(tab, [(13, 29), (20, 22)])
+  expect figures(tab) == (3, 754, 5) and tab.count(css(".span.closed")) == 1
+  tighten(tab)
+  (spans, cost, plants) = figures(tab)
+  expect spans == 3 and cost <= 711 and plants == 5
+
+  // The new span's tip is still selected.
+  (x, y) = selected_at(tab)
+  expect (x - 13_00).pow(2) + (y - 29_08).pow(2) < 6_00.pow(2)
 }

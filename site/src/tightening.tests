@@ -51,6 +51,24 @@ test "nor is its post slid into a ditch" {
   expect farm.is_dry(tightened(farm, chain(farm, [(87, 34), (60, 6)])).at(2))
 }
 
+// Each post of the other branch only just reaches a plant, so easing its turn may cost cable.
+test "however sharp one branch is, a span from the shed that no plant needs is pulled in" (
+  turn: Place,
+  tip: Place,
+  is_second_press: Bool,
+  slack: u8,
+) {
+  set_time_limit(2m)
+  (outer, inner) = (spot(40 + Int(turn.x) * 3 / 4, turn.y + 15), spot(30 + tip.x / 3, tip.y + 15))
+  plants: List<Point> = [Point { ..outer, x: outer.x + 9_99 }, Point { ..inner, x: inner.x - 9_99 }]
+  farm = Farm { shed: spot(0, 40), plants }
+  var cableway = Cableway(farm.shed)
+  _ = cableway.extend(cableway.extend(shed, outer), inner)
+  if is_second_press { cableway = tightened(farm, cableway) }
+  needless = cableway.extend(shed, spot(2, 45 + Int(slack) % 8))
+  expect tightened(farm, cableway).line(needless).length() < 4_20
+}
+
 fn ended(farm: Farm, cableway: Cableway) -> (Draft, Report) {
   var tightening = Tightening(farm, cableway)
   while not tightening.is_done() { tightening.advance() }

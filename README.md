@@ -34,6 +34,7 @@ The brief is SPEC.md. Where it's silent, these were chosen.
 - A junction that's dropped on another span joins it. A new junction goes where a click would have put it before the drag, or at the stop or bank beside the drop if that click would be refused. The spans that led to the dropped one lead there, and its own span goes. So too for a drag that starts on a span. A nearby junction comes first, and of several spans the nearest counts. It only moves if nothing lies beyond it, or if that span is its own or farther out on its branch.
 - Remove, Cut and Shift with an arrow act only on the yellow junction. While something is being dragged they do nothing, and the drag goes on. Escape calls it off. A press that hasn't yet moved isn't a drag, and nor is panning.
 - Tighten keeps each plant that it brings into reach, even where letting go would be cheaper.
+- A fault on one branch doesn't keep Tighten from pulling in a sound branch that meets it only at the shed. That may wait for the second half of the sliding, since until then what a sound branch saves may be spent on easing a sharp turn. A red span itself may be left longer than it need be, and so may the rest of its branch.
 - A junction is *spare* if just one span leads to it, that span is open, and bunches turn there by less than 3°. The shed is never spare. A tightening that runs to its end takes out spare junctions as Remove does, one at a time and the straightest first, and measures the turns afresh after each. Nothing slides afterward. One that's stopped or cut short takes none out.
 - Tightening does no harm, and that comes first. So a spare junction stays if taking it out would strand a plant, give a span a fault that it didn't have, add a crossing, or bring the cost to even a cent over what it was before Tighten. The next straightest is then tried, and the one that stayed is tried again after each that goes. Any other goes, even if that puts dollars back on the price that the sliding reached.
 - That last condition is a limit on the clearing. Each span's length is rounded down to a centimeter, so one straight span often costs ten cents more than the two that it replaces. If the sliding saved nothing, such a junction stays, though the run is straight. Remove still takes it out.
@@ -85,7 +86,8 @@ The compiler also checks that the page saves only by the four functions in saves
 - That a click on a span is seldom refused. On eight tightened farms, none is that's over 5 m from the span's ends and 3 m from a ditch. Also where a drop on a span joins.
 - That a pickup is within half a meter of the shortest carry to anywhere on the cable, against a plain model that has no stops, on a farm with one straight ditch.
 - That the straightest spare junction goes first, and which junction is selected afterward, against a plain model on cableways of up to 14 spans. That the sliding and the clearing are one step to undo is tested by examples. By hand, on 1,000 spans in straight rows, the sliding took about half a minute and the clearing about 20 seconds more, a little in each frame.
-- That tightening saves anything, and that the foreman finds a plan, which is tried on 40 farms.
+- That tightening saves anything, and that it pulls in a sound branch beside one that's too sharp.
+- That the foreman finds a plan, which is tried on 40 farms.
 - That the advice is the qualifying change that saves most, and that there's none only when no change qualifies, against a plain model that tries every change on cableways of up to seven spans. That model also tells apart two spans that lie in the same place, which the proof doesn't. How ties go, which junction is selected afterward, that asking changes nothing, and what ends an offer are tested by examples.
 - That advice on a hard cableway of 30 spans comes in time, and that the page answers while he thinks about 300. The tests count his turns, on a simulated clock. By hand, the hardest 30 spans that a search found took under a second, and a turn on 1,000 spans about 10 ms.
 - That a farm can be harvested in full, and that its number gives the farm that it always has. All 9,999 are tried.

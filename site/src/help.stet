@@ -57,7 +57,9 @@ view Help(on.close) {
           <li>
             "Drop a junction on another span, and the spans beyond it lead there instead. It only moves if it has none, or if that span is on its own branch."
           </li>
-          <li>"Tighten slides your junctions, but never changes which branches join."</li>
+          <li>
+            "Tighten slides your junctions, but never changes which branches join. It may leave a branch that has a red span longer than it need be."
+          </li>
           <li>
             "If it runs to its end, Tighten also takes out spare junctions, where just one open span leads in and turns by less than 3°. One stays if losing it would strand a plant, make a turn too sharp, add a crossing or bring the cost over what it was before Tighten. One Undo takes it all back."
           </li>

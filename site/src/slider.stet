@@ -18,6 +18,8 @@ pub type Slider {
   pub readonly cableway: Cableway,
   start: Cableway,
   is_rough: Bool,
+  // The junctions that it may move.
+  loose: List<Int>,
   was_open: List<Bool>,
   is_sound: List<Bool>,
   feeders: List<List<Int>>,
@@ -35,6 +37,7 @@ pub fn Slider.new(farm: Farm, cableway: Cableway, seed: Int, is_rough: Bool = fa
     cableway,
     start: cableway,
     is_rough,
+    loose: List.filled_by(size - 1, i => i + 1),
     was_open: open_spans(farm, cableway),
     is_sound: List.filled_by(size, span => span == shed or fault(farm, cableway, span) is none),
     feeders,
@@ -53,6 +56,23 @@ pub fn Slider.new(farm: Farm, cableway: Cableway, seed: Int, is_rough: Bool = fa
   slider
 }
 
+// One that leaves alone each branch from the shed that has a fault. There's none unless some do and
+// some don't.
+pub fn Slider.of_sound_branches(farm: Farm, cableway: Cableway, seed: Int) -> Slider? {
+  // A branch goes by the number of its span at the shed.
+  var branches = List.filled(cableway.size(), shed), faulty = Set<Int>()
+  for span in 1..cableway.size() {
+    next = cableway.next(span)
+    branches[span] = if next == shed { span } else { branches[next] }
+    if fault(farm, cableway, span) is not none { faulty.add(branches[span]) }
+  }
+
+  spans = List.filled_by(cableway.size() - 1, i => i + 1)
+  loose = spans.filter(span => not faulty.has(branches[span]))
+  if faulty.size == 0 or loose.is_empty() { return none }
+  Slider { ..Slider(farm, cableway, seed), loose }
+}
+
 fn Slider.span_for(self, farm: Farm, plant: Point, must_be_open: Bool) -> Int? {
   for span in 1..@cableway.size() {
     if must_be_open and not @was_open[span] { continue }
@@ -66,7 +86,7 @@ fn Slider.span_for(self, farm: Farm, plant: Point, must_be_open: Bool) -> Int? {
 // cents and still be kept, which lets a cable work its way round a plant that it's caught on.
 pub fn Slider.shake(edit self, farm: Farm, tries: Int, stride: F64, heat: F64) {
   for _ in 0..tries {
-    for junction in 1..@cableway.size() {
+    for junction in copy @loose {
       allowance = -heat * (1.0 - @rng.float()).ln()
       @try_moving(farm, @group_round(junction), stride * (-4.0 * @rng.float()).exp(), allowance)
     }

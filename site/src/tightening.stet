@@ -72,6 +72,7 @@ pub type Tightening {
   pub readonly before: Cableway,
   pub readonly now: Cableway,
   slider: Slider,
+  sound_slider: Slider? = none,
   round: Int = 0,
   clearing: Clearing? = none,
 }
@@ -107,15 +108,36 @@ pub fn Tightening.advance(edit self) {
 fn Tightening.slide(edit self) {
   require @round < round_count
 
-  shake(edit @slider, @farm, F64(@round) / F64(round_count))
+  progress = F64(@round) / F64(round_count)
+  shake(edit @slider, @farm, progress)
   @round += 1
-  proposed = @slider.cableway
-  if cost(@farm, proposed) < cost(@farm, @now) and is_harmless(@farm, @now, proposed) {
-    @now = proposed
+  if is_better(@farm, @now, @slider.cableway) {
+    @now = @slider.cableway
 
     // A slider holds only the plants that it began with, and this round may have reached more.
     @slider = Slider(@farm, @now, @round + 1)
+    @sound_slider = none
+  } else if progress >= 0.5 {
+    @slide_sound_branches(2.0 * progress - 1.0)
   }
+}
+
+// The slider spends cable to ease a sharp turn, and may spend more than the other branches save. It
+// has half of the rounds to make that pay. After that, the sound branches also slide by themselves.
+fn Tightening.slide_sound_branches(edit self, progress: F64) {
+  require @clearing is none
+
+  var slider = @sound_slider.take() else Slider.of_sound_branches(@farm, @now, @round) else return
+  shake(edit slider, @farm, progress)
+  if is_better(@farm, @now, slider.cableway) {
+    @now = slider.cableway
+  } else {
+    @sound_slider = slider
+  }
+}
+
+fn is_better(farm: Farm, now: Cableway, proposed: Cableway) -> Bool {
+  cost(farm, proposed) < cost(farm, now) and is_harmless(farm, now, proposed)
 }
 
 fn Tightening.clear_spares(edit self) {

@@ -28,6 +28,31 @@ test "choosing the farm that's open changes nothing, and a later farm is listed 
   expect cables(tab).size == 1 and tab.is_enabled("Undo")
 }
 
+test "the plain address opens the farm that was last worked on or chosen, and not one only seen" {
+  set_time_limit(2m)
+  tab = open_game("/?farm=12")
+  click_at(tab, [(40, 40)])
+  laid = cables(tab)
+  expect text(tab, "#cost") == "$271"
+  tab.visit("/?farm=13")
+
+  // The foreman saves his price meanwhile.
+  wait(2s)
+  expect tab.is_visible(css("#quote"))
+  tab.visit("/")
+  expect text(tab, "#farm").starts_with("Farm 12:") and cables(tab) == laid
+  go_to(tab, "3. Las Palmas")
+  tab.visit("/")
+  expect text(tab, "#farm").starts_with("Farm 3:")
+}
+
+test "choosing a farm in the list counts even if a link has it open already" {
+  tab = open_game("/?farm=2")
+  go_to(tab, "2. El Arroyo")
+  tab.visit("/")
+  expect text(tab, "#farm") == "Farm 2: El Arroyo"
+}
+
 test "a span over a ditch is drawn with a trestle, and costs $150 more" {
   tab = open_game("/?farm=2")
   click_at(tab, [(93, 29)])

@@ -166,7 +166,10 @@ fn change_selected(make_change: fn(edit Draft)) {
   change(make_change)
 }
 
-pub fn nudge_selected(way: (Int, Int)) { change_selected(draft => draft.nudge_selected(@farm, way)) }
+pub fn nudge_selected(way: (Int, Int)) {
+  change_selected(draft => draft.nudge_selected(@farm, way))
+}
+
 pub fn remove_junction() { change_selected(draft => draft.remove_selected()) }
 pub fn cut_branch() { change_selected(draft => draft.cut_selected()) }
 

@@ -1,5 +1,5 @@
-// The foreman's advice, Tighten's clearing and a click on a span in their tickets' words, on a plain
-// list in which no post is ever renumbered.
+// The foreman's advice, Tighten's clearing and a click on a span in their tickets' words, on a
+// plain list in which no post is ever renumbered.
 import ./cableway { Cableway, shed }
 import ./change { Change, Rejoin }
 import ./farm { Farm }

@@ -22,6 +22,13 @@ pub type Logbook { pub readonly last_farm: FarmNumber = 1, pub readonly entries:
   claim every method except [record] {
     every number: FarmNumber { @entry(number).best == (old self).entry(number).best }
   }
+  // The plain address opens the farm that was last chosen or had its cableway changed.
+  claim every method {
+    every number: FarmNumber {
+      if @entry(number).cableway != (old self).entry(number).cableway { @last_farm == number }
+    }
+  }
+  claim every method except [keep_place, keep_cableway] { @last_farm == old @last_farm }
 
 pub Best is Json
 pub Entry is Json
@@ -49,7 +56,7 @@ fn put(edit entries: List<Entry>, entry: Entry) {
 
 // Work on one farm never touches what's kept for another.
 spec fn changes_only(before: Logbook, after: Logbook, changed: Entry) -> Bool {
-  after.last_farm == before.last_farm and every number: FarmNumber {
+  every number: FarmNumber {
     after.entry(number) == if number == changed.number { changed } else { before.entry(number) }
   }
 }

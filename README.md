@@ -47,6 +47,7 @@ The brief is SPEC.md. Where it's silent, these were chosen.
 - An offer, the search for one, or "No single change saves money" ends with "Leave it", Escape, any edit, a click that finds no room, Undo, Redo, Tighten, Harvest, a change of farm, or another tab's edit to this farm. Zooming, panning, aiming, Peek, selecting a junction and a drag that comes to nothing leave it standing. Asking stops a tightening, as Stop does, and calls off a harvest.
 - A full harvest earns one star, or two within 10% of the foreman's price, or three within 2%. His plans are good, but can be beaten. A harvest counts only once its last bunch is in, so one that's called off earns nothing.
 - The browser keeps each farm's cableway and its cheapest full harvest. Two tabs on one farm show the same cableway, and an edit in one calls off whatever the other is doing. Undo starts afresh after that, and doesn't outlast a reload or a change of farm.
+- The plain address opens the farm that was last chosen, in the list or by "Next farm", or that last had its cableway changed, in any tab. Just looking at a link doesn't count.
 - A saved cableway opens as it was laid, and is judged by these rules. A best keeps its price and its cableway, even if that would now cost more. Its stars go by the foreman's price as it was when that farm was last open.
 - A logbook that's been edited by hand isn't checked. Its prices are believed, and one entry that can't be read sets the whole logbook aside.
 
@@ -74,6 +75,7 @@ The rules are these.
 - **Tighten's figures are true.** Its saving is the fall in the price that's shown, and its count is how many fewer junctions there are (tightening.stet).
 - **Advice saves what it says.** Taking it lowers the price that's shown by exactly the dollars named, which are at least one. It strands no plant, and puts no junction past the farm's edge. Any span that's closed afterward lies exactly where a closed one lay before. An offer can be taken only on the farm and cableway that it was worked out for. It's only tested that it makes just the change that's named and marked on the map (offer.stet, adviser.stet).
 - **A best price is earned.** The logbook changes one only for a harvest in which every plant's bunch has been packed, and then to the cost of that harvest's cableway. It never raises one, and work on one farm changes no other's entry. Its stars follow from that price and the foreman's, as above. A price that's been edited by hand in the browser's storage is believed (harvest.stet, logbook.stet, stars.stet).
+- **The farm that you worked on is remembered.** Saving a change to a farm's cableway makes it the logbook's last farm, as choosing it does, and saving a harvest or the foreman's price doesn't. It's only tested that the plain address opens that farm (logbook.stet).
 - **The foreman doesn't cheat.** If he has a plan, it starts at the farm's shed, stays within the farm's edges, has no closed span and strands no plant. His price sets the stars, and it's only tested that it's the cost of that plan (foreman.stet).
 
 The compiler also checks that the page saves only by the four functions in saves.stet (app.stet).

@@ -120,13 +120,16 @@ task follow_other_tabs {
 }
 
 pub fn open_farm(chosen: FarmNumber) {
-  if chosen == @number { return }
-  interrupt()
-  @number = chosen
-  @draft = saved_draft()
-  @history.clear()
+  if chosen != @number {
+    interrupt()
+    @number = chosen
+    @draft = saved_draft()
+    @history.clear()
+    router.replace("?farm={chosen}")
+  }
+
+  // It counts as chosen even if a link had opened it already.
   saves.keep_place(chosen)
-  router.replace("?farm={chosen}")
 }
 
 // Selecting a junction changes no cable, so it isn't a step to undo.

@@ -71,6 +71,7 @@ pub fn Logbook.keep_cableway(edit self, number: FarmNumber, cableway: Cableway) 
   claim changes_only(old self, self, Entry { ..(old self).entry(number), cableway })
 
   put(edit @entries, Entry { ..@entry(number), cableway })
+  @last_farm = number
 }
 
 pub fn Logbook.keep_quote(edit self, number: FarmNumber, quote: u32) {

@@ -53,6 +53,21 @@ test "choosing a farm in the list counts even if a link has it open already" {
   expect text(tab, "#farm") == "Farm 2: El Arroyo"
 }
 
+test "with tabs on two farms, the last edit decides, even an Undo, and neither tab changes farm" {
+  set_time_limit(2m)
+  (plain, linked) = (open_game(), open_game("/?farm=2"))
+  click_at(plain, [(40, 50)])
+  click_at(linked, [(50, 30)])
+
+  // Selecting a junction changes no cable.
+  click_at(plain, [(13, 53)])
+  expect text(plain, "#farm") == "Farm 1: La Semilla"
+  expect text(open_game(), "#farm") == "Farm 2: El Arroyo"
+  plain.click("Undo")
+  expect text(open_game(), "#farm") == "Farm 1: La Semilla"
+  expect text(linked, "#farm") == "Farm 2: El Arroyo"
+}
+
 test "a span over a ditch is drawn with a trestle, and costs $150 more" {
   tab = open_game("/?farm=2")
   click_at(tab, [(93, 29)])

@@ -3,7 +3,7 @@ import math { pi }
 import ./cableway { Cableway, shed }
 import ./farm { Farm, bank_distance, point_near, shifted }
 import ./geometry { Point, distance, meter, squared_distance }
-import ./room { find_room, is_harmless_split }
+import ./room { find_room, is_harmless_split, with_junction }
 
 const nudge_step = meter / 2
 
@@ -88,6 +88,12 @@ pub fn Draft.click(edit self, farm: Farm, target: Target) -> ignorable Bool {
   claim if result and target is :span(span, point) {
     is_harmless_split(farm, old @cableway, @cableway, span)
       and squared_distance(@cableway.at(@selected), dry_spot(farm, point)) <= 100 * 100
+  }
+
+  // It's refused, or moved, only to avoid harm.
+  claim if target is :span(span, point) {
+    usual = with_junction(old @cableway, span, dry_spot(farm, point))
+    if is_harmless_split(farm, old @cableway, usual, span) { result and @cableway == usual }
   }
 
   if target is :span(span, point) {

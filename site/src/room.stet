@@ -26,7 +26,7 @@ pub spec fn is_harmless_split(farm: Farm, before: Cableway, after: Cableway, spa
     and bill(farm, after).crossings <= bill(farm, before).crossings
 }
 
-fn with_junction(cableway: Cableway, span: Size, at: Point) -> Cableway {
+pub fn with_junction(cableway: Cableway, span: Size, at: Point) -> Cableway {
   var split = copy cableway
   split.split(span, at)
   split

@@ -69,7 +69,7 @@ The rules are these.
 - **No open span has its post in a ditch.** A post within 1.05 m of a ditch's middle is always a fault, and one over 1.12 m from them all is never in a ditch (farm.stet).
 - **Each bunch goes to its nearest reachable cable.** It's hung at the nearest stop of an open span that it can be carried to, and is stranded exactly when there's none. The stops run from end to end of a span, half a meter apart at most, and are on it to within a centimeter each way (pickups.stet, track.stet, geometry.stet).
 - **It arrives exactly once.** Its ride starts at that stop and follows the spans to the shed. The shed's record has each bunch once from its time of arrival, and never has a stranded one. A harvest is over exactly when all the rest are in (harvest.stet, trip.stet).
-- **A click on a span does no harm.** It closes no open cable, strands no plant and adds no crossing, and one that's refused changes nothing. Its junction goes within 1 m of its usual place, and the search always takes that very place if it's harmless. Finding that usual place from the click is only tested (room.stet, draft.stet).
+- **A click on a span does no harm.** It closes no open cable, strands no plant and adds no crossing, and one that's refused changes nothing. Its junction goes at its usual place if that's harmless, and never over 1 m from it. Finding that usual place from the click is only tested (room.stet, draft.stet).
 - **Tightening does no harm.** From its start to its end, the cost doesn't rise by a cent and no plant is stranded. That holds for each round of the sliding too. The sliding keeps every junction, within the farm's edges, and never changes which branches join. Nor does it give a span a fault that it didn't have, or shrink one that's too short (tightening.stet).
 - **Only spare junctions are cleared away.** Each step of the clearing takes out one junction that's spare at that moment, as Remove does, or changes nothing. No step strands a plant, gives a fault to a span that had none, makes a turn too sharp, adds a crossing or goes over the cost before Tighten. Any spare junction that's left at the end would have done one of those. It's only tested that Tighten ends with just what these steps made, and that Stop leaves every junction (geometry.stet, spares.stet, clearing.stet).
 - **Tighten's figures are true.** Its saving is the fall in the price that's shown, and its count is how many fewer junctions there are (tightening.stet).
@@ -85,14 +85,15 @@ The compiler also checks that the page saves only by the four functions in saves
 - That the page gives those rules the right things: that a harvest, a tightening or an offer is of the farm and cable that are shown, and that a price is kept under that farm's number. game.stet has four `tested claim`s for this, which are tried after each event in the page's tests.
 - That a span has one crossing for each separate stretch, against a plain walk along lines round the bends and ends of generated ditches. Also where its trestles go, and that a span that leads straight away from a post on the bank pays nothing.
 - That cutting a branch, rejoining a span, and dropping a junction on another or on a span change the spans that they should, against a plain list of spans, and that a drop leaves one post in that place or changes nothing. Also what a click, a drag or a key means, and that a post that's aimed at a ditch finds dry ground.
-- That a click on a span is seldom refused. On eight tightened farms, none is that's over 5 m from the span's ends and 3 m from a ditch. Also where a drop on a span joins.
+- That a click on a span is seldom refused. On eight tightened farms, none is that's over 5 m from the span's ends and 3 m from a ditch. By hand, a click on 1,000 spans was judged in about 3 ms. Also where a drop on a span joins.
 - That a pickup is within half a meter of the shortest carry to anywhere on the cable, against a plain model that has no stops, on a farm with one straight ditch.
-- That the straightest spare junction goes first, and which junction is selected afterward, against a plain model on cableways of up to 14 spans. That the sliding and the clearing are one step to undo is tested by examples. By hand, on 1,000 spans in straight rows, the sliding took about half a minute and the clearing about 20 seconds more, a little in each frame.
+- That the straightest spare junction goes first, and which junction is selected afterward, against a plain model on cableways of up to 14 spans. That the sliding and the clearing are one step to undo is tested by examples. By hand, on 1,000 spans in straight rows, the sliding was about 4 seconds of work and the clearing about 1 more, a little in each frame.
 - That tightening saves anything, and that it pulls in a sound branch beside one that's too sharp.
 - That the foreman finds a plan, which is tried on 40 farms.
 - That the advice is the qualifying change that saves most, and that there's none only when no change qualifies, against a plain model that tries every change on cableways of up to seven spans. That model also tells apart two spans that lie in the same place, which the proof doesn't. How ties go, which junction is selected afterward, that asking changes nothing, and what ends an offer are tested by examples.
 - That advice on a hard cableway of 30 spans comes in time, and that the page answers while he thinks about 300. The tests count his turns, on a simulated clock. By hand, the hardest 30 spans that a search found took under a second, and a turn on 1,000 spans about 10 ms.
 - That a farm can be harvested in full, and that its number gives the farm that it always has. All 9,999 are tried.
+- That Remove, Cut and Shift with an arrow act only on the yellow junction, and do nothing during a drag.
 - How bunches move during the harvest, undo, saving in the browser, and that two tabs keep in step.
 - All that the page draws, what its controls do, and that Tighten's message and the foreman's offer cover nothing. The green ground round the cable is an approximation, and the color of a plant is what says whether it's in reach.
 

@@ -100,3 +100,11 @@ test "the help explains spare junctions" {
     expect tab.has_text(css("dialog"), words)
   }
 }
+
+test "the help explains a click on a span, the keys during a drag, and what Tighten leaves" {
+  tab = open_tab("/")
+  tab.click("How to play")
+  for words in ["there's no room", "During a drag", "a red span longer", "add a crossing"] {
+    expect tab.has_text(css("dialog"), words)
+  }
+}

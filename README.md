@@ -49,6 +49,9 @@ The brief is SPEC.md. Where it's silent, these were chosen.
 - The browser keeps each farm's cableway and its cheapest full harvest. Two tabs on one farm show the same cableway, and an edit in one calls off whatever the other is doing. Undo starts afresh after that, and doesn't outlast a reload or a change of farm.
 - The plain address opens the farm that was last chosen, in the list or by "Next farm", or that last had its cableway changed, in any tab. Just looking at a link doesn't count.
 - A saved cableway opens as it was laid, and is judged by these rules. A best keeps its price and its cableway, even if that would now cost more. Its stars go by the foreman's price as it was when that farm was last open.
+- Two tabs that save at almost the same moment can lose one save, even on different farms.
+- A second Tighten may save more.
+- While a tooltip shows, the first Escape only closes that.
 - A logbook that's been edited by hand isn't checked. Its prices are believed, and one entry that can't be read sets the whole logbook aside.
 
 ## What's proved

@@ -1,5 +1,5 @@
 // Asking the foreman, and taking or leaving what he says.
-import test_tabs { BrowserTab, css, wait }
+import test_tabs { BrowserTab, css, role, wait }
 import ./generator { generate }
 import ./samples { fan }
 import ./player {
@@ -144,7 +144,20 @@ test "zooming and Peek leave an offer standing, Escape ends it, and it's the sam
   expect has_ended(tab)
 }
 
-test "so do a pinch, a pan, aiming and selecting a junction" {
+test "while a tooltip shows, the first Escape only closes that" {
+  tab = open_game()
+  lay_a_vee(tab)
+  tab.press("a")
+  tab.hover("Advise")
+  wait(2s)
+  expect is_standing(tab) and tab.is_visible(role(:tooltip))
+  tab.press("escape")
+  expect is_standing(tab) and not tab.is_visible(role(:tooltip))
+  tab.press("escape")
+  expect has_ended(tab) and text(tab, "#cost") == "$1,252"
+}
+
+test "a pinch, a pan, aiming and selecting a junction leave an offer standing" {
   tab = open_game()
   lay_a_vee(tab)
   _ = ask(tab)

@@ -1,5 +1,5 @@
 import test_tabs { css }
-import ./player { aim, cables, click_at, drag, lay_a_row, map, open_game, text }
+import ./player { aim, cables, click_at, drag, figures, lay_a_row, map, open_game, text }
 
 with test_tabs
 
@@ -184,4 +184,21 @@ test "a tip that's dropped on a span only moves, and so does a junction on its o
   drag(tab, (30, 55), (80, 52))
   expect cables(tab).size == 4 and tab.count(css(".span.closed")) == 3
   expect text(tab, "#cost") == "$1,370"
+}
+
+test "a junction that's dropped on its own way to the shed joins there, and leaves a dead end" {
+  tab = open_game()
+  click_at(tab, [(40, 53), (55, 45), (70, 35), (90, 25)])
+  laid = cables(tab)
+  expect figures(tab) == (4, 844, 6)
+  drag(tab, (70, 35), (28, 53))
+  expect cables(tab) == [
+    "M2789 5304L1300 5311",
+    "M4000 5300L2789 5304",
+    "M5500 4500L4000 5300",
+    "M9000 2500L2789 5304",
+  ]
+  expect figures(tab) == (4, 1121, 7) and tab.count(css(".span.closed")) == 0
+  tab.click("Undo")
+  expect cables(tab) == laid
 }

@@ -83,6 +83,17 @@ test "a logbook that was saved earlier brings back its farm, cableway, price and
   }
 }
 
+test "one entry that can't be read sets the whole logbook aside" {
+  tab = open_game()
+  click_at(tab, [(40, 53)])
+  expect text(tab, "#cost") == "$270"
+  stored = tab.stored(:local, "cableway") else panic("the span has been saved")
+  tab.store(:local, "cableway", stored.replace(`"entries":[`, `"entries":[{"number":10000},`))
+  tab.reload()
+  expect text(tab, "#farm") == "Farm 1: La Semilla" and cables(tab).is_empty()
+  expect text(tab, "#cost") == "$0" and tab.is_disabled("Undo")
+}
+
 test "a tab that was left open doesn't erase what has since been laid in another" {
   set_time_limit(2m)
   (left_open, other) = (open_game(), open_game())

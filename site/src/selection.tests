@@ -1,6 +1,8 @@
 // Remove, Cut and Shift with an arrow act on the yellow junction or on none, whatever is going on.
 import test_tabs { BrowserTab, css, wait }
-import ./player { aim, attributes, cables, click_at, map, open_game, selected_place }
+import ./player {
+  aim, attributes, cables, click_at, figures, map, open_game, price, selected_place,
+}
 
 with test_tabs
 
@@ -91,5 +93,23 @@ test "at any other time, they act on the yellow junction alone" {
       if doing == :pressing { tab.pointer_up() }
       while cables(tab) != laid { tab.press("ctrl+z") }
     }
+  }
+}
+
+test "panning isn't a drag, so Backspace acts, and letting go then lays nothing" {
+  tab = with_a_branch()
+  expect price(tab, "#cost") == 885
+  tab.click("Zoom in")
+  aim(tab, 50, 30)
+  tab.pointer_down()
+  aim(tab, 60, 30)
+  expect tab.attribute(css(map), "viewBox") == "2000 2250 6000 4500"
+  tab.press("backspace")
+  expect figures(tab) == (2, 580, 4)
+  tab.pointer_up()
+  expect figures(tab) == (2, 580, 4)
+  for (key, cost) in [("ctrl+z", 885), ("ctrl+y", 580)] {
+    tab.press(key)
+    expect price(tab, "#cost") == cost
   }
 }

@@ -151,3 +151,30 @@ test "a branch that's too sharp doesn't keep another from being pulled in" {
   (x, y) = selected_at(tab)
   expect (x - 13_00).pow(2) + (y - 29_08).pow(2) < 6_00.pow(2)
 }
+
+test "a second tightening may save more, and is a step to undo of its own" {
+  set_time_limit(2m)
+  tab = open_game("/?farm=4")
+  click_at(tab, [(28, 32), (84, 40), (98, 68)])
+  expect figures(tab) == (3, 1333, 20)
+  tighten(tab)
+  expect text(tab, ".report") == "Tightening saved $172." and figures(tab) == (3, 1161, 24)
+  tighten(tab)
+  expect text(tab, ".report") == "Tightening saved $224." and figures(tab) == (3, 937, 26)
+  tab.click("Undo")
+  expect figures(tab) == (3, 1161, 24)
+}
+
+test "a spare junction stays for ten cents of rounding if nothing was saved, but can be removed" {
+  set_time_limit(2m)
+  tab = open_game()
+  click_at(tab, [(90, 27)])
+  tighten(tab)
+  expect figures(tab) == (1, 565, 13)
+  click_at(tab, [(38, 39)])
+  tighten(tab)
+  expect text(tab, ".report").starts_with("Tightening found nothing to save.")
+  expect figures(tab) == (2, 565, 13)
+  tab.click("Remove")
+  expect figures(tab) == (1, 565, 13)
+}

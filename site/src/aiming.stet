@@ -2,11 +2,11 @@
 import ./cables { Tag, describe }
 import ./cableway { Cableway, shed }
 import ./cost { money, span_cost }
-import ./draft { Target }
 import ./game
 import ./geometry { Point }
 import ./paths { place, segment }
 import ./pickups { passes_close_enough }
+import ./target { Target, target_at }
 import ./track { fault }
 
 var pointed_at: (Point, Int)? = none
@@ -17,7 +17,7 @@ pub fn point_away() { @pointed_at = none }
 pub live aimed_at: Point? = @pointed_at.map(aimed => aimed.0)
 
 pub live target: Target? = if game.is_idle and @pointed_at is some((point, slack)) {
-  game.draft.target_at(game.farm, point, slack)
+  target_at(game.farm, game.draft.cableway, point, slack)
 } else {
   none
 }

@@ -33,6 +33,11 @@ pub fn Cableway.line(self, span: Int) -> Line { Line { from: @at(span), to: @at(
 
 pub fn Cableway.lines(self) -> List<Line> { List.filled_by(@size() - 1, i => @line(i + 1)) }
 
+pub fn Cableway.junctions_where(self, is_wanted: fn(Point) -> Bool) -> List<Size> {
+  all: List<Size> = List.filled_by(@size(), junction => junction)
+  all.filter(junction => is_wanted(@at(junction)))
+}
+
 // Whether a bunch that starts at `start` passes `junction`, or is there already.
 pub fn Cableway.leads_through(self, start: Size, junction: Size) -> Bool {
   var here = start

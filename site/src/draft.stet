@@ -1,86 +1,14 @@
-// The cableway as the player edits it, and what a click on the map means.
-import math { pi }
+// The cableway as the player edits it, and the edits that a click or a key makes.
 import ./cableway { Cableway, shed }
-import ./farm { Farm, bank_distance, point_near, shifted }
+import ./farm { Farm, bank_distance, dry_spot, point_near, shifted }
 import ./geometry { Point, distance, meter, squared_distance }
 import ./room { find_room, is_harmless_split, with_junction }
+import ./target { Target, junctions_near, target_at }
 
 const nudge_step = meter / 2
 
 // The next span is laid from the selected junction.
 pub data Draft { cableway: Cableway, selected: Size = shed }
-
-pub type Target = junction(Size) | span(Size, Point) | ground(Point)
-
-// Whatever is within `slack` centimeters of a point. A junction comes before the spans round it.
-pub fn Draft.target_at(self, farm: Farm, point: Point, slack: Int) -> Target {
-  if @junctions_near(farm, point, slack).first() is some(junction) { return :junction(junction) }
-
-  span = @span_near(point, slack) else return :ground(point)
-  beside = @cableway.line(span).stop_beside(point)
-  if @junctions_near(farm, beside, slack).first() is some(junction) { return :junction(junction) }
-  :span(span, beside)
-}
-
-// What the selected junction would join if it were dropped at a point, or else the ground.
-fn Draft.landing_at(self, farm: Farm, point: Point, slack: Int) -> Target {
-  if @other_junction_near(farm, point, slack) is some(other) { return :junction(other) }
-
-  span = @span_near(point, slack) else return :ground(point)
-  is_tip = @cableway.junctions.all(junction => junction.next != @selected)
-  if is_tip or not @cableway.can_join(@selected, span) { return :ground(point) }
-  beside = @cableway.line(span).stop_beside(point)
-  if @other_junction_near(farm, beside, slack) is some(other) { return :junction(other) }
-  :span(span, beside)
-}
-
-fn Draft.span_near(self, point: Point, slack: Int) -> Size? {
-  spans: List<Size> = List.filled_by(@cableway.size() - 1, i => i + 1)
-  spans
-    .filter(span => @cableway.line(span).is_within(slack * 3 / 4, point))
-    .min_by(span => distance(point, @cableway.line(span).stop_beside(point)))
-}
-
-fn Draft.other_junction_near(self, farm: Farm, point: Point, slack: Int) -> Size? {
-  @junctions_near(farm, point, slack).first_where(near => near != @selected)
-}
-
-// Those that are near a point, or near where a post that's aimed there would go. The nearest come
-// first.
-fn Draft.posts_near(self, farm: Farm, point: Point, slack: Int) -> List<Size> {
-  places = [point, dry_spot(farm, point)]
-  @junctions_where(at => places.any(place => distance(place, at) <= slack))
-    .sorted_by(junction => distance(point, @cableway.at(junction)))
-}
-
-// The whole building counts as the shed's junction.
-fn Draft.junctions_near(self, farm: Farm, point: Point, slack: Int) -> List<Size> {
-  near = @posts_near(farm, point, slack)
-  if near.is_empty() and is_on_shed(farm, point) { [shed] } else { near }
-}
-
-fn Draft.junctions_where(self, is_wanted: fn(Point) -> Bool) -> List<Size> {
-  all: List<Size> = List.filled_by(@cableway.size(), junction => junction)
-  all.filter(junction => is_wanted(@cableway.at(junction)))
-}
-
-fn is_on_shed(farm: Farm, point: Point) -> Bool {
-  -860 <= point.x - farm.shed.x <= 0 and (point.y - farm.shed.y).abs() <= 530
-}
-
-// A post can't stand in a ditch, so one that's aimed there goes on the nearest bank.
-pub fn dry_spot(farm: Farm, point: Point) -> Point {
-  for radius in 0..=3 * bank_distance by 10 {
-    for step in 0..16 {
-      angle = F64(step) * pi / 8.0
-      (dx, dy) = (F64(radius) * angle.cos(), F64(radius) * angle.sin())
-      spot = point_near(F64(point.x) + dx, F64(point.y) + dy)
-      if farm.is_dry(spot) { return spot }
-    }
-  }
-
-  point
-}
 
 // Returns false if it's on a span that has no room for a junction there.
 pub fn Draft.click(edit self, farm: Farm, target: Target) -> ignorable Bool {
@@ -130,11 +58,14 @@ pub fn Draft.dragged(self, farm: Farm, held: Target, point: Point, slack: Int) -
   var draft = copy self
   if held is not :ground(_) { draft.build_at(farm, held) }
   if held is :ground(_) or draft.selected == shed {
-    if draft.posts_near(farm, point, slack).is_empty() { draft.click(farm, :ground(point)) }
+    if junctions_near(farm, draft.cableway, point, slack).is_empty() {
+      draft.click(farm, :ground(point))
+    }
+
     return draft
   }
 
-  landing = draft.landing_at(farm, point, slack)
+  landing = target_at(farm, draft.cableway, point, slack, lifted: draft.selected)
   if landing is :ground(_) {
     draft.move_selected(farm, point)
     return draft
@@ -162,12 +93,12 @@ pub fn Draft.dragged(self, farm: Farm, held: Target, point: Point, slack: Int) -
   }
 
   // The keys, or an old save, may have left several posts in that place.
-  while draft.junctions_where(at => at == joint) is [first, second, ..] {
+  while draft.cableway.junctions_where(at => at == joint) is [first, second, ..] {
     draft.cableway.join(second, first)
   }
 
   // Joining renumbers the junctions.
-  draft.selected = draft.junctions_where(at => at == joint)[0]
+  draft.selected = draft.cableway.junctions_where(at => at == joint)[0]
   draft
 }
 

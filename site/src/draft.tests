@@ -1,38 +1,9 @@
 import ./farm { is_inside }
 import ./generator { FarmNumber, generate }
-import ./geometry { Line }
+import ./geometry { Line, distance }
 import ./samples { Place, ditched_farm, laid, spot }
+import ./target { span_near }
 import ./track { fits }
-
-fn target(x: Int, y: Int) -> Target {
-  Draft { cableway: laid([(0, 20, 40), (1, 40, 40)]) }.target_at(ditched_farm([]), spot(x, y), 200)
-}
-
-test "a click finds a junction, or else a span, or else the ground" {
-  expect target(21, 40) == :junction(1) and target(-4, 43) == :junction(shed)
-  expect target(30, 41) == :span(2, spot(30, 40))
-  expect target(30, 42) == :ground(spot(30, 42))
-}
-
-test "a post that's aimed at a ditch goes on the nearer bank" {
-  farm = ditched_farm([])
-  expect dry_spot(farm, spot(30, 40)) == spot(30, 40)
-  expect 5100 < dry_spot(farm, spot(51, 40)).x <= 5120
-  expect 4880 <= dry_spot(farm, spot(49, 40)).x < 4900
-}
-
-test "on a real farm, wherever a post is aimed at a ditch, it finds dry ground near by" (
-  number: FarmNumber,
-) {
-  farm = generate(number)
-  for ditch in farm.ditches {
-    for stop in 0..=ditch.last_stop() by 8 {
-      aimed = point_near(F64(ditch.stop(stop).x), F64(ditch.stop(stop).y))
-      post = dry_spot(farm, aimed)
-      expect farm.is_dry(post) and is_inside(post) and distance(aimed, post) <= 150
-    }
-  }
-}
 
 test "on a real farm, nudges take a post to the edge in any direction, by short, dry steps" (
   number: FarmNumber,
@@ -105,12 +76,6 @@ test "a drag from the shed that comes back to it lays nothing" {
   expect dragged(:junction(shed), 10, 20).cableway.line(4).to == spot(0, 40)
 }
 
-test "a click between two junctions takes the nearer" {
-  draft = Draft { cableway: laid([(0, 20, 40), (0, 23, 40)]) }
-  expect draft.target_at(ditched_farm([]), spot(21, 40), 250) == :junction(1)
-  expect draft.target_at(ditched_farm([]), spot(22, 40), 250) == :junction(2)
-}
-
 // Posts are aimed at a coarse grid, so that they often land on each other, on the ditch or at an
 // edge.
 data Cell { column: u8, row: u8 } where column <= 6 and row <= 4
@@ -126,9 +91,9 @@ test "whatever the player does, the posts stay dry and on the farm, and one is s
   var draft = Draft { cableway: laid([(0, 20, 40), (1, 60, 40), (1, 40, 20)]) }
   for gesture in gestures {
     match gesture {
-      :click(cell) => draft.click(farm, draft.target_at(farm, cell.point(), 200))
-      :drag(from, to) =>
-        draft = draft.dragged(farm, draft.target_at(farm, from.point(), 200), to.point(), 200)
+      :click(cell) => draft.click(farm, target_at(farm, draft.cableway, cell.point(), 200))
+      :drag(from, to) => draft =
+        draft.dragged(farm, target_at(farm, draft.cableway, from.point(), 200), to.point(), 200)
       :move(cell) => draft.move_selected(farm, cell.point())
       :remove => draft.remove_selected()
       :cut => draft.cut_selected()
@@ -147,7 +112,10 @@ test "wherever a click is aimed at a ditch, it never puts a post on top of anoth
   var draft = Draft { cableway: laid([(0, 60, 40)]) }
   for (x, y) in offsets + offsets {
     posts = draft.cableway.junctions.map(junction => junction.at)
-    draft.click(farm, draft.target_at(farm, Point { x: 5000 + Int(x), y: 4000 + Int(y) }, slack))
+    draft.click(
+      farm,
+      target_at(farm, draft.cableway, Point { x: 5000 + Int(x), y: 4000 + Int(y) }, slack),
+    )
     if draft.cableway.size() > posts.size {
       expect posts.all(post => distance(post, draft.cableway.at(draft.selected)) > slack)
     }
@@ -158,7 +126,7 @@ test "wherever a click is aimed at a ditch, it never puts a post on top of anoth
 fn grown(farm: Farm, posts: [(u8, Cell)]) -> Draft {
   var draft = Draft { cableway: laid([(0, 10, 40), (1, 20, 30), (2, 40, 30), (1, 30, 40)]) }
   for (from, cell) in posts {
-    if draft.target_at(farm, cell.point(), 200) is :junction(_) { continue }
+    if target_at(farm, draft.cableway, cell.point(), 200) is :junction(_) { continue }
     draft.click(farm, :junction(Int(from) % draft.cableway.size()))
     draft.click(farm, :ground(cell.point()))
   }
@@ -196,7 +164,7 @@ test "whatever is dragged onto a junction, one post is left there, and it hasn't
 // A junction that's dropped near its own place only moves, unless it joins a span that passes
 // there.
 fn own_landing(draft: Draft, junction: Size, drop: Point) -> Point {
-  span = draft.span_near(drop, 200) else return drop
+  span = span_near(draft.cableway, drop, 200) else return drop
   has_branches = draft.cableway.lines().any(line => line.to == draft.cableway.at(junction))
   if not has_branches or draft.cableway.way_home(span).has(junction) { return drop }
   draft.cableway.line(span).stop_beside(drop)
@@ -273,9 +241,9 @@ test "dropping any junction on any span matches a plain list of spans" (
   for line in before {
     // Where spans overlap, a click says which one it is.
     drop = line.stop(line.last_stop() * along / 255)
-    :span(span, _) = draft.target_at(farm, drop, 200) else continue
+    :span(span, _) = target_at(farm, draft.cableway, drop, 200) else continue
     var clicked = copy draft
-    if not clicked.click(farm, draft.target_at(farm, drop, 200)) {
+    if not clicked.click(farm, target_at(farm, draft.cableway, drop, 200)) {
       clicked.cableway.split(span, dry_spot(farm, drop))
       clicked.selected = span
     }

@@ -1,4 +1,5 @@
 // A farm: its shed, its plants and its ditches, and what they allow.
+import math { pi }
 import ./geometry {
   Line, Point, come_within, meter, near_both_ways, near_if_its_end_is, passes_within,
   squared_distance,
@@ -100,4 +101,18 @@ pub proof fn no_bunch_is_hung_above_a_ditch(farm: Farm, plant: Point, hook: Poin
   prove every ditch in farm.ditches { not passes_within(ditch, 105, hook) } by {
     near_if_its_end_is(Line { from: plant, to: hook }, 105, ditch)
   }
+}
+
+// A post can't stand in a ditch, so one that's aimed there goes on the nearest bank.
+pub fn dry_spot(farm: Farm, point: Point) -> Point {
+  for radius in 0..=3 * bank_distance by 10 {
+    for step in 0..16 {
+      angle = F64(step) * pi / 8.0
+      (dx, dy) = (F64(radius) * angle.cos(), F64(radius) * angle.sin())
+      spot = point_near(F64(point.x) + dx, F64(point.y) + dy)
+      if farm.is_dry(spot) { return spot }
+    }
+  }
+
+  point
 }

@@ -1,6 +1,7 @@
 import random
 import ./generator { FarmNumber, generate }
-import ./samples { spot }
+import ./geometry { distance }
+import ./samples { ditched_farm, spot }
 
 // A ditch shaped like a V, with its point at (50, 50).
 fn bent_farm() -> Farm {
@@ -132,5 +133,25 @@ fn beside(line: Line, tenth: Int, gap: Int) -> Point {
   Point {
     x: line.from.x + line.dx() * tenth / 10 - line.dy() * gap / line.length(),
     y: line.from.y + line.dy() * tenth / 10 + line.dx() * gap / line.length(),
+  }
+}
+
+test "a post that's aimed at a ditch goes on the nearer bank" {
+  farm = ditched_farm([])
+  expect dry_spot(farm, spot(30, 40)) == spot(30, 40)
+  expect 5100 < dry_spot(farm, spot(51, 40)).x <= 5120
+  expect 4880 <= dry_spot(farm, spot(49, 40)).x < 4900
+}
+
+test "on a real farm, wherever a post is aimed at a ditch, it finds dry ground near by" (
+  number: FarmNumber,
+) {
+  farm = generate(number)
+  for ditch in farm.ditches {
+    for stop in 0..=ditch.last_stop() by 8 {
+      aimed = point_near(F64(ditch.stop(stop).x), F64(ditch.stop(stop).y))
+      post = dry_spot(farm, aimed)
+      expect farm.is_dry(post) and is_inside(post) and distance(aimed, post) <= 150
+    }
   }
 }

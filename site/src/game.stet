@@ -4,7 +4,7 @@ import extra/undo
 import ./adviser { Adviser }
 import ./cableway { Cableway }
 import ./cost
-import ./draft { Draft, Target }
+import ./draft { Draft }
 import ./generator { FarmNumber, generate }
 import ./geometry { Point }
 import ./harvest { Harvest }
@@ -12,6 +12,7 @@ import ./logbook { Best, fitted_to }
 import ./offer { Offer }
 import ./pickups { find_pickups }
 import ./saves
+import ./target { Target, target_at }
 import ./tightening { Report, Tightening }
 import ./track { fault, fits, open_spans }
 
@@ -198,7 +199,7 @@ pub fn step_forward() {
 pub fn press(point: Point, slack: Int) {
   if @is_harvest_running { return }
   end_activity()
-  @activity = :holding(Hold { target: @draft.target_at(@farm, point, slack) })
+  @activity = :holding(Hold { target: target_at(@farm, @draft.cableway, point, slack) })
 }
 
 pub fn drag(point: Point, slack: Int) {

@@ -1,11 +1,13 @@
 import random
 import ./cost { cost }
-import ./draft { Draft, Target, dry_spot }
+import ./draft { Draft }
+import ./farm { dry_spot }
 import ./generator { generate }
 import ./geometry { squared_distance }
 import ./model { new_post_harms, posts_of }
 import ./samples { Stride, ditched_farm, farm_round, laid, spot, spreading_cableway }
 import ./sketch
+import ./target { Target }
 import ./tightening { Tightening }
 
 // Tightening leaves no centimeter to spare at a plant, a turn or a ditch.

@@ -2,10 +2,11 @@
 import random { Rng }
 import ./cableway { Cableway, shed }
 import ./cost { span_cost }
-import ./draft { Draft, Target }
+import ./draft { Draft }
 import ./farm { Farm, point_near }
 import ./geometry { Line, Point, distance, turn_degrees }
 import ./pickups { find_pickups, passes_close_enough }
+import ./target { Target }
 import ./track { shortest_span }
 
 const ideas_per_span = 14

@@ -1,6 +1,7 @@
 // The changes to a cableway that the foreman may advise.
 import ./cableway { Cableway }
 import ./geometry { Line, Point }
+import ./renumbered { Renumbered }
 
 pub type Change = cut(Size) | remove(Size) | rejoin(Rejoin)
 
@@ -8,11 +9,8 @@ pub type Change = cut(Size) | remove(Size) | rejoin(Rejoin)
 // `with_removal` also takes out the junction that it led to before.
 pub data Rejoin { span: Size, target: Size, new_post: Point? = none, with_removal: Bool = false }
 
-// A change renumbers the junctions, so `origins` has the number that each had, unless it's new.
-pub data Changed { cableway: Cableway, origins: List<Size?> }
-
-pub fn changed(cableway: Cableway, change: Change) -> Changed {
-  var result = Changed { cableway, origins: List.filled_by(cableway.size(), junction => junction) }
+pub fn changed(cableway: Cableway, change: Change) -> Renumbered {
+  var result = Renumbered(cableway)
   match change {
     :cut(junction) => result.cut(junction)
     :remove(junction) => result.remove(junction)
@@ -24,45 +22,6 @@ pub fn changed(cableway: Cableway, change: Change) -> Changed {
   }
 
   result
-}
-
-fn Changed.number_of(self, origin: Size) -> Size {
-  @origins.find(origin) else panic("the junction has been taken out")
-}
-
-fn Changed.split(edit self, span: Size, at: Point) {
-  @cableway.split(span, at)
-  @origins.insert(span, none)
-}
-
-fn Changed.remove(edit self, junction: Size) {
-  @cableway.remove(junction)
-  _ = @origins.remove(junction)
-}
-
-fn Changed.cut(edit self, branch: Size) {
-  _ = @take_origins(branch)
-  @cableway.cut(branch)
-}
-
-fn Changed.rejoin(edit self, span: Size, target: Size) {
-  moved = @take_origins(span)
-  @origins.append(moved)
-  @cableway.rejoin(span, target)
-}
-
-// Takes out the origins of a junction and of all that's beyond it, and returns them.
-fn Changed.take_origins(edit self, branch: Size) -> List<Size?> {
-  var taken = List<Size?>()
-  for junction, origin in replace(edit @origins, []) {
-    if @cableway.leads_through(junction, branch) {
-      taken.push(origin)
-    } else {
-      @origins.push(origin)
-    }
-  }
-
-  taken
 }
 
 // What a change would take away and put up. A span that only takes a new post stays where it is, so

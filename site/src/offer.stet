@@ -1,10 +1,11 @@
 // A piece of the foreman's advice. The adviser proposes a change, and this file decides.
 import ./cableway { Cableway, shed }
-import ./change { Change, Changed, changed }
+import ./change { Change, changed }
 import ./cost { cost, dollars }
 import ./draft { Draft }
 import ./farm { Farm }
 import ./pickups { is_stranded, strands_none }
+import ./renumbered { Renumbered }
 import ./track { fits, is_open, open_spans }
 
 // What the Advise button promises.
@@ -35,7 +36,7 @@ pub type Offer {
   pub readonly farm: Farm,
   pub readonly before: Cableway,
   pub readonly change: Change,
-  pub readonly after: Changed,
+  pub readonly after: Renumbered,
   pub readonly saving: Int,
 }
   claim is_good_advice(@farm, @before, @after.cableway, @saving)
@@ -57,7 +58,7 @@ pub fn offer_of(farm: Farm, before: Cableway, change: Change) -> Offer? {
 }
 
 // Whether each span is open, or else was closed already, and has been left alone.
-fn closes_none(farm: Farm, before: Cableway, after: Changed) -> Bool {
+fn closes_none(farm: Farm, before: Cableway, after: Renumbered) -> Bool {
   claim if result {
     every span in 1..after.cableway.size() {
       is_open(farm, after.cableway, span) or was_closed(farm, before, after.cableway, span)

@@ -1,9 +1,9 @@
 // The cableway as the player edits it, and the edits that a click or a key makes.
 import ./cableway { Cableway, shed }
-import ./farm { Farm, bank_distance, dry_spot, point_near, shifted }
-import ./geometry { Point, distance, meter, squared_distance }
+import ./farm { Farm, dry_spot, shifted }
+import ./geometry { Point, meter, squared_distance }
 import ./room { find_room, is_harmless_split, with_junction }
-import ./target { Target, junctions_near, target_at }
+import ./target { Target }
 
 const nudge_step = meter / 2
 
@@ -25,7 +25,7 @@ pub fn Draft.click(edit self, farm: Farm, target: Target) -> ignorable Bool {
   }
 
   if target is :span(span, point) {
-    @split(span, @room_at(farm, span, point) else return false)
+    @split(span, find_room(farm, @cableway, span, dry_spot(farm, point)) else return false)
   } else {
     @build_at(farm, target)
   }
@@ -33,11 +33,8 @@ pub fn Draft.click(edit self, farm: Farm, target: Target) -> ignorable Bool {
   true
 }
 
-fn Draft.room_at(self, farm: Farm, span: Size, point: Point) -> Point? {
-  find_room(farm, @cableway, span, dry_spot(farm, point))
-}
-
-// Selects the junction at a target, and first puts one there if need be, whatever harm that does.
+// Selects the junction at a target, and first puts one there if need be. It differs from a click
+// only on a span, where it looks for no room, and so may do harm.
 pub fn Draft.build_at(edit self, farm: Farm, target: Target) {
   match target {
     :junction(junction) => @selected = junction
@@ -49,57 +46,6 @@ pub fn Draft.build_at(edit self, farm: Farm, target: Target) {
 fn Draft.split(edit self, span: Size, at: Point) {
   @cableway.split(span, at)
   @selected = span
-}
-
-// The draft that a drag from `held` to `point` would leave. From the shed or the ground, it lays a
-// span, unless there's a post there already. Anything else moves, and joins the junction or the
-// span that it's dropped on, if there's one. If that's a junction that it can't join, it goes back.
-pub fn Draft.dragged(self, farm: Farm, held: Target, point: Point, slack: Int) -> Draft {
-  var draft = copy self
-  if held is not :ground(_) { draft.build_at(farm, held) }
-  if held is :ground(_) or draft.selected == shed {
-    if junctions_near(farm, draft.cableway, point, slack).is_empty() {
-      draft.click(farm, :ground(point))
-    }
-
-    return draft
-  }
-
-  landing = target_at(farm, draft.cableway, point, slack, lifted: draft.selected)
-  if landing is :ground(_) {
-    draft.move_selected(farm, point)
-    return draft
-  }
-
-  var moving = draft.selected
-  if landing is :span(span, beside) {
-    // A new junction takes its span's number, and moves the later ones up. This one goes where a
-    // click would have put it before the drag, which may have begun by making another.
-    origin = if held is :span(_, _) and span > moving { span - 1 } else { span }
-    draft.split(span, @room_at(farm, origin, beside) else dry_spot(farm, beside))
-    if span < moving { moving += 1 }
-  } else {
-    draft.click(farm, landing)
-  }
-
-  other = draft.selected
-  joint = draft.cableway.at(other)
-  if draft.cableway.can_join(moving, other) {
-    draft.cableway.join(moving, other)
-  } else if draft.cableway.next(other) == moving {
-    draft.cableway.close_up(other)
-  } else {
-    return self
-  }
-
-  // The keys, or an old save, may have left several posts in that place.
-  while draft.cableway.junctions_where(at => at == joint) is [first, second, ..] {
-    draft.cableway.join(second, first)
-  }
-
-  // Joining renumbers the junctions.
-  draft.selected = draft.cableway.junctions_where(at => at == joint)[0]
-  draft
 }
 
 pub fn Draft.move_selected(edit self, farm: Farm, to: Point) {

@@ -5,6 +5,7 @@ import ./adviser { Adviser }
 import ./cableway { Cableway }
 import ./cost
 import ./draft { Draft }
+import ./drag { dragged }
 import ./generator { FarmNumber, generate }
 import ./geometry { Point }
 import ./harvest { Harvest }
@@ -204,14 +205,14 @@ pub fn press(point: Point, slack: Int) {
 
 pub fn drag(point: Point, slack: Int) {
   target = @held else return
-  @activity = :holding(Hold { target, dragged: @draft.dragged(@farm, target, point, slack) })
+  @activity = :holding(Hold { target, dragged: dragged(@farm, @draft, target, point, slack) })
 }
 
 // A press that was never dragged is a click.
 pub fn release() {
   :holding(hold) = copy @activity else return
   change(draft => match hold.dragged {
-    some(dragged) => draft = dragged
+    some(dropped) => draft = dropped
     none => if not draft.click(@farm, hold.target) {
       @adviser = none
       announce(:no_room)

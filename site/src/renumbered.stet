@@ -13,6 +13,10 @@ pub fn Renumbered.number_of(self, origin: Size) -> Size {
   @origins.find(origin) else panic("the junction has been taken out")
 }
 
+pub fn Renumbered.origin_of(self, junction: Size) -> Size {
+  @origins[junction] else panic("the junction is new")
+}
+
 pub fn Renumbered.split(edit self, span: Size, at: Point) {
   @cableway.split(span, at)
   @origins.insert(span, none)

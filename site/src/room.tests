@@ -7,7 +7,6 @@ import ./geometry { squared_distance }
 import ./model { new_post_harms, posts_of }
 import ./samples { Stride, ditched_farm, farm_round, laid, spot, spreading_cableway }
 import ./sketch
-import ./target { Target }
 import ./tightening { Tightening }
 
 // Tightening leaves no centimeter to spare at a plant, a turn or a ditch.
@@ -84,17 +83,4 @@ test "near a span's end, the junction moves along it by up to a meter" {
 test "a closed span takes a junction even near its end" {
   cableway = laid([(0, 20, 40), (1, 20, 60)])
   expect find_room(ditched_farm([]), cableway, 2, spot(20, 42)) == spot(20, 42)
-}
-
-test "a drop joins where a click would put a junction, or at the stop beside it if there's no room" {
-  // The span that's dropped on comes after the one that's dragged, so a drag renumbers it.
-  draft = Draft { cableway: laid([(0, 20, 60), (1, 40, 60), (0, 20, 40)]) }
-  for held in [Target.junction(1), :span(2, spot(30, 60))] {
-    for (aimed, joined) in [(10, 10_00), (17, 16_00), (18, 17_94)] {
-      joint = Point { x: joined, y: 40_00 }
-      after = draft.dragged(ditched_farm([]), held, spot(aimed, 40), 100)
-      expect after.cableway.at(after.selected) == joint
-      expect after.cableway.lines().has(Line { from: spot(40, 60), to: joint })
-    }
-  }
 }

@@ -66,3 +66,9 @@ pub fn fan(farm: Farm, span_count: Int) -> Cableway {
   _ = cableway.extend(cableway.extend(hub, spot(109, 88)), spot(114, 11))
   cableway
 }
+
+// Posts are aimed at a coarse grid, so that they often land on each other, on the ditch or at an
+// edge.
+pub data Cell { column: u8, row: u8 } where column <= 6 and row <= 4
+
+pub fn Cell.point(self) -> Point { spot(Int(@column) * 10, Int(@row) * 10) }

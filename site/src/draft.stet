@@ -25,12 +25,17 @@ pub fn Draft.click(edit self, farm: Farm, target: Target) -> ignorable Bool {
   }
 
   if target is :span(span, point) {
-    @split(span, find_room(farm, @cableway, span, dry_spot(farm, point)) else return false)
+    @split(span, @room_at(farm, span, point) else return false)
   } else {
     @build_at(farm, target)
   }
 
   true
+}
+
+// Where a click on a span puts its junction, unless there's no room.
+pub fn Draft.room_at(self, farm: Farm, span: Size, point: Point) -> Point? {
+  find_room(farm, @cableway, span, dry_spot(farm, point))
 }
 
 // Selects the junction at a target, and first puts one there if need be. It differs from a click

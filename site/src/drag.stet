@@ -5,7 +5,6 @@ import ./draft { Draft }
 import ./farm { Farm, dry_spot }
 import ./geometry { Point }
 import ./renumbered { Renumbered }
-import ./room { find_room }
 import ./target { Target, junctions_near, target_at }
 
 data Drag { farm: read Farm, before: read Draft, end: Point, slack: Int }
@@ -56,8 +55,7 @@ fn Drag.drop(self, start: Renumbered, lifted: Size) -> Draft {
 
 // Where a click would have put a junction before the drag. A drop isn't refused for want of room.
 fn Drag.joint_on(self, span: Size, beside: Point) -> Point {
-  usual = dry_spot(@farm, beside)
-  find_room(@farm, @before.cableway, span, usual) else usual
+  @before.room_at(@farm, span, beside) else dry_spot(@farm, beside)
 }
 
 // Farther out on its own branch, a junction can only merge with the next one.

@@ -2,7 +2,7 @@
 import ./cableway { Cableway, shed }
 import ./cost { bill, cost }
 import ./farm { Farm }
-import ./pickups { is_stranded, strands_none }
+import ./pickups { keeps_plants_in_reach, strands_none }
 import ./spares { is_spare, spare_junctions }
 import ./track { fault, fits, merges_gently }
 
@@ -22,9 +22,7 @@ spec fn is_harmless_removal(farm: Farm, before: Cableway, junction: Size, budget
     // No crossing is added, even if the sliding has paid for one.
     and bill(farm, after).crossings <= bill(farm, before).crossings
     // No plant becomes stranded.
-    and (every plant in farm.plants {
-      if is_stranded(farm, after, plant) { is_stranded(farm, before, plant) }
-    })
+    and keeps_plants_in_reach(farm, before, after)
     // No span gets a fault if it had none, and one that had another doesn't become too sharp.
     and (every span in 1..after.size() {
       origin = if span >= junction { span + 1 } else { span }
@@ -33,7 +31,7 @@ spec fn is_harmless_removal(farm: Farm, before: Cableway, junction: Size, budget
     })
 }
 
-fn can_go(farm: Farm, before: Cableway, junction: Size, budget: Int) -> Bool {
+fn can_remove(farm: Farm, before: Cableway, junction: Size, budget: Int) -> Bool {
   require shed < junction < before.size()
   claim result == is_harmless_removal(farm, before, junction, budget)
 
@@ -64,9 +62,7 @@ pub type Clearing {
   claim cost(@farm, @now) <= @budget
   claim bill(@farm, @now).crossings <= bill(@farm, @slid).crossings
   claim if fits(@farm, @slid) { fits(@farm, @now) }
-  claim every plant in @farm.plants {
-    if is_stranded(@farm, @now, plant) { is_stranded(@farm, @slid, plant) }
-  }
+  claim keeps_plants_in_reach(@farm, @slid, @now)
   claim every junction in @spares { is_spare(@farm, @now, junction) }
   claim every junction in 0..@now.size() {
     if is_spare(@farm, @now, junction) { @spares.has(junction) }
@@ -106,7 +102,7 @@ pub fn Clearing.try_next(edit self) {
   }
 
   junction = copy @spares.get(@tried) else return
-  if not can_go(@farm, @now, junction, @budget) {
+  if not can_remove(@farm, @now, junction, @budget) {
     @tried += 1
     return
   }

@@ -4,7 +4,7 @@ import ./change { Change, changed }
 import ./cost { cost, dollars }
 import ./draft { Draft }
 import ./farm { Farm }
-import ./pickups { is_stranded, strands_none }
+import ./pickups { keeps_plants_in_reach, strands_none }
 import ./renumbered { Renumbered }
 import ./track { fits, is_open, open_spans }
 
@@ -16,9 +16,7 @@ pub spec fn is_good_advice(farm: Farm, before: Cableway, after: Cableway, saving
     // It can be loaded again.
     and fits(farm, after)
     // No plant becomes stranded.
-    and (every plant in farm.plants {
-      if is_stranded(farm, after, plant) { is_stranded(farm, before, plant) }
-    })
+    and keeps_plants_in_reach(farm, before, after)
     // No span is closed, unless it lies just where a closed one lay.
     and (every span in 1..after.size() {
       is_open(farm, after, span) or was_closed(farm, before, after, span)

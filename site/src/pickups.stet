@@ -22,6 +22,14 @@ pub spec fn is_stranded(farm: Farm, cableway: Cableway, plant: Point) -> Bool {
   }
 }
 
+// Whether every plant that was in reach before a change still is. Tighten, Advise and a click on a
+// span all promise this.
+pub spec fn keeps_plants_in_reach(farm: Farm, before: Cableway, after: Cableway) -> Bool {
+  every plant in farm.plants {
+    if is_stranded(farm, after, plant) { is_stranded(farm, before, plant) }
+  }
+}
+
 // Whether the bunch can reach this pickup, and none that's nearer.
 pub spec fn is_nearest(farm: Farm, cableway: Cableway, plant: Point, pickup: Pickup) -> Bool {
   can_reach(farm, cableway, plant, pickup.span, pickup.stop)
@@ -101,9 +109,7 @@ pub fn is_in_reach(farm: Farm, cableway: Cableway, open: [Bool], plant: Point) -
 }
 
 pub fn strands_none(farm: Farm, before: Cableway, after: Cableway) -> Bool {
-  claim result == every plant in farm.plants {
-    if is_stranded(farm, after, plant) { is_stranded(farm, before, plant) }
-  }
+  claim result == keeps_plants_in_reach(farm, before, after)
 
   (was_open, is_open_now) = (open_spans(farm, before), open_spans(farm, after))
   farm.plants.all(plant => {

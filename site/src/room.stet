@@ -4,7 +4,7 @@ import ./cableway { Cableway, shed }
 import ./cost { bill }
 import ./farm { Farm, point_near }
 import ./geometry { Line, Point, meter, squared_distance }
-import ./pickups { is_stranded, passes_close_enough, strands_none }
+import ./pickups { keeps_plants_in_reach, passes_close_enough, strands_none }
 import ./track { fault, is_open, open_spans }
 
 // How far a junction may go from where it was wanted.
@@ -19,9 +19,7 @@ pub spec fn is_harmless_split(farm: Farm, before: Cableway, after: Cableway, spa
     }
   })
     // No plant becomes stranded.
-    and (every plant in farm.plants {
-      if is_stranded(farm, after, plant) { is_stranded(farm, before, plant) }
-    })
+    and keeps_plants_in_reach(farm, before, after)
     // No crossing is added.
     and bill(farm, after).crossings <= bill(farm, before).crossings
 }
@@ -32,7 +30,7 @@ pub fn with_junction(cableway: Cableway, span: Size, at: Point) -> Cableway {
   split
 }
 
-fn can_stand(farm: Farm, before: Cableway, span: Size, at: Point) -> Bool {
+fn can_split(farm: Farm, before: Cableway, span: Size, at: Point) -> Bool {
   require shed < span < before.size()
   claim result == is_harmless_split(farm, before, with_junction(before, span, at), span)
 
@@ -59,11 +57,11 @@ pub fn find_room(farm: Farm, cableway: Cableway, span: Size, wanted: Point) -> P
       and squared_distance(place, wanted) <= 100 * 100
   }
 
-  if can_stand(farm, cableway, span, wanted) { return wanted }
+  if can_split(farm, cableway, span, wanted) { return wanted }
   var probe = Probe(farm, cableway, span)
   for place in places_round(wanted, cableway.line(span)) {
     if squared_distance(place, wanted) > leeway * leeway { continue }
-    if probe.is_promising(farm, place) and can_stand(farm, cableway, span, place) { return place }
+    if probe.is_promising(farm, place) and can_split(farm, cableway, span, place) { return place }
   }
 
   none

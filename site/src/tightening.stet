@@ -5,7 +5,7 @@ import ./clearing { Clearing }
 import ./cost { bill, cost, dollars }
 import ./draft { Draft }
 import ./farm { Farm }
-import ./pickups { find_pickups, is_stranded }
+import ./pickups { keeps_plants_in_reach, strands_none }
 import ./slider { Slider }
 import ./track { fault, fits, is_no_worse, merges_gently }
 
@@ -15,7 +15,7 @@ const round_count = 120
 const tries_at_a_time = 100
 
 // What the Tighten button promises of the sliding.
-pub spec fn does_no_harm(farm: Farm, before: Cableway, after: Cableway) -> Bool {
+pub spec fn is_harmless_slide(farm: Farm, before: Cableway, after: Cableway) -> Bool {
   // The same branches join, and the shed stays where it is.
   after.size() == before.size()
     and after.at(shed) == before.at(shed)
@@ -25,9 +25,7 @@ pub spec fn does_no_harm(farm: Farm, before: Cableway, after: Cableway) -> Bool 
     // The cost doesn't rise.
     and cost(farm, after) <= cost(farm, before)
     // No plant becomes stranded.
-    and (every plant in farm.plants {
-      if is_stranded(farm, after, plant) { is_stranded(farm, before, plant) }
-    })
+    and keeps_plants_in_reach(farm, before, after)
     // No span gets a fault if it had none.
     and (every span in 1..before.size() {
       if fault(farm, before, span) is none { fault(farm, after, span) is none }
@@ -40,8 +38,8 @@ pub spec fn does_no_harm(farm: Farm, before: Cableway, after: Cableway) -> Bool 
     })
 }
 
-fn is_harmless(farm: Farm, before: Cableway, after: Cableway) -> Bool {
-  claim result == does_no_harm(farm, before, after)
+fn can_slide(farm: Farm, before: Cableway, after: Cableway) -> Bool {
+  claim result == is_harmless_slide(farm, before, after)
 
   if after.size() != before.size() or after.at(shed) != before.at(shed) { return false }
   if fits(farm, before) and not fits(farm, after) { return false }
@@ -57,12 +55,7 @@ fn is_harmless(farm: Farm, before: Cableway, after: Cableway) -> Bool {
     if not is_no_worse(farm, before, after, span) { return false }
   }
 
-  (had, has) = (find_pickups(farm, before), find_pickups(farm, after))
-  for i in 0..farm.plants.size {
-    if had[i] is not none and has[i] is none { return false }
-  }
-
-  cost(farm, after) <= cost(farm, before)
+  cost(farm, after) <= cost(farm, before) and strands_none(farm, before, after)
 }
 
 // It goes a round at a time, so that the player can watch, and can stop it at any point. `now` is
@@ -76,7 +69,7 @@ pub type Tightening {
   round: Int = 0,
   clearing: Clearing? = none,
 }
-  claim does_no_harm(@farm, @before, @now)
+  claim is_harmless_slide(@farm, @before, @now)
   claim if @clearing is some(clearing) {
     @round >= round_count
       and clearing.farm == @farm
@@ -99,7 +92,7 @@ pub fn Tightening.advance(edit self) {
   claim @farm == old @farm and @before == old @before
 
   // The player sees every round, so none may take away what an earlier one gained.
-  claim does_no_harm(@farm, old @now, @now)
+  claim is_harmless_slide(@farm, old @now, @now)
 
   if @round < round_count { @slide() }
   if @round >= round_count { @clear_spares() }
@@ -137,7 +130,7 @@ fn Tightening.slide_sound_branches(edit self, progress: F64) {
 }
 
 fn is_better(farm: Farm, now: Cableway, proposed: Cableway) -> Bool {
-  cost(farm, proposed) < cost(farm, now) and is_harmless(farm, now, proposed)
+  cost(farm, proposed) < cost(farm, now) and can_slide(farm, now, proposed)
 }
 
 fn Tightening.clear_spares(edit self) {
@@ -160,9 +153,7 @@ pub fn Tightening.ending(self, selected: Size) -> (Draft, Report)? {
   claim if result is some((draft, _)) {
     cost(@farm, draft.cableway) <= cost(@farm, @before)
       and (if fits(@farm, @before) { fits(@farm, draft.cableway) })
-      and every plant in @farm.plants {
-        if is_stranded(@farm, draft.cableway, plant) { is_stranded(@farm, @before, plant) }
-      }
+      and keeps_plants_in_reach(@farm, @before, draft.cableway)
   }
 
   // The clearing adds no crossing to those that the sliding left.

@@ -1,5 +1,6 @@
 import ./generator { generate }
 import ./geometry { Point, distance }
+import ./pickups { find_pickups }
 import ./samples { Place, ditched_farm, laid, scattered_cableway, scattered_farm, spot }
 
 fn tightened(farm: Farm, cableway: Cableway) -> Cableway {
@@ -113,21 +114,21 @@ test "a long clearing is spread over many rounds, and a stop in any of them take
 test "the check refuses each kind of harm" {
   farm = ditched_farm([(40, 40)])
   before = laid([(0, 20, 40), (1, 35, 40), (1, 30, 45)])
-  expect is_harmless(farm, before, laid([(0, 20, 40), (1, 31, 40), (1, 30, 45)]))
-  expect not is_harmless(farm, before, laid([(0, 20, 40), (1, 36, 40), (1, 30, 45)]))
-  expect not is_harmless(farm, before, laid([(0, 20, 40), (1, 29, 40), (1, 30, 45)]))
-  expect not is_harmless(farm, before, laid([(0, 20, 40), (1, 31, 40), (2, 36, 41)]))
-  expect not is_harmless(farm, before, laid([(0, 20, 40), (1, 31, 40), (1, 20, 45)]))
-  expect not is_harmless(farm, before, laid([(0, 20, 40), (1, 31, 40)]))
-  expect not is_harmless(ditched_farm([]), laid([(0, 20, 40)]), laid([(0, -10, 40)]))
+  expect can_slide(farm, before, laid([(0, 20, 40), (1, 31, 40), (1, 30, 45)]))
+  expect not can_slide(farm, before, laid([(0, 20, 40), (1, 36, 40), (1, 30, 45)]))
+  expect not can_slide(farm, before, laid([(0, 20, 40), (1, 29, 40), (1, 30, 45)]))
+  expect not can_slide(farm, before, laid([(0, 20, 40), (1, 31, 40), (2, 36, 41)]))
+  expect not can_slide(farm, before, laid([(0, 20, 40), (1, 31, 40), (1, 20, 45)]))
+  expect not can_slide(farm, before, laid([(0, 20, 40), (1, 31, 40)]))
+  expect not can_slide(ditched_farm([]), laid([(0, 20, 40)]), laid([(0, -10, 40)]))
 }
 
 test "it refuses a second fault on a span that's too sharp" {
   farm = ditched_farm([])
   before = laid([(0, 45, 40), (1, 45, 60)])
-  expect is_harmless(farm, before, laid([(0, 45, 40), (1, 45, 44)]))
-  expect not is_harmless(farm, before, laid([(0, 45, 40), (1, 45, 43)]))
-  expect not is_harmless(farm, before, laid([(0, 45, 40), (1, 49, 55)]))
+  expect can_slide(farm, before, laid([(0, 45, 40), (1, 45, 44)]))
+  expect not can_slide(farm, before, laid([(0, 45, 40), (1, 45, 43)]))
+  expect not can_slide(farm, before, laid([(0, 45, 40), (1, 49, 55)]))
 }
 
 // A slider that broke these rules would do no harm, but the button would stop saving anything.
@@ -139,5 +140,5 @@ test "the slider keeps the plants and the sound spans" (
   var slider = Slider(farm, before, 1)
   slider.shake(farm, 10, 800.0, 0.0)
   after = slider.cableway
-  expect cost(farm, after) > cost(farm, before) or is_harmless(farm, before, after)
+  expect cost(farm, after) > cost(farm, before) or can_slide(farm, before, after)
 }

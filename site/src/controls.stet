@@ -1,5 +1,6 @@
 // The buttons that change the cableway.
 import icons { Icon }
+import ./advice
 import ./cableway { shed }
 import ./game
 
@@ -49,7 +50,7 @@ pub view Actions() {
     <button
       data-tip="Ask the foreman for one change that saves money"
       disabled={game.cableway.is_bare()}
-      on.click={game.ask_for_advice()}
+      on.click={advice.request()}
     >
       <Icon name={icons.lightbulb}/>"Advise"
     </button>

@@ -1,7 +1,6 @@
 // The farm that's being played, and the player's cableway on it.
 import router
 import extra/undo
-import ./adviser { Adviser }
 import ./cableway { Cableway }
 import ./cost
 import ./draft { Draft }
@@ -9,12 +8,13 @@ import ./drag { dragged }
 import ./generator { FarmNumber, generate }
 import ./geometry { Point }
 import ./harvest { Harvest }
+import ./interruptions { interrupt }
 import ./logbook { Best, fitted_to }
-import ./offer { Offer }
+import ./news
 import ./pickups { find_pickups }
 import ./saves
 import ./target { Target, target_at }
-import ./tightening { Report, Tightening }
+import ./tightening { Tightening }
 import ./track { fault, fits, open_spans }
 
 pub var number: FarmNumber = linked_farm() else saves.book.last_farm
@@ -26,19 +26,10 @@ var history = undo.History<Draft>.new()
 // What's pressed on the map, and the draft that letting go would leave, once it has been dragged.
 data Hold { target: Target, dragged: Draft? = none }
 
-// What has just happened, which is shown in the hint's place for a while.
-pub type News = tightened(Report) | no_room
-
-pub var news: News? = none
-
 // Only one thing happens to the cableway at a time.
 type Activity = idle | holding(Hold) | tightening(Tightening) | harvesting(Harvest)
 
 var activity = Activity.idle
-
-// The search for advice, and then its answer. It isn't an activity, since it outlasts a press on
-// the map, which may only be the start of a pinch.
-var adviser: Adviser? = none
 
 // The rules are proved of whatever farm and cableway they're given. These say that they're given
 // the player's, so that a harvest can't be credited to another farm or cable.
@@ -48,10 +39,6 @@ tested claim if @activity is :harvesting(harvest) {
 
 tested claim if @activity is :tightening(work) {
   work.farm == @farm and work.before == @draft.cableway
-}
-
-tested claim if @adviser is some(search) {
-  search.farm == @farm and search.cableway == @draft.cableway and @activity is :idle | :holding(_)
 }
 
 // Whatever the player has laid can be loaded again.
@@ -69,15 +56,6 @@ pub live is_tightening = @activity is :tightening(_)
 pub live harvest: Harvest? = if @activity is :harvesting(harvest) { harvest } else { none }
 pub live is_harvest_running = @harvest is some(harvest) and not harvest.is_over()
 pub live held: Target? = if @activity is :holding(hold) { hold.target } else { none }
-
-pub live has_asked = @adviser is not none
-pub live is_seeking_advice = @adviser is some(search) and not search.is_done()
-
-pub live offer: Offer? = if @adviser is some(search) and search.is_done() {
-  search.best
-} else {
-  none
-}
 
 pub live before_tightening: Cableway? = if @activity is :tightening(work) {
   work.before
@@ -114,16 +92,14 @@ task follow_other_tabs {
 
   saved = saves.book.entry(@number).cableway else return
   if saved == @draft.cableway or not fits(@farm, saved) { return }
-  @activity = :idle
-  @news = none
-  @adviser = none
+  interrupt(:other_tab)
   @draft = Draft { cableway: saved }
   @history.clear()
 }
 
 pub fn open_farm(chosen: FarmNumber) {
   if chosen != @number {
-    interrupt()
+    interrupt(:other_farm)
     @number = chosen
     @draft = saved_draft()
     @history.clear()
@@ -138,68 +114,61 @@ pub fn open_farm(chosen: FarmNumber) {
 fn commit(next: Draft) {
   before = replace(edit @draft, next)
   if before.cableway == next.cableway { return }
-  @adviser = none
   @history.record(before)
   save()
 }
 
-// Ends whatever is going on, advice included.
-pub fn interrupt() {
-  end_activity()
-  @adviser = none
-}
+pub fn drop_activity() { @activity = :idle }
 
-// A drag is dropped, but tightening keeps what it has saved so far. Everything that changes the
-// draft calls this first.
-pub fn end_activity() {
-  @news = none
+// A tightening keeps what it has saved so far.
+pub fn stop_activity() {
   if replace(edit @activity, :idle) is :tightening(work) {
     commit(Draft { ..@draft, cableway: work.now })
   }
 }
 
-fn change(make_change: fn(edit Draft)) {
-  end_activity()
+// Stopping a tightening changes the draft, so that's done before the edit is worked out.
+fn edit_draft(make_edit: fn(edit Draft)) {
+  interrupt(:edit_tried)
   var next = copy @draft
-  make_change(edit next)
+  make_edit(edit next)
+  if next.cableway != @draft.cableway { interrupt(:edit_made) }
   commit(next)
 }
 
+pub fn replace_draft(next: Draft) { edit_draft(draft => draft = next) }
+
 // During a drag the yellow junction is the dragged one, which isn't yet the draft's selection.
-fn change_selected(make_change: fn(edit Draft)) {
+fn edit_selected(make_edit: fn(edit Draft)) {
   if @activity is :holding(hold) and hold.dragged is not none { return }
-  change(make_change)
+  edit_draft(make_edit)
 }
 
-pub fn nudge_selected(way: (Int, Int)) {
-  change_selected(draft => draft.nudge_selected(@farm, way))
-}
+pub fn nudge_selected(way: (Int, Int)) { edit_selected(draft => draft.nudge_selected(@farm, way)) }
 
-pub fn remove_junction() { change_selected(draft => draft.remove_selected()) }
-pub fn cut_branch() { change_selected(draft => draft.cut_selected()) }
+pub fn remove_junction() { edit_selected(draft => draft.remove_selected()) }
+pub fn cut_branch() { edit_selected(draft => draft.cut_selected()) }
 
-pub fn clear() {
-  change(draft => draft = Draft { cableway: Cableway(@farm.shed) })
-}
+pub fn clear() { replace_draft(Draft { cableway: Cableway(@farm.shed) }) }
 
 pub fn restore(best: Best) {
-  change(draft => draft = Draft { cableway: fitted_to(@farm, copy best.cableway) })
+  replace_draft(Draft { cableway: fitted_to(@farm, copy best.cableway) })
 }
 
 pub fn step_back() {
-  interrupt()
+  interrupt(:undo_or_redo)
   if @history.undo(edit @draft) { save() }
 }
 
 pub fn step_forward() {
-  interrupt()
+  interrupt(:undo_or_redo)
   if @history.redo(edit @draft) { save() }
 }
 
 // A stray click doesn't cut a harvest short.
 pub fn press(point: Point, slack: Int) {
   if @is_harvest_running { return }
-  end_activity()
+  interrupt(:press)
   @activity = :holding(Hold { target: target_at(@farm, @draft.cableway, point, slack) })
 }
 
@@ -211,22 +180,23 @@ pub fn drag(point: Point, slack: Int) {
 // A press that was never dragged is a click.
 pub fn release() {
   :holding(hold) = copy @activity else return
-  change(draft => match hold.dragged {
-    some(dropped) => draft = dropped
-    none => if not draft.click(@farm, hold.target) {
-      @adviser = none
-      announce(:no_room)
-    }
-  })
+  if hold.dragged is some(dropped) { replace_draft(dropped) } else { click(hold.target) }
+}
+
+fn click(target: Target) {
+  var next = copy @draft
+  if next.click(@farm, target) { return replace_draft(next) }
+  interrupt(:no_room)
+  news.announce(:no_room)
 }
 
 pub fn cancel_press() {
-  if @held is not none { end_activity() }
+  if @held is not none { drop_activity() }
 }
 
 pub fn toggle_tightening() {
   was_tightening = @is_tightening
-  interrupt()
+  interrupt(:tighten)
   if not was_tightening and not @draft.cableway.is_bare() {
     @activity = :tightening(Tightening(@farm, @draft.cableway))
   }
@@ -241,36 +211,9 @@ task tighten {
     if @activity is :tightening(work) and work.ending(@draft.selected) is some((next, report)) {
       @activity = :idle
       commit(next)
-      announce(:tightened(report))
+      news.announce(:tightened(report))
     }
   }
-}
-
-action announce(latest: News) {
-  restart if running
-
-  @news = latest
-  await sleep(5s)
-  @news = none
-}
-
-pub fn ask_for_advice() {
-  interrupt()
-  if not @draft.cableway.is_bare() { @adviser = Adviser(@farm, @draft.cableway) }
-}
-
-task seek_advice {
-  run while @is_seeking_advice
-
-  loop {
-    await sleep(4ms)
-    if edit @adviser is some(search) { search.think() }
-  }
-}
-
-pub fn take_advice() {
-  next = @offer?.taken(@farm, @draft) else return
-  change(draft => draft = next)
 }
 
 pub fn start_or_skip_harvest() {
@@ -278,7 +221,7 @@ pub fn start_or_skip_harvest() {
     if edit @activity is :harvesting(harvest) { harvest.finish() }
     record_if_complete()
   } else {
-    interrupt()
+    interrupt(:harvest)
     if not @draft.cableway.is_bare() { @activity = :harvesting(Harvest(@farm, @draft.cableway)) }
   }
 }

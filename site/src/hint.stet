@@ -1,6 +1,9 @@
 // One or two sentences on what to do next, on what has just happened, or on the foreman's advice.
+import ./advice
 import ./change { Change }
 import ./game
+import ./interruptions { interrupt }
+import ./news
 import ./tightening { Report }
 
 live left = game.farm.plants.size - game.reached
@@ -17,18 +20,18 @@ live next_step: Text = match @first_fault {
   none => "Every plant is in reach. Tighten the cable to save money, and then bring in the harvest."
 }
 
-live report: Text? = match game.news {
+live report: Text? = match news.latest {
   some(:tightened(done)) => summary(done)
   some(:no_room) =>
     "There's no room for a junction just there. Try farther along, or drag the span."
-  none if game.offer is some(offer) =>
+  none if advice.offer is some(offer) =>
     "{wording(offer.change)} to save ${offer.saving.with_commas()}"
-  none if game.is_seeking_advice => "The foreman is looking it over…"
-  none if game.has_asked => "No single change saves money."
+  none if advice.is_seeking => "The foreman is looking it over…"
+  none if advice.has_asked => "No single change saves money."
   none => none
 }
 
-live has_gained = game.news is some(:tightened(done)) and (done.saving > 0 or done.taken_out > 0)
+live has_gained = news.latest is some(:tightened(done)) and (done.saving > 0 or done.taken_out > 0)
 
 fn summary(done: Report) -> Text {
   saved = "saved ${done.saving.with_commas()}"
@@ -50,10 +53,10 @@ table wording(change: Change) -> Str {
 
 // In a short window the hint's place is out of sight. The page mustn't move under a drag, though.
 task show_advice {
-  restart on game.has_asked, game.is_seeking_advice
+  restart on advice.has_asked, advice.is_seeking
 
   await next_draw()
-  if game.has_asked and game.is_idle { Window.scroll_into_view("notice") }
+  if advice.has_asked and game.is_idle { Window.scroll_into_view("notice") }
 }
 
 pub view Hint() {
@@ -61,14 +64,14 @@ pub view Hint() {
     id="notice"
     class="notice"
     class.bad={@first_fault is not none and @report is none}
-    class.good={game.offer is not none or @has_gained}
+    class.good={advice.offer is not none or @has_gained}
     role="status"
   >
     <p class="hint" class.set-aside={@report is not none}>{@next_step}</p>
     if @report is some(report) {
       <div class="news">
         <p class="report">{report}</p>
-        if game.offer is not none or game.is_seeking_advice { <Choices/> }
+        if advice.offer is not none or advice.is_seeking { <Choices/> }
       </div>
     }
   </div>
@@ -76,9 +79,9 @@ pub view Hint() {
 
 view Choices() {
   <div class="choices">
-    if game.offer is not none {
-      <button class="primary" on.click={game.take_advice()}>"Do it"</button>
+    if advice.offer is not none {
+      <button class="primary" on.click={advice.accept()}>"Do it"</button>
     }
-    <button class="leave" on.click={game.interrupt()}>"Leave it"</button>
+    <button class="leave" on.click={interrupt(:leave_it)}>"Leave it"</button>
   </div>
 }

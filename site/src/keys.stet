@@ -1,9 +1,11 @@
 // Playing by the keyboard.
 import widgets/shortcuts { Command, Listener }
+import ./advice
 import ./aiming
 import ./farm { shifted }
 import ./game
 import ./geometry { Point, meter }
+import ./interruptions { interrupt }
 import ./lens
 
 // The arrows move the aim in steps of 2 m, so this much slack lets it land on any junction.
@@ -37,14 +39,14 @@ pub fn press_anywhere(event: KeyEvent) {
   if event.repeat and shortcut is not (:undo | :redo) { return }
   match shortcut {
     :tighten => game.toggle_tightening()
-    :advise => game.ask_for_advice()
-    :accept => game.take_advice()
+    :advise => advice.request()
+    :accept => advice.accept()
     :harvest => game.start_or_skip_harvest()
     :undo => game.step_back()
     :redo => game.step_forward()
     :remove => game.remove_junction()
     :cut => game.cut_branch()
-    :cancel => game.interrupt()
+    :cancel => interrupt(:escape)
   }
 }
 
@@ -72,7 +74,7 @@ pub fn press_on_map(event: KeyEvent) {
 }
 
 fn aim_at(point: Point) {
-  if not game.is_harvest_running { game.end_activity() }
+  if not game.is_harvest_running { interrupt(:aim_by_keys) }
   aiming.point_at(point, slack)
   lens.center_on(point)
 }

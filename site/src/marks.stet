@@ -1,4 +1,5 @@
 // The foreman's offer on the map. Cable that would go is crossed out, and new cable is hollow.
+import ./advice
 import ./change { Difference, difference }
 import ./game
 import ./geometry { Line, Point }
@@ -6,7 +7,7 @@ import ./lens
 import ./paths { place, segment }
 
 // The marks are put away while a drag shows another cableway.
-live offered: Difference? = if game.offer is some(offer) and offer.before == game.cableway {
+live offered: Difference? = if advice.offer is some(offer) and offer.before == game.cableway {
   difference(offer.before, offer.change)
 } else {
   none

@@ -1,4 +1,5 @@
 // Asking the foreman for advice, and taking it. interruptions.stet lists all that ends it.
+import ./activity
 import ./adviser { Adviser }
 import ./game
 import ./interruptions { interrupt }
@@ -11,7 +12,7 @@ var adviser: Adviser? = none
 tested claim if @adviser is some(search) {
   search.farm == game.farm
     and search.cableway == game.draft.cableway
-    and (game.is_idle or game.held is not none)
+    and activity.current is :idle | :holding(_)
 }
 
 pub live has_asked = @adviser is not none

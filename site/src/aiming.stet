@@ -1,4 +1,5 @@
 // Shows what a click would do, before it's made.
+import ./activity
 import ./cables { Tag, describe }
 import ./cableway { Cableway, shed }
 import ./cost { money, span_cost }
@@ -6,6 +7,7 @@ import ./game
 import ./geometry { Point }
 import ./paths { place, segment }
 import ./pickups { passes_close_enough }
+import ./shown
 import ./target { Target, target_at }
 import ./track { fault }
 
@@ -16,7 +18,7 @@ pub fn point_away() { @pointed_at = none }
 
 pub live aimed_at: Point? = @pointed_at.map(aimed => aimed.0)
 
-pub live target: Target? = if game.is_idle and @pointed_at is some((point, slack)) {
+pub live target: Target? = if activity.is_idle and @pointed_at is some((point, slack)) {
   target_at(game.farm, game.draft.cableway, point, slack)
 } else {
   none
@@ -33,24 +35,24 @@ fn with_span_to(point: Point) -> Cableway {
 
 // Which way the cable leaves the shed behind at the selected junction, in degrees.
 live outward = {
-  line = game.cableway.line(game.selected)
+  line = shown.cableway.line(shown.selected)
   F64(-line.dy()).atan2(F64(-line.dx())).to_degrees()
 }
 
 // A fan of the directions in which a new span would merge gently.
 pub view Fan() {
-  if game.is_idle and game.selected != shed {
+  if activity.is_idle and shown.selected != shed {
     <path
       class="fan"
       d="M0 0L450-779A900 900 0 0 1 450 779Z"
-      transform="{place(game.cableway.at(game.selected))} rotate({@outward})"
+      transform="{place(shown.cableway.at(shown.selected))} rotate({@outward})"
     />
   }
 }
 
 pub view Aim() {
   if @target is some(:junction(junction)) {
-    <circle class="ring" r="150" transform={place(game.cableway.at(junction))}/>
+    <circle class="ring" r="150" transform={place(shown.cableway.at(junction))}/>
   }
   if @proposal is some(cableway) { <ProposedSpan cableway={cableway}/> }
   if @target is some(:span(_, point)) {
@@ -62,11 +64,11 @@ view ProposedSpan(cableway: Cableway) {
   live span = cableway.size() - 1
   live line = cableway.line(@span)
   live problem = fault(game.farm, cableway, @span)
-  live is_open = @problem is none and game.open.get(cableway.next(@span)) == true
+  live is_open = @problem is none and shown.open.get(cableway.next(@span)) == true
 
   <path class="ghost-cable" class.bad={not @is_open} d={segment(@line)}/>
   for i, plant in game.farm.plants key i {
-    if @is_open and game.pickups[i] is none and passes_close_enough(game.farm, @line, plant) {
+    if @is_open and shown.pickups[i] is none and passes_close_enough(game.farm, @line, plant) {
       <circle class="gained" r="120" transform={place(plant)}/>
     }
   }

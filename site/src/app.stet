@@ -1,8 +1,8 @@
 // A game about laying the cheapest cableway through a banana farm.
 import widgets/tooltips { Tooltips }
+import ./activity
 import ./board { Board }
 import ./controls { Actions, Tools }
-import ./game
 import ./help { HelpButton }
 import ./hint { Hint }
 import ./keys
@@ -34,7 +34,7 @@ view Page() {
       <Actions/>
       <Tools/>
       <Targets/>
-      if game.harvest is some(harvest) { <Outcome harvest={harvest}/> } else { <Hint/> }
+      if activity.harvest is some(harvest) { <Outcome harvest={harvest}/> } else { <Hint/> }
       <YourBest/>
     </aside>
     <Tooltips/>

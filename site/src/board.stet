@@ -1,5 +1,6 @@
 // The map, in layers from the ground up.
 import extra/zoomable/buttons { Buttons }
+import ./activity
 import ./aiming
 import ./bunches
 import ./cables
@@ -10,6 +11,7 @@ import ./marks
 import ./pointer
 import ./rival
 import ./scenery
+import ./shown
 
 pub view Board() {
   <div class="stage light" class.whole={not lens.is_zoomed}>
@@ -37,7 +39,7 @@ pub view Board() {
       for i, plant in game.farm.plants key i {
         <scenery.Plant
           at={plant}
-          is_reached={game.pickups[i] is not none}
+          is_reached={shown.pickups[i] is not none}
           has_bunch={bunches.is_on_plant[i]}
         />
       }
@@ -46,10 +48,10 @@ pub view Board() {
       <scenery.Truck
         shed={game.farm.shed}
         is_leaving={
-          game.harvest is some(harvest) and harvest.is_over() and not harvest.packed.is_empty()
+          activity.harvest is some(harvest) and harvest.is_over() and not harvest.packed.is_empty()
         }
       />
-      if game.before_tightening is some(before) { <cables.Tracing traced={before}/> }
+      if shown.before_tightening is some(before) { <cables.Tracing traced={before}/> }
       if rival.is_plan_shown and rival.plan is some(plan) {
         <g class="foreman"><cables.Tracing traced={plan}/></g>
       }
@@ -58,10 +60,10 @@ pub view Board() {
       <cables.Junctions/>
       <marks.Posts/>
       <cables.Faults/>
-      if game.cableway.is_bare() and aiming.target is none {
+      if shown.cableway.is_bare() and aiming.target is none {
         <scenery.Invitation from={game.farm.shed} scale={lens.mark_scale}/>
       }
-      if game.harvest is some(harvest) { <bunches.Bunches harvest={harvest}/> }
+      if activity.harvest is some(harvest) { <bunches.Bunches harvest={harvest}/> }
       <aiming.Aim/>
     </svg>
     <Buttons

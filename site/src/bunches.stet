@@ -1,4 +1,5 @@
 // The harvest on the map.
+import ./activity
 import ./game
 import ./harvest { Harvest }
 import ./paths { place }
@@ -7,7 +8,7 @@ import ./trip { Position }
 const bunches_per_crate = 6
 
 // For each plant, whether its bunch has yet to be cut.
-pub live is_on_plant: List<Bool> = match game.harvest {
+pub live is_on_plant: List<Bool> = match activity.harvest {
   some(harvest) =>
     harvest.trips.map(trip => trip is not some(made) or made.stage(harvest.clock) == :on_plant)
   none => List.filled(game.farm.plants.size, true)

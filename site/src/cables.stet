@@ -6,13 +6,14 @@ import ./geometry { Line, Point, turn_degrees }
 import ./lens
 import ./paths { place, segment, segments }
 import ./reach
+import ./shown
 import ./track { Fault }
 
 // The ground that's within a carry of an open span.
 pub view Reach() {
   <g class="reach">
-    for span in 1..game.cableway.size() {
-      if game.open[span] { <SpanReach line={game.cableway.line(span)}/> }
+    for span in 1..shown.cableway.size() {
+      if shown.open[span] { <SpanReach line={shown.cableway.line(span)}/> }
     }
   </g>
 }
@@ -23,7 +24,7 @@ view SpanReach(line: Line) {
 
 // A dotted line from each plant to the place where its bunch is hung.
 pub view Carries() {
-  for i, pickup in game.pickups key i {
+  for i, pickup in shown.pickups key i {
     if pickup is some(found) {
       <path class="carry" d={segment(Line { from: game.farm.plants[i], to: found.at })}/>
     }
@@ -36,18 +37,18 @@ pub view Tracing(traced: Cableway) {
 }
 
 pub view Spans() {
-  for span in 1..game.cableway.size() {
-    <Span line={game.cableway.line(span)} is_open={game.open[span]}/>
+  for span in 1..shown.cableway.size() {
+    <Span line={shown.cableway.line(span)} is_open={shown.open[span]}/>
   }
 }
 
 pub view Junctions() {
-  for junction in 0..game.cableway.size() {
+  for junction in 0..shown.cableway.size() {
     <g
       class="junction"
       class.dock={junction == shed}
-      class.selected={junction == game.selected}
-      transform="{place(game.cableway.at(junction))} scale({lens.mark_scale})"
+      class.selected={junction == shown.selected}
+      transform="{place(shown.cableway.at(junction))} scale({lens.mark_scale})"
     >
       <circle class="halo" r="150"/>
       <circle class="post" r={if junction == shed { 100 } else { 68 }}/>
@@ -76,14 +77,14 @@ view Span(line: Line, is_open: Bool) {
 }
 
 pub view Faults() {
-  for span, fault in game.faults key span {
+  for span, fault in shown.faults key span {
     if fault is some(kind) { <FaultTag span={span} kind={kind}/> }
   }
 }
 
 view FaultTag(span: Int, kind: Fault) {
-  live line = game.cableway.line(span)
-  live onward = game.cableway.line(game.cableway.next(span))
+  live line = shown.cableway.line(span)
+  live onward = shown.cableway.line(shown.cableway.next(span))
 
   <Tag
     at={if kind == :sharp { @line.to } else { @line.from }}

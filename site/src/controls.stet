@@ -1,8 +1,10 @@
 // The buttons that change the cableway.
 import icons { Icon }
+import ./activity
 import ./advice
 import ./cableway { shed }
 import ./game
+import ./shown
 
 pub view Tools() {
   <div class="tools" role="group" aria-label="Edit the cableway">
@@ -15,7 +17,7 @@ pub view Tools() {
     <button
       class="ghost"
       data-tip="Take out the selected junction"
-      disabled={game.selected == shed}
+      disabled={shown.selected == shed}
       on.click={game.remove_junction()}
     >
       <Icon name={icons.circle_minus}/>"Remove"
@@ -23,12 +25,12 @@ pub view Tools() {
     <button
       class="ghost"
       data-tip="Take out the selected junction and everything beyond it"
-      disabled={game.selected == shed}
+      disabled={shown.selected == shed}
       on.click={game.cut_branch()}
     >
       <Icon name={icons.scissors}/>"Cut"
     </button>
-    <button class="ghost" disabled={game.cableway.is_bare()} on.click={game.clear()}>
+    <button class="ghost" disabled={shown.cableway.is_bare()} on.click={game.clear()}>
       <Icon name={icons.trash_2}/>"Clear"
     </button>
   </div>
@@ -38,10 +40,10 @@ pub view Actions() {
   <div class="actions">
     <button
       data-tip="Slide the junctions to save cable"
-      disabled={game.cableway.is_bare()}
+      disabled={shown.cableway.is_bare()}
       on.click={game.toggle_tightening()}
     >
-      if game.is_tightening {
+      if activity.is_tightening {
         <Icon name={icons.square}/>"Stop"
       } else {
         <Icon name={icons.shrink}/>"Tighten"
@@ -49,17 +51,17 @@ pub view Actions() {
     </button>
     <button
       data-tip="Ask the foreman for one change that saves money"
-      disabled={game.cableway.is_bare()}
+      disabled={shown.cableway.is_bare()}
       on.click={advice.request()}
     >
       <Icon name={icons.lightbulb}/>"Advise"
     </button>
     <button
       class="primary"
-      disabled={game.cableway.is_bare()}
+      disabled={shown.cableway.is_bare()}
       on.click={game.start_or_skip_harvest()}
     >
-      if game.is_harvest_running {
+      if activity.is_harvest_running {
         <Icon name={icons.fast_forward}/>"Skip"
       } else {
         <Icon name={icons.banana}/>"Harvest"

@@ -1,8 +1,8 @@
 // The farm that's being played, and the player's cableway on it.
 import router
 import extra/undo
+import ./activity { Hold }
 import ./cableway { Cableway }
-import ./cost
 import ./draft { Draft }
 import ./drag { dragged }
 import ./generator { FarmNumber, generate }
@@ -11,11 +11,10 @@ import ./harvest { Harvest }
 import ./interruptions { interrupt }
 import ./logbook { Best, fitted_to }
 import ./news
-import ./pickups { find_pickups }
 import ./saves
 import ./target { Target, target_at }
 import ./tightening { Tightening }
-import ./track { fault, fits, open_spans }
+import ./track { fits }
 
 pub var number: FarmNumber = linked_farm() else saves.book.last_farm
 pub live farm = generate(@number)
@@ -23,56 +22,8 @@ pub live farm = generate(@number)
 pub var draft = saved_draft()
 var history = undo.History<Draft>.new()
 
-// What's pressed on the map, and the draft that letting go would leave, once it has been dragged.
-data Hold { target: Target, dragged: Draft? = none }
-
-// Only one thing happens to the cableway at a time.
-type Activity = idle | holding(Hold) | tightening(Tightening) | harvesting(Harvest)
-
-var activity = Activity.idle
-
-// The rules are proved of whatever farm and cableway they're given. These say that they're given
-// the player's, so that a harvest can't be credited to another farm or cable.
-tested claim if @activity is :harvesting(harvest) {
-  harvest.farm == @farm and harvest.cableway == @draft.cableway
-}
-
-tested claim if @activity is :tightening(work) {
-  work.farm == @farm and work.before == @draft.cableway
-}
-
 // Whatever the player has laid can be loaded again.
 tested claim fits(@farm, @draft.cableway) and @draft.selected < @draft.cableway.size()
-
-// The page shows an activity's work as it goes, though that's only kept when the activity ends.
-live shown = match @activity {
-  :holding(hold) => hold.dragged else @draft
-  :tightening(work) => Draft { ..@draft, cableway: work.now }
-  :idle | :harvesting(_) => @draft
-}
-
-pub live is_idle = @activity is :idle
-pub live is_tightening = @activity is :tightening(_)
-pub live harvest: Harvest? = if @activity is :harvesting(harvest) { harvest } else { none }
-pub live is_harvest_running = @harvest is some(harvest) and not harvest.is_over()
-pub live held: Target? = if @activity is :holding(hold) { hold.target } else { none }
-
-pub live before_tightening: Cableway? = if @activity is :tightening(work) {
-  work.before
-} else {
-  none
-}
-
-pub live cableway = @shown.cableway
-pub live selected = @shown.selected
-pub live open = open_spans(@farm, @cableway)
-pub live pickups = find_pickups(@farm, @cableway)
-pub live reached = @pickups.count(pickup => pickup is not none)
-pub live bill = cost.bill(@farm, @cableway)
-
-pub live faults = List.filled_by(@cableway.size(), span => {
-  if span == 0 { none } else { fault(@farm, @cableway, span) }
-})
 
 pub live can_undo = @history.can_undo()
 pub live can_redo = @history.can_redo()
@@ -111,20 +62,11 @@ pub fn open_farm(chosen: FarmNumber) {
 }
 
 // Selecting a junction changes no cable, so it isn't a step to undo.
-fn commit(next: Draft) {
+pub fn commit(next: Draft) {
   before = replace(edit @draft, next)
   if before.cableway == next.cableway { return }
   @history.record(before)
   save()
-}
-
-pub fn drop_activity() { @activity = :idle }
-
-// A tightening keeps what it has saved so far.
-pub fn stop_activity() {
-  if replace(edit @activity, :idle) is :tightening(work) {
-    commit(Draft { ..@draft, cableway: work.now })
-  }
 }
 
 // Stopping a tightening changes the draft, so that's done before the edit is worked out.
@@ -140,7 +82,7 @@ pub fn replace_draft(next: Draft) { edit_draft(draft => draft = next) }
 
 // During a drag the yellow junction is the dragged one, which isn't yet the draft's selection.
 fn edit_selected(make_edit: fn(edit Draft)) {
-  if @activity is :holding(hold) and hold.dragged is not none { return }
+  if activity.current is :holding(hold) and hold.dragged is not none { return }
   edit_draft(make_edit)
 }
 
@@ -167,19 +109,19 @@ pub fn step_forward() {
 
 // A stray click doesn't cut a harvest short.
 pub fn press(point: Point, slack: Int) {
-  if @is_harvest_running { return }
+  if activity.is_harvest_running { return }
   interrupt(:press)
-  @activity = :holding(Hold { target: target_at(@farm, @draft.cableway, point, slack) })
+  activity.begin(:holding(Hold { target: target_at(@farm, @draft.cableway, point, slack) }))
 }
 
 pub fn drag(point: Point, slack: Int) {
-  target = @held else return
-  @activity = :holding(Hold { target, dragged: dragged(@farm, @draft, target, point, slack) })
+  target = activity.held else return
+  activity.begin(:holding(Hold { target, dragged: dragged(@farm, @draft, target, point, slack) }))
 }
 
 // A press that was never dragged is a click.
 pub fn release() {
-  :holding(hold) = copy @activity else return
+  :holding(hold) = copy activity.current else return
   if hold.dragged is some(dropped) { replace_draft(dropped) } else { click(hold.target) }
 }
 
@@ -191,25 +133,26 @@ fn click(target: Target) {
 }
 
 pub fn cancel_press() {
-  if @held is not none { drop_activity() }
+  if activity.held is not none { activity.drop() }
 }
 
 pub fn toggle_tightening() {
-  was_tightening = @is_tightening
+  was_tightening = activity.is_tightening
   interrupt(:tighten)
   if not was_tightening and not @draft.cableway.is_bare() {
-    @activity = :tightening(Tightening(@farm, @draft.cableway))
+    activity.begin(:tightening(Tightening(@farm, @draft.cableway)))
   }
 }
 
 task tighten {
-  run while @is_tightening
+  run while activity.is_tightening
 
   loop {
     _ = await Window.next_frame()
-    if edit @activity is :tightening(work) { work.advance() }
-    if @activity is :tightening(work) and work.ending(@draft.selected) is some((next, report)) {
-      @activity = :idle
+    activity.update(current => if edit current is :tightening(work) { work.advance() })
+    if activity.current is :tightening(work)
+        and work.ending(@draft.selected) is some((next, report)) {
+      activity.drop()
       commit(next)
       news.announce(:tightened(report))
     }
@@ -217,23 +160,25 @@ task tighten {
 }
 
 pub fn start_or_skip_harvest() {
-  if @is_harvest_running {
-    if edit @activity is :harvesting(harvest) { harvest.finish() }
+  if activity.is_harvest_running {
+    activity.update(current => if edit current is :harvesting(harvest) { harvest.finish() })
     record_if_complete()
   } else {
     interrupt(:harvest)
-    if not @draft.cableway.is_bare() { @activity = :harvesting(Harvest(@farm, @draft.cableway)) }
+    if not @draft.cableway.is_bare() {
+      activity.begin(:harvesting(Harvest(@farm, @draft.cableway)))
+    }
   }
 }
 
 fn record_if_complete() {
-  if @harvest is some(harvest) and harvest.receipt() is some(receipt) {
+  if activity.harvest is some(harvest) and harvest.receipt() is some(receipt) {
     saves.keep_harvest(@number, receipt)
   }
 }
 
 task bring_in_harvest {
-  run while @is_harvest_running
+  run while activity.is_harvest_running
 
   var last_frame = await Window.next_frame()
   loop {
@@ -242,7 +187,7 @@ task bring_in_harvest {
     // A hidden tab gets no frames, so a long gap counts as a short one.
     elapsed = (now - last_frame).round().to_int_clamped(0, 250)
     last_frame = now
-    if edit @activity is :harvesting(harvest) { harvest.advance(elapsed) }
+    activity.update(current => if edit current is :harvesting(harvest) { harvest.advance(elapsed) })
     record_if_complete()
   }
 }

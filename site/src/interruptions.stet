@@ -1,7 +1,7 @@
 // All that breaks in on what's going on. Each of these takes down the news, and stops a drag, a
 // tightening or a harvest. The table says whether it also ends the foreman's advice.
+import ./activity
 import ./advice
-import ./game
 import ./news
 
 pub table Interruption | ends_advice: Bool {
@@ -26,6 +26,6 @@ pub fn interrupt(cause: Interruption) {
   news.clear()
 
   // Work on this tab's cable mustn't be saved over the other tab's, which is newer.
-  if cause == :other_tab { game.drop_activity() } else { game.stop_activity() }
+  if cause == :other_tab { activity.drop() } else { activity.stop() }
   if cause.ends_advice { advice.end() }
 }

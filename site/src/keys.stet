@@ -1,5 +1,6 @@
 // Playing by the keyboard.
 import widgets/shortcuts { Command, Listener }
+import ./activity
 import ./advice
 import ./aiming
 import ./farm { shifted }
@@ -7,6 +8,7 @@ import ./game
 import ./geometry { Point, meter }
 import ./interruptions { interrupt }
 import ./lens
+import ./shown
 
 // The arrows move the aim in steps of 2 m, so this much slack lets it land on any junction.
 const aim_step = 2 * meter
@@ -60,7 +62,7 @@ table direction(key: Str) -> (Int, Int)? {
 
 pub fn press_on_map(event: KeyEvent) {
   if event.ctrl or event.meta or event.alt { return }
-  aim = aiming.aimed_at else game.cableway.at(game.selected)
+  aim = aiming.aimed_at else shown.cableway.at(shown.selected)
   if direction(event.key) is some(way) {
     if event.shift { game.nudge_selected(way) } else { aim_at(shifted(aim, way, aim_step)) }
   } else if event.key == "Enter" or event.key == " " {
@@ -74,7 +76,7 @@ pub fn press_on_map(event: KeyEvent) {
 }
 
 fn aim_at(point: Point) {
-  if not game.is_harvest_running { interrupt(:aim_by_keys) }
+  if not activity.is_harvest_running { interrupt(:aim_by_keys) }
   aiming.point_at(point, slack)
   lens.center_on(point)
 }

@@ -1,32 +1,32 @@
 // The foreman's offer on the map. Cable that would go is crossed out, and new cable is hollow.
 import ./advice
 import ./change { Difference, difference }
-import ./game
 import ./geometry { Line, Point }
 import ./lens
 import ./paths { place, segment }
+import ./shown
 
 // The marks are put away while a drag shows another cableway.
-live offered: Difference? = if advice.offer is some(offer) and offer.before == game.cableway {
+live offered: Difference? = if advice.offer is some(offer) and offer.before == shown.cableway {
   difference(offer.before, offer.change)
 } else {
   none
 }
 
 pub view Spans() {
-  if @offered is some(shown) {
+  if @offered is some(marked) {
     <g class="marks">
-      for i, line in shown.lines_gone key i { <Gone line={line}/> }
-      for i, line in shown.lines_laid key i { <Laid line={line}/> }
+      for i, line in marked.lines_gone key i { <Gone line={line}/> }
+      for i, line in marked.lines_laid key i { <Laid line={line}/> }
     </g>
   }
 }
 
 pub view Posts() {
-  if @offered is some(shown) {
+  if @offered is some(marked) {
     <g class="marks">
-      for i, post in shown.posts_gone key i { <Post at={post} is_new={false}/> }
-      if shown.new_post is some(post) { <Post at={post} is_new={true}/> }
+      for i, post in marked.posts_gone key i { <Post at={post} is_new={false}/> }
+      if marked.new_post is some(post) { <Post at={post} is_new={true}/> }
     </g>
   }
 }

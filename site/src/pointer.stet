@@ -1,5 +1,6 @@
 // Turns the mouse and fingers into presses on the map, and into panning and zooming it.
 import extra/gestures { Pointers }
+import ./activity
 import ./aiming
 import ./game
 import ./lens { follow, pixel_size, point_under }
@@ -28,8 +29,8 @@ pub fn press(event: PointerEvent) {
 pub fn move(event: PointerEvent) {
   if not event.touch { aiming.point_at(point_under(event), slack(event)) }
   motion = @pointers.move(event) else return
-  if lens.is_zoomed and game.held is some(:ground(_)) { game.cancel_press() }
-  if game.held is none {
+  if lens.is_zoomed and activity.held is some(:ground(_)) { game.cancel_press() }
+  if activity.held is none {
     follow(motion, event.width, event.height)
   } else {
     game.drag(point_under(event), slack(event))

@@ -1,6 +1,7 @@
 // Asking the foreman for advice, and taking it. interruptions.stet lists all that ends it.
 import ./activity
 import ./adviser { Adviser }
+import ./editing
 import ./game
 import ./interruptions { interrupt }
 import ./offer { Offer }
@@ -39,7 +40,7 @@ task seek {
 }
 
 pub fn accept() {
-  if @offer?.taken(game.farm, game.draft) is some(next) { game.replace_draft(next) }
+  if @offer?.taken(game.farm, game.draft) is some(next) { editing.replace_draft(next) }
 }
 
 pub fn end() { @adviser = none }

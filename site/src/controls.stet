@@ -3,8 +3,11 @@ import icons { Icon }
 import ./activity
 import ./advice
 import ./cableway { shed }
+import ./editing
 import ./game
+import ./harvest_button
 import ./shown
+import ./tighten_button
 
 pub view Tools() {
   <div class="tools" role="group" aria-label="Edit the cableway">
@@ -18,7 +21,7 @@ pub view Tools() {
       class="ghost"
       data-tip="Take out the selected junction"
       disabled={shown.selected == shed}
-      on.click={game.remove_junction()}
+      on.click={editing.remove_junction()}
     >
       <Icon name={icons.circle_minus}/>"Remove"
     </button>
@@ -26,11 +29,11 @@ pub view Tools() {
       class="ghost"
       data-tip="Take out the selected junction and everything beyond it"
       disabled={shown.selected == shed}
-      on.click={game.cut_branch()}
+      on.click={editing.cut_branch()}
     >
       <Icon name={icons.scissors}/>"Cut"
     </button>
-    <button class="ghost" disabled={shown.cableway.is_bare()} on.click={game.clear()}>
+    <button class="ghost" disabled={shown.cableway.is_bare()} on.click={editing.clear()}>
       <Icon name={icons.trash_2}/>"Clear"
     </button>
   </div>
@@ -41,7 +44,7 @@ pub view Actions() {
     <button
       data-tip="Slide the junctions to save cable"
       disabled={shown.cableway.is_bare()}
-      on.click={game.toggle_tightening()}
+      on.click={tighten_button.press()}
     >
       if activity.is_tightening {
         <Icon name={icons.square}/>"Stop"
@@ -56,11 +59,7 @@ pub view Actions() {
     >
       <Icon name={icons.lightbulb}/>"Advise"
     </button>
-    <button
-      class="primary"
-      disabled={shown.cableway.is_bare()}
-      on.click={game.start_or_skip_harvest()}
-    >
+    <button class="primary" disabled={shown.cableway.is_bare()} on.click={harvest_button.press()}>
       if activity.is_harvest_running {
         <Icon name={icons.fast_forward}/>"Skip"
       } else {

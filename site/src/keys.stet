@@ -3,12 +3,15 @@ import widgets/shortcuts { Command, Listener }
 import ./activity
 import ./advice
 import ./aiming
+import ./editing
 import ./farm { shifted }
 import ./game
 import ./geometry { Point, meter }
+import ./harvest_button
 import ./interruptions { interrupt }
 import ./lens
 import ./shown
+import ./tighten_button
 
 // The arrows move the aim in steps of 2 m, so this much slack lets it land on any junction.
 const aim_step = 2 * meter
@@ -40,14 +43,14 @@ pub fn press_anywhere(event: KeyEvent) {
   shortcut = @listener.press(event, commands + synonyms) else return
   if event.repeat and shortcut is not (:undo | :redo) { return }
   match shortcut {
-    :tighten => game.toggle_tightening()
+    :tighten => tighten_button.press()
     :advise => advice.request()
     :accept => advice.accept()
-    :harvest => game.start_or_skip_harvest()
+    :harvest => harvest_button.press()
     :undo => game.step_back()
     :redo => game.step_forward()
-    :remove => game.remove_junction()
-    :cut => game.cut_branch()
+    :remove => editing.remove_junction()
+    :cut => editing.cut_branch()
     :cancel => interrupt(:escape)
   }
 }
@@ -64,10 +67,10 @@ pub fn press_on_map(event: KeyEvent) {
   if event.ctrl or event.meta or event.alt { return }
   aim = aiming.aimed_at else shown.cableway.at(shown.selected)
   if direction(event.key) is some(way) {
-    if event.shift { game.nudge_selected(way) } else { aim_at(shifted(aim, way, aim_step)) }
+    if event.shift { editing.nudge_selected(way) } else { aim_at(shifted(aim, way, aim_step)) }
   } else if event.key == "Enter" or event.key == " " {
-    game.press(aim, slack)
-    game.release()
+    editing.press(aim, slack)
+    editing.release()
   } else {
     return
   }

@@ -1,5 +1,6 @@
 // The figures beside the map.
 import ./cost { money }
+import ./editing
 import ./game
 import ./saves
 import ./shown
@@ -34,7 +35,7 @@ pub view YourBest() {
     <p class="line best">
       <span id="best">"Your best is ${best.price.with_commas()}"</span>
       if best.cableway != shown.cableway {
-        <button class="link" on.click={game.restore(best)}>"Lay it again"</button>
+        <button class="link" on.click={editing.restore(best)}>"Lay it again"</button>
       }
     </p>
   }

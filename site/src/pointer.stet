@@ -2,7 +2,7 @@
 import extra/gestures { Pointers }
 import ./activity
 import ./aiming
-import ./game
+import ./editing
 import ./lens { follow, pixel_size, point_under }
 
 var pointers = Pointers.new()
@@ -20,31 +20,31 @@ pub fn press(event: PointerEvent) {
 
   // A second finger makes a pinch, so whatever the first one began is dropped.
   if @pointers.count() > 1 {
-    game.cancel_press()
+    editing.cancel_press()
   } else {
-    game.press(point_under(event), slack(event))
+    editing.press(point_under(event), slack(event))
   }
 }
 
 pub fn move(event: PointerEvent) {
   if not event.touch { aiming.point_at(point_under(event), slack(event)) }
   motion = @pointers.move(event) else return
-  if lens.is_zoomed and activity.held is some(:ground(_)) { game.cancel_press() }
+  if lens.is_zoomed and activity.held is some(:ground(_)) { editing.cancel_press() }
   if activity.held is none {
     follow(motion, event.width, event.height)
   } else {
-    game.drag(point_under(event), slack(event))
+    editing.drag(point_under(event), slack(event))
   }
 }
 
 pub fn lift(event: PointerEvent) {
   @pointers.lift(event)
-  game.release()
+  editing.release()
 }
 
 pub fn cancel(event: PointerEvent) {
   @pointers.cancel(event)
-  game.cancel_press()
+  editing.cancel_press()
 }
 
 // The wheel is left to scroll the page, unless there's something for it to do here.

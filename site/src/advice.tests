@@ -18,7 +18,7 @@ test "on a bare farm there's nothing to ask about" {
   expect tab.is_disabled("Advise")
   for key in ["a", "d"] { tab.press_in(css(map), key) }
   wait(100ms)
-  expect tab.count(css(".report")) == 0 and tab.is_disabled("Undo")
+  expect tab.count(css(".message")) == 0 and tab.is_disabled("Undo")
 }
 
 test "a branch that reaches nothing is cut, but only on Do it, and as one step to undo" {
@@ -36,11 +36,11 @@ test "a branch that reaches nothing is cut, but only on Do it, and as one step t
   expect cables(open_game()) == laid[..1]
   expect ask(tab) == "No single change saves money." and not tab.is_visible("Do it")
   tab.click("Undo")
-  expect cables(tab) == laid and text(tab, "#cost") == "$1,092" and tab.count(css(".report")) == 0
+  expect cables(tab) == laid and text(tab, "#cost") == "$1,092" and tab.count(css(".message")) == 0
 
   _ = ask(tab)
   tab.reload()
-  expect cables(tab) == laid and tab.count(css(".report")) == 0
+  expect cables(tab) == laid and tab.count(css(".message")) == 0
 }
 
 test "a needless bend is removed, and a closed span is cut" {
@@ -118,11 +118,11 @@ test "it can be asked for and taken by keys alone" {
 const vee_offer = "Rejoin this branch to save $292"
 
 fn is_standing(tab: BrowserTab) -> Bool {
-  text(tab, ".report") == vee_offer and tab.is_visible("Do it") and tab.count(css(".laid")) == 1
+  text(tab, ".message") == vee_offer and tab.is_visible("Do it") and tab.count(css(".laid")) == 1
 }
 
 fn has_ended(tab: BrowserTab) -> Bool {
-  tab.count(css(".report, .marks")) == 0 and not tab.is_visible("Do it")
+  tab.count(css(".message, .marks")) == 0 and not tab.is_visible("Do it")
 }
 
 test "zooming and Peek leave an offer standing, Escape ends it, and it's the same when asked again" {
@@ -196,7 +196,7 @@ test "an offer, or the search for one, ends with each of these, and can't be tak
       tab.click("Undo")
       tab.click("Advise")
       if is_answered { wait(10ms) }
-      expect text(tab, ".report")
+      expect text(tab, ".message")
         == if is_answered { vee_offer } else { "The foreman is looking it over…" }
       match ending {
         :button(label) => tab.click(label)
@@ -277,7 +277,8 @@ test "a hard cableway of 30 spans gets its answer within half a second of waitin
   before = price(tab, "#cost")
   tab.click("Advise")
   wait(500ms)
-  saving = text(tab, ".report").cut('$').1?.replace(",", "").to_int() else panic("there's no offer")
+  saving =
+    text(tab, ".message").cut('$').1?.replace(",", "").to_int() else panic("there's no offer")
   tab.click("Do it")
   expect price(tab, "#cost") == before - saving
 }
@@ -288,7 +289,7 @@ test "on a cableway of 300 spans, the page answers while he thinks" {
   load_cableway(tab, 20, fan(generate(20), 300))
   expect ask(tab) == "The foreman is looking it over…"
   tab.click("Zoom in")
-  expect tab.is_enabled("Zoom out") and text(tab, ".report") == "The foreman is looking it over…"
+  expect tab.is_enabled("Zoom out") and text(tab, ".message") == "The foreman is looking it over…"
   tab.click("Leave it")
   expect has_ended(tab)
 }

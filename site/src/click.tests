@@ -49,7 +49,7 @@ test "where there's no room, the page says so, and nothing changes" {
   laid = cables(tab)
   expect figures(tab) == (3, 670, 13)
   click_at(tab, [(43, 53)])
-  expect figures(tab) == (3, 670, 13) and text(tab, ".report") == no_room
+  expect figures(tab) == (3, 670, 13) and text(tab, ".message") == no_room
   expect cables(tab) == laid and tab.count(css(".span.closed")) == 0
   expect selected_place(tab) == "translate(8000 5300)"
   tab.click("Undo")
@@ -64,13 +64,13 @@ test "a finger and the keys are refused too, and each time the message shows for
   laid = cables(tab)
   tab.finger_down(css(map), 4300.0, 5300.0)
   tab.finger_up()
-  expect text(tab, ".report") == no_room and not tab.is_visible(css(".hint"))
+  expect text(tab, ".message") == no_room and not tab.is_visible(css(".hint"))
   tab.press_in(css(map), "left")
-  expect tab.count(css(".report")) == 0
+  expect tab.count(css(".message")) == 0
   for _ in 0..2 {
     tab.press("enter")
     wait(4s)
-    expect text(tab, ".report") == no_room
+    expect text(tab, ".message") == no_room
   }
 
   wait(1100ms)
@@ -86,10 +86,10 @@ test "a refused click ends an offer for good, and leaves Redo" {
   laid = cables(tab)
   expect ask(tab).starts_with("Rejoin")
   click_at(tab, [(43, 53)])
-  expect text(tab, ".report") == no_room and not tab.is_visible("Do it")
+  expect text(tab, ".message") == no_room and not tab.is_visible("Do it")
   wait(6s)
   tab.press("d")
-  expect tab.count(css(".report")) == 0 and cables(tab) == laid and tab.is_enabled("Redo")
+  expect tab.count(css(".message")) == 0 and cables(tab) == laid and tab.is_enabled("Redo")
 }
 
 test "a span can be dragged from where a click is refused, though that makes faults" {
@@ -97,5 +97,5 @@ test "a span can be dragged from where a click is refused, though that makes fau
   click_at(tab, [(40, 53), (46, 53)])
   drag(tab, (43, 53), (43, 51))
   expect cables(tab) == ["M4000 5300L1300 5311", "M4300 5100L4000 5300", "M4600 5300L4300 5100"]
-  expect tab.count(css(".span.closed")) == 2 and tab.count(css(".report")) == 0
+  expect tab.count(css(".span.closed")) == 2 and tab.count(css(".message")) == 0
 }

@@ -19,7 +19,7 @@ test "tightening lowers the cost as it goes, keeps every plant, and is one step 
   }
 
   expect cost < before - 300 and cables(tab).size == laid.size
-  expect tab.has_text(css(".report"), "Tightening saved ${before - cost}.")
+  expect tab.has_text(css(".message"), "Tightening saved ${before - cost}.")
   tab.click("Undo")
   expect cables(tab) == laid
 }
@@ -62,7 +62,7 @@ test "tightening a cableway that can't be bettered says so, and is no step to un
   load(tab, 1, junctions)
   tab.click("Tighten")
   wait(3s)
-  expect tab.has_text(css(".report"), "Tightening found nothing to save.")
+  expect tab.has_text(css(".message"), "Tightening found nothing to save.")
   expect cables(tab) == ["M1700 5311L1300 5311"] and tab.is_disabled("Undo")
 }
 

@@ -1,4 +1,4 @@
-/* The hint keeps its room while a report shows, so that nothing moves when it comes back. */
+/* The hint keeps its room while a message shows, so that nothing moves when it comes back. */
 .notice { display: grid; align-items: center; scroll-margin: 0.5rem }
 .hint, .news { grid-area: 1 / 1 }
 p { margin: 0 }

@@ -22,8 +22,9 @@ live next_step: Text = match @first_fault {
   none => "Every plant is in reach. Tighten the cable to save money, and then bring in the harvest."
 }
 
-live report: Text? = match news.latest {
-  some(:tightened(done)) => summary(done)
+// The news or the advice, either of which takes the hint's place.
+live message: Text? = match news.latest {
+  some(:tightened(report)) => summary(report)
   some(:no_room) =>
     "There's no room for a junction just there. Try farther along, or drag the span."
   none if advice.offer is some(offer) =>
@@ -33,12 +34,13 @@ live report: Text? = match news.latest {
   none => none
 }
 
-live has_gained = news.latest is some(:tightened(done)) and (done.saving > 0 or done.taken_out > 0)
+live has_gained =
+  news.latest is some(:tightened(report)) and (report.saving > 0 or report.taken_out > 0)
 
-fn summary(done: Report) -> Text {
-  saved = "saved ${done.saving.with_commas()}"
-  took_out = "took out {done.taken_out.with_noun("spare junction")}"
-  match (done.saving > 0, done.taken_out > 0) {
+fn summary(report: Report) -> Text {
+  saved = "saved ${report.saving.with_commas()}"
+  took_out = "took out {report.taken_out.with_noun("spare junction")}"
+  match (report.saving > 0, report.taken_out > 0) {
     (true, true) => "Tightening {saved} and {took_out}."
     (true, false) => "Tightening {saved}."
     (false, true) => "Tightening {took_out}."
@@ -65,14 +67,14 @@ pub view Hint() {
   <div
     id="notice"
     class="notice"
-    class.bad={@first_fault is not none and @report is none}
+    class.bad={@first_fault is not none and @message is none}
     class.good={advice.offer is not none or @has_gained}
     role="status"
   >
-    <p class="hint" class.set-aside={@report is not none}>{@next_step}</p>
-    if @report is some(report) {
+    <p class="hint" class.set-aside={@message is not none}>{@next_step}</p>
+    if @message is some(message) {
       <div class="news">
-        <p class="report">{report}</p>
+        <p class="message">{message}</p>
         if advice.offer is not none or advice.is_seeking { <Choices/> }
       </div>
     }

@@ -6,7 +6,7 @@ with test_tabs
 fn covers_nothing(tab: BrowserTab) -> Bool {
   others =
     tab.bounding_boxes(css("h1, .masthead button, .stage, .panel button, .ledger, .targets, .best"))
-  tab.bounding_boxes(css(".report")).all(box => not others.any(other => box.overlaps(other)))
+  tab.bounding_boxes(css(".message")).all(box => not others.any(other => box.overlaps(other)))
 }
 
 test "after three tightenings only the third's message shows, and it covers nothing" {
@@ -17,11 +17,11 @@ test "after three tightenings only the third's message shows, and it covers noth
   before = price(tab, "#cost")
   tighten(tab)
   expect price(tab, "#cost") == before and before < 772
-  expect tab.count(css(".report")) == 1
-  expect text(tab, ".report").starts_with("Tightening found nothing to save. Try Advise")
+  expect tab.count(css(".message")) == 1
+  expect text(tab, ".message").starts_with("Tightening found nothing to save. Try Advise")
   for (width, height) in [(1800, 932), (390, 844)] {
     tab.resize(width, height)
-    box = tab.bounding_box(css(".report"))
+    box = tab.bounding_box(css(".message"))
     expect covers_nothing(tab) and box.y >= 0.0 and box.y + box.height <= F64(height)
   }
 }
@@ -36,7 +36,7 @@ test "in a window of any shape, neither message covers anything" {
       for height in [256, 640, 932] {
         tab.resize(width, height)
         expect covers_nothing(tab)
-        expect tab.count(css(".report")) == 1 and text(tab, ".report").starts_with(words)
+        expect tab.count(css(".message")) == 1 and text(tab, ".message").starts_with(words)
       }
     }
   }
@@ -50,11 +50,11 @@ test "the message gives way to the hint after five seconds, and no button moves"
   tighten(tab)
   buttons = tab.bounding_boxes(css(".panel button"))
   wait(4s)
-  expect text(tab, ".report")
+  expect text(tab, ".message")
     == "Tightening saved ${772 - price(tab, "#cost")} and took out 2 spare junctions."
   expect not tab.is_visible(css(".hint"))
   wait(1s)
-  expect tab.count(css(".report")) == 0 and tab.is_visible(css(".hint"))
+  expect tab.count(css(".message")) == 0 and tab.is_visible(css(".hint"))
   expect tab.bounding_boxes(css(".panel button")) == buttons
 }
 
@@ -64,9 +64,9 @@ test "the message goes as soon as the cable changes, in this tab or another" {
   lay_a_row(tab)
   for (editor, button) in [(tab, "Undo"), (other, "Clear")] {
     tighten(tab)
-    expect tab.count(css(".report")) == 1
+    expect tab.count(css(".message")) == 1
     editor.click(button)
-    expect tab.count(css(".report")) == 0
+    expect tab.count(css(".message")) == 0
   }
 }
 
@@ -80,7 +80,7 @@ test "in a window of any shape, an offer comes into view and covers nothing" {
     expect ask(tab).starts_with("Rejoin") and covers_nothing(tab)
     expect not tab.overflows_horizontally(css("html"))
     others = tab.bounding_boxes(css(".stage, .actions, .tools, .ledger, .targets, .current"))
-    boxes = tab.bounding_boxes(css(".report, .choices button"))
+    boxes = tab.bounding_boxes(css(".message, .choices button"))
     expect boxes.size == 3
     for box in boxes {
       expect box.y >= 0.0 and box.y + box.height <= F64(height)

@@ -84,7 +84,7 @@ pub fn tighten(tab: BrowserTab) {
 pub fn ask(tab: BrowserTab) -> Text {
   tab.click("Advise")
   wait(100ms)
-  text(tab, ".report")
+  text(tab, ".message")
 }
 
 // A cableway that reaches all of the first farm, with plenty of slack.

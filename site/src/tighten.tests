@@ -17,7 +17,7 @@ test "a bend that's pulled straight loses its junction, and it's all one step to
   laid = cables(tab)
   expect figures(tab) == (2, 719, 13)
   tighten(tab)
-  expect text(tab, ".good .report") == "Tightening saved $74 and took out 1 spare junction."
+  expect text(tab, ".good .message") == "Tightening saved $74 and took out 1 spare junction."
   expect figures(tab) == (1, 645, 13) and is_selected_near(tab, 77_50, 53_00)
 
   cleared = cables(tab)
@@ -29,7 +29,7 @@ test "a bend that's pulled straight loses its junction, and it's all one step to
   tab.reload()
   expect cables(tab) == cleared
   tighten(tab)
-  expect text(tab, ".report").starts_with("Tightening found nothing to save.")
+  expect text(tab, ".message").starts_with("Tightening found nothing to save.")
 }
 
 test "a junction stays if its turn grows to 3 degrees as the others go" {
@@ -37,7 +37,7 @@ test "a junction stays if its turn grows to 3 degrees as the others go" {
   tab = open_game()
   lay_a_row(tab)
   tighten(tab)
-  expect text(tab, ".report") == "Tightening saved $127 and took out 2 spare junctions."
+  expect text(tab, ".message") == "Tightening saved $127 and took out 2 spare junctions."
   expect figures(tab) == (2, 645, 13)
 }
 
@@ -78,7 +78,7 @@ test "a junction goes even if nothing is saved, and Undo brings it back" {
   split = cables(tab)
   expect figures(tab) == (2, 645, 13)
   tighten(tab)
-  expect text(tab, ".good .report") == "Tightening took out 1 spare junction."
+  expect text(tab, ".good .message") == "Tightening took out 1 spare junction."
   expect figures(tab) == (1, 645, 13)
   tab.click("Undo")
   expect cables(tab) == split
@@ -90,7 +90,7 @@ test "a span that's cleared over a ditch shows in another tab, and carries the h
   click_at(tab, [(50, 29), (94, 29)])
   expect price(tab, "#cost") == 960
   tighten(tab)
-  expect text(tab, ".report") == "Tightening saved $26 and took out 1 spare junction."
+  expect text(tab, ".message") == "Tightening saved $26 and took out 1 spare junction."
   expect figures(tab) == (1, 934, 14) and tab.count(css(".trestle")) == 1
   expect cables(other) == cables(tab)
   tab.click("Harvest")
@@ -104,7 +104,7 @@ test "where no junction is spare, the message gives just the saving" {
   lay_whole_farm(tab)
   expect price(tab, "#cost") == 2372
   tighten(tab)
-  expect text(tab, ".report") == "Tightening saved $392." and figures(tab) == (8, 1980, 70)
+  expect text(tab, ".message") == "Tightening saved $392." and figures(tab) == (8, 1980, 70)
 }
 
 test "a spare junction that holds a plant in reach stays" {
@@ -112,7 +112,7 @@ test "a spare junction that holds a plant in reach stays" {
   tab = open_game()
   click_at(tab, [(35, 45), (61, 37), (84, 45)])
   tighten(tab)
-  expect text(tab, ".report") == "Tightening saved $40." and figures(tab) == (3, 710, 14)
+  expect text(tab, ".message") == "Tightening saved $40." and figures(tab) == (3, 710, 14)
 }
 
 test "a straight run loses all its junctions, though rounding puts some of the saving back" {
@@ -121,7 +121,7 @@ test "a straight run loses all its junctions, though rounding puts some of the s
   click_at(tab, List.filled_by(14, i => (19 + 6 * i, 50 - 3 * i)))
   expect cables(tab).size == 14 and price(tab, "#cost") == 939
   tighten(tab)
-  expect text(tab, ".report") == "Tightening saved $12 and took out 13 spare junctions."
+  expect text(tab, ".message") == "Tightening saved $12 and took out 13 spare junctions."
   expect figures(tab) == (1, 927, 23)
 }
 
@@ -131,7 +131,7 @@ test "along a run that's nearly straight, only the junctions that hold a plant s
   click_at(tab, [(31, 58), (49, 62), (68, 67), (86, 71), (104, 76)])
   expect price(tab, "#cost") == 938
   tighten(tab)
-  expect text(tab, ".report") == "Tightening saved $34 and took out 2 spare junctions."
+  expect text(tab, ".message") == "Tightening saved $34 and took out 2 spare junctions."
   expect figures(tab) == (3, 904, 19)
 }
 
@@ -158,9 +158,9 @@ test "a second tightening may save more, and is a step to undo of its own" {
   click_at(tab, [(28, 32), (84, 40), (98, 68)])
   expect figures(tab) == (3, 1333, 20)
   tighten(tab)
-  expect text(tab, ".report") == "Tightening saved $172." and figures(tab) == (3, 1161, 24)
+  expect text(tab, ".message") == "Tightening saved $172." and figures(tab) == (3, 1161, 24)
   tighten(tab)
-  expect text(tab, ".report") == "Tightening saved $224." and figures(tab) == (3, 937, 26)
+  expect text(tab, ".message") == "Tightening saved $224." and figures(tab) == (3, 937, 26)
   tab.click("Undo")
   expect figures(tab) == (3, 1161, 24)
 }
@@ -173,7 +173,7 @@ test "a spare junction stays for ten cents of rounding if nothing was saved, but
   expect figures(tab) == (1, 565, 13)
   click_at(tab, [(38, 39)])
   tighten(tab)
-  expect text(tab, ".report").starts_with("Tightening found nothing to save.")
+  expect text(tab, ".message").starts_with("Tightening found nothing to save.")
   expect figures(tab) == (2, 565, 13)
   tab.click("Remove")
   expect figures(tab) == (1, 565, 13)

@@ -6,11 +6,15 @@ import ./cost { cost }
 import ./farm { Farm }
 import ./pickups { find_pickups, is_stranded }
 import ./sketch
-import ./slider { Slider }
+import ./slider { Shaking, Slider }
 import ./track { fault, fits, open_spans }
 
 const fresh_starts = 20
 const attempt_count = 60
+
+// He shakes each sketch twice, first to find its shape and then to settle it.
+const bold = Shaking { tries: 50, stride: 900.0, heat: 200.0 }
+const fine = Shaking { tries: 60, stride: 300.0, heat: 30.0 }
 
 // He has no plan until he finds one that a player could lay, and that strands nothing.
 pub type Foreman {
@@ -72,9 +76,9 @@ fn reaches_all(farm: Farm, cableway: Cableway) -> Bool {
 
 fn polished(farm: Farm, cableway: Cableway, seed: Int) -> Cableway {
   var slider = Slider(farm, pruned(farm, cableway), seed, is_rough: true)
-  slider.shake(farm, 50, 900.0, 200.0)
+  slider.shake(farm, bold)
   slider = Slider(farm, pruned(farm, slider.cableway), seed, is_rough: true)
-  slider.shake(farm, 60, 300.0, 30.0)
+  slider.shake(farm, fine)
   slider.cableway
 }
 

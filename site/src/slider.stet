@@ -11,6 +11,11 @@ import ./track { fault, is_no_worse, open_spans }
 // For each degree by which a turn is too sharp, in cents. This is what eases such turns.
 const sharpness_penalty = 30_00.0
 
+// Each junction gets this many `tries` at a move of up to `stride` centimeters. A move may cost
+// about `heat` cents and still be kept, which lets a cable work its way round a plant that it's
+// caught on.
+pub data Shaking { tries: Int, stride: F64, heat: F64 }
+
 // A plant, and a span that's known to pass close enough to it.
 data Tether { plant: Point, span: Int }
 
@@ -82,13 +87,12 @@ fn Slider.span_for(self, farm: Farm, plant: Point, must_be_open: Bool) -> Int? {
   none
 }
 
-// Tries some moves for each junction, of up to `stride` centimeters. A move may cost about `heat`
-// cents and still be kept, which lets a cable work its way round a plant that it's caught on.
-pub fn Slider.shake(edit self, farm: Farm, tries: Int, stride: F64, heat: F64) {
-  for _ in 0..tries {
+pub fn Slider.shake(edit self, farm: Farm, shaking: Shaking) {
+  for _ in 0..shaking.tries {
     for junction in copy @loose {
-      allowance = -heat * (1.0 - @rng.float()).ln()
-      @try_moving(farm, @group_round(junction), stride * (-4.0 * @rng.float()).exp(), allowance)
+      allowance = -shaking.heat * (1.0 - @rng.float()).ln()
+      group = @group_round(junction)
+      @try_moving(farm, group, shaking.stride * (-4.0 * @rng.float()).exp(), allowance)
     }
   }
 }

@@ -6,7 +6,7 @@ import ./cost { bill, cost, dollars }
 import ./draft { Draft }
 import ./farm { Farm }
 import ./pickups { keeps_plants_in_reach, strands_none }
-import ./slider { Slider }
+import ./slider { Shaking, Slider }
 import ./track { fault, fits, is_no_worse, merges_gently }
 
 const round_count = 120
@@ -58,14 +58,61 @@ fn can_slide(farm: Farm, before: Cableway, after: Cableway) -> Bool {
   cost(farm, after) <= cost(farm, before) and strands_none(farm, before, after)
 }
 
+// What a slider may move, and the share of the rounds that go by before it starts. A slider spends
+// cable to ease a sharp turn, and may spend more than the other branches save. It has half of the
+// rounds to make that pay. After that, the sound branches also slide by themselves.
+table Scope      | start: F64 {
+  whole          | 0.0
+  sound_branches | 0.5
+}
+
+// A slider is kept from round to round, until it finds something better.
+data Search { scope: Scope, slider: Slider? = none }
+
+// Shakes the slider for one round, and returns its cableway if that's cheaper and does no harm.
+fn Search.improve(edit self, farm: Farm, now: Cableway, round: Int) -> Cableway? {
+  claim if result is some(better) { is_harmless_slide(farm, now, better) }
+
+  progress = (F64(round) / F64(round_count) - @scope.start) / (1.0 - @scope.start)
+  if progress < 0.0 { return none }
+  var slider = @slider.take() else try new_slider(@scope, farm, now, round + 1)
+  slider.shake(farm, shaking_at(progress))
+  if cost(farm, slider.cableway) < cost(farm, now) and can_slide(farm, now, slider.cableway) {
+    // A slider holds only the plants that it began with, and this round may have reached more. So
+    // the next round has a new one.
+    return slider.cableway
+  }
+
+  @slider = slider
+  none
+}
+
+fn new_slider(scope: Scope, farm: Farm, cableway: Cableway, seed: Int) -> Slider? {
+  match scope {
+    :whole => Slider(farm, cableway, seed)
+    :sound_branches => Slider.of_sound_branches(farm, cableway, seed)
+  }
+}
+
+// The moves start small and few, so that the cable is seen to slide. They then grow bold, and
+// finally cool down and settle.
+fn shaking_at(progress: F64) -> Shaking {
+  warmth = min(1.0, 0.02 + progress * progress * 10.0)
+  Shaking {
+    tries: (warmth * 30.0).to_int_clamped(3, 30),
+    stride: 60.0 + 440.0 * warmth * (1.0 - progress),
+    heat: 400.0 * (1.0 - progress).powi(3),
+  }
+}
+
 // It goes a round at a time, so that the player can watch, and can stop it at any point. `now` is
 // what stopping would leave, so it has every junction.
 pub type Tightening {
   pub readonly farm: Farm,
   pub readonly before: Cableway,
   pub readonly now: Cableway,
-  slider: Slider,
-  sound_slider: Slider? = none,
+  whole: Search = Search { scope: :whole },
+  sound: Search = Search { scope: :sound_branches },
   round: Int = 0,
   clearing: Clearing? = none,
 }
@@ -83,7 +130,7 @@ pub data Report { saving: Int, taken_out: Int }
 pub fn Tightening.new(farm: Farm, cableway: Cableway) -> Tightening {
   claim result.farm == farm and result.before == cableway and result.now == cableway
 
-  Tightening { farm, before: cableway, now: cableway, slider: Slider(farm, cableway, 1) }
+  Tightening { farm, before: cableway, now: cableway }
 }
 
 pub fn Tightening.is_done(self) -> Bool { @clearing is some(clearing) and clearing.is_done() }
@@ -101,36 +148,16 @@ pub fn Tightening.advance(edit self) {
 fn Tightening.slide(edit self) {
   require @round < round_count
 
-  progress = F64(@round) / F64(round_count)
-  shake(edit @slider, @farm, progress)
+  if @whole.improve(@farm, @now, @round) is some(better) {
+    @now = better
+
+    // The sound branches start over from there.
+    @sound.slider = none
+  } else if @sound.improve(@farm, @now, @round) is some(better) {
+    @now = better
+  }
+
   @round += 1
-  if is_better(@farm, @now, @slider.cableway) {
-    @now = @slider.cableway
-
-    // A slider holds only the plants that it began with, and this round may have reached more.
-    @slider = Slider(@farm, @now, @round + 1)
-    @sound_slider = none
-  } else if progress >= 0.5 {
-    @slide_sound_branches(2.0 * progress - 1.0)
-  }
-}
-
-// The slider spends cable to ease a sharp turn, and may spend more than the other branches save. It
-// has half of the rounds to make that pay. After that, the sound branches also slide by themselves.
-fn Tightening.slide_sound_branches(edit self, progress: F64) {
-  require @clearing is none
-
-  var slider = @sound_slider.take() else Slider.of_sound_branches(@farm, @now, @round) else return
-  shake(edit slider, @farm, progress)
-  if is_better(@farm, @now, slider.cableway) {
-    @now = slider.cableway
-  } else {
-    @sound_slider = slider
-  }
-}
-
-fn is_better(farm: Farm, now: Cableway, proposed: Cableway) -> Bool {
-  cost(farm, proposed) < cost(farm, now) and can_slide(farm, now, proposed)
 }
 
 fn Tightening.clear_spares(edit self) {
@@ -169,17 +196,4 @@ pub fn Tightening.ending(self, selected: Size) -> (Draft, Report)? {
   }
 
   (Draft { cableway: clearing.now, selected: clearing.nearest_left(selected) }, report)
-}
-
-// The moves start small and few, so that the cable is seen to slide. They then grow bold, and
-// finally cool down and settle.
-fn shake(edit slider: Slider, farm: Farm, progress: F64) {
-  warmth = min(1.0, 0.02 + progress * progress * 10.0)
-  tries = (warmth * 30.0).to_int_clamped(3, 30)
-  slider.shake(
-    farm,
-    tries,
-    60.0 + 440.0 * warmth * (1.0 - progress),
-    400.0 * (1.0 - progress).powi(3),
-  )
 }

@@ -138,7 +138,7 @@ test "the slider keeps the plants and the sound spans" (
 ) {
   (farm, before) = (scattered_farm(plants), scattered_cableway(spans))
   var slider = Slider(farm, before, 1)
-  slider.shake(farm, 10, 800.0, 0.0)
+  slider.shake(farm, Shaking { tries: 10, stride: 800.0, heat: 0.0 })
   after = slider.cableway
   expect cost(farm, after) > cost(farm, before) or can_slide(farm, before, after)
 }

@@ -33,6 +33,13 @@ pub fn Cableway.line(self, span: Int) -> Line { Line { from: @at(span), to: @at(
 
 pub fn Cableway.lines(self) -> List<Line> { List.filled_by(@size() - 1, i => @line(i + 1)) }
 
+// For each junction, the spans that lead to it, in order.
+pub fn Cableway.feeders(self) -> List<List<Size>> {
+  var feeders = List.filled(@size(), List<Size>())
+  for span in 1..@size() { feeders[@next(span)].push(span) }
+  feeders
+}
+
 pub fn Cableway.junctions_where(self, is_wanted: fn(Point) -> Bool) -> List<Size> {
   all: List<Size> = List.filled_by(@size(), junction => junction)
   all.filter(junction => is_wanted(@at(junction)))

@@ -18,6 +18,10 @@ fn spans(cableway: Cableway) -> List<(Int, Int)> {
   found.sorted()
 }
 
+test "each junction's feeders are the spans that lead to it, and the shed doesn't feed itself" {
+  expect fork().feeders() == [[1], [2, 3], [4], [], []]
+}
+
 test "splitting a span leaves the other spans as they were" {
   var cableway = fork()
   cableway.split(2, point(15))

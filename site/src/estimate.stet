@@ -23,18 +23,17 @@ pub fn Estimator.new(farm: Farm, cableway: Cableway) -> Estimator {
   size = cableway.size()
   spans =
     List.filled_by(size, span => if span == 0 { 0 } else { span_cost(farm, cableway.line(span)) })
-  var feeders = List.filled(size, List<Size>()), branches = copy spans
+  var branches = copy spans
   var skips = List.filled(size, 0), removals = spans.map(cost => -cost)
   for span in reverse 1..size {
     next = cableway.next(span)
-    feeders[next].push(span)
     branches[next] += branches[span]
     skips[span] =
       span_cost(farm, Line { from: cableway.at(span), to: cableway.line(next).to }) - spans[span]
     removals[next] += skips[span]
   }
 
-  Estimator { farm, cableway, feeders, spans, branches, skips, removals }
+  Estimator { farm, cableway, feeders: cableway.feeders(), spans, branches, skips, removals }
 }
 
 pub fn Estimator.cost_after(self, change: Change) -> Int {

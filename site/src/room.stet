@@ -109,8 +109,8 @@ type Probe {
 fn Probe.new(farm: Farm, before: Cableway, span: Size) -> Probe {
   (line, open) = (before.line(span), open_spans(farm, before))
   var at_risk: List<Int> = if open[span] { [span, span + 1] } else { [] }
-  for feeder in span + 1..before.size() {
-    if before.next(feeder) == span and open[feeder] { at_risk.push(feeder + 1) }
+  for feeder in before.feeders()[span] {
+    if open[feeder] { at_risk.push(feeder + 1) }
   }
 
   var dependents =

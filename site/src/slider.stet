@@ -27,7 +27,7 @@ pub type Slider {
   loose: List<Int>,
   was_open: List<Bool>,
   is_sound: List<Bool>,
-  feeders: List<List<Int>>,
+  feeders: List<List<Size>>,
   tethers: List<Tether>,
   rng: Rng,
 }
@@ -36,8 +36,6 @@ pub type Slider {
 // the ones that shrink away.
 pub fn Slider.new(farm: Farm, cableway: Cableway, seed: Int, is_rough: Bool = false) -> Slider {
   size = cableway.size()
-  var feeders = List.filled(size, List<Int>())
-  for span in 1..size { feeders[cableway.next(span)].push(span) }
   var slider = Slider {
     cableway,
     start: cableway,
@@ -45,7 +43,7 @@ pub fn Slider.new(farm: Farm, cableway: Cableway, seed: Int, is_rough: Bool = fa
     loose: List.filled_by(size - 1, i => i + 1),
     was_open: open_spans(farm, cableway),
     is_sound: List.filled_by(size, span => span == shed or fault(farm, cableway, span) is none),
-    feeders,
+    feeders: cableway.feeders(),
     tethers: [],
     rng: random.new(seed),
   }

@@ -54,7 +54,8 @@ spec fn describes(feeders: Feeders, cableway: Cableway, junction: Int, end: Int)
   }
 }
 
-// The spans that lead to each junction.
+// The spans that lead to each junction. This is asked again after every removal, so unlike
+// `Cableway.feeders` it builds no list for each one.
 fn feeders_of(cableway: Cableway) -> List<Feeders> {
   claim result.size == cableway.size()
   claim every junction, found in result { describes(found, cableway, junction, cableway.size()) }

@@ -4,7 +4,7 @@ import ./cables { Tag, describe }
 import ./cableway { Cableway, shed }
 import ./cost { money, span_cost }
 import ./game
-import ./geometry { Point }
+import ./geometry { Line, Point }
 import ./paths { place, segment }
 import ./pickups { passes_close_enough }
 import ./shown
@@ -36,7 +36,7 @@ fn with_span_to(point: Point) -> Cableway {
 // Which way the cable leaves the shed behind at the selected junction, in degrees.
 live outward = {
   line = shown.cableway.line(shown.selected)
-  F64(-line.dy()).atan2(F64(-line.dx())).to_degrees()
+  Line { from: line.to, to: line.from }.heading().to_degrees()
 }
 
 // A fan of the directions in which a new span would merge gently.

@@ -58,7 +58,7 @@ pub view Junctions() {
 
 view Span(line: Line, is_open: Bool) {
   live middle = line.stop(line.last_stop() / 2)
-  live heading = F64(line.dy()).atan2(F64(line.dx())).to_degrees()
+  live heading = line.heading().to_degrees()
 
   <g class="span" class.closed={not is_open}>
     for i, crossing in reach.crossing_points(game.farm, line) key i {

@@ -43,6 +43,9 @@ pub fn Line.length(self) -> Int {
 pub fn Line.dx(self) -> Int { @to.x - @from.x }
 pub fn Line.dy(self) -> Int { @to.y - @from.y }
 
+// The way that it points, in radians clockwise from the right of the map.
+pub fn Line.heading(self) -> F64 { F64(@dy()).atan2(F64(@dx())) }
+
 // The same line, whichever way it points. One that's upright goes down the map.
 pub fn Line.left_to_right(self) -> Line {
   is_forward = @from.x < @to.x or (@from.x == @to.x and @from.y <= @to.y)

@@ -4,6 +4,7 @@ fn line(x1: Coordinate, y1: Coordinate, x2: Coordinate, y2: Coordinate) -> Line 
 
 expect line(0, 0, 300, 400).length() == 500
 expect line(0, 0, 100, 100).length() == 141
+expect line(0, 0, 0, 100).heading().to_degrees() == 90.0
 
 test "lines cross only where both of them reach" {
   ditch = line(500, 0, 500, 1000)

@@ -48,7 +48,7 @@ fn patch(farm: Farm, middle: Point) -> Text {
 // The middle of each stretch that a span pays for.
 pub fn crossing_points(farm: Farm, span: Line) -> List<Point> {
   line = span.left_to_right()
-  heading = F64(line.dy()).atan2(F64(line.dx()))
+  heading = line.heading()
   farm.stretches_over_ditches(line)
     .map(stretch => toward(line.from, heading, (stretch.start + stretch.end) / 2.0))
 }

@@ -70,7 +70,7 @@ pub fn find_room(farm: Farm, cableway: Cableway, span: Size, wanted: Point) -> P
 // Every centimeter close to the span, and a coarser grid farther aside. Those that bend the cable
 // least come first, so that the price hardly moves.
 fn places_round(wanted: Point, line: Line) -> List<Point> {
-  heading = F64(line.dy()).atan2(F64(line.dx()))
+  heading = line.heading()
   var places = List<Point>()
   for aside in outward(leeway) {
     is_close = aside.abs() <= 3

@@ -3,6 +3,7 @@ import ./activity
 import ./game
 import ./harvest { Harvest }
 import ./paths { place }
+import ./scenery { ridge_x }
 import ./trip { Position }
 
 const bunches_per_crate = 6
@@ -54,7 +55,7 @@ view Packed(count: Int) {
         rx="14"
       />
     }
-    <rect class="tally" x="-770" y="-190" width="560" height="380" rx="70"/>
-    <text id="tally" x="-490" y="92">"{count}"</text>
+    <rect class="tally" x={ridge_x - 280} y="-190" width="560" height="380" rx="70"/>
+    <text id="tally" x={ridge_x} y="92">"{count}"</text>
   </g>
 }

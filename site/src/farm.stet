@@ -18,10 +18,19 @@ pub const ditch_width = 210
 // A post has to be farther than this from the middle of a ditch.
 pub const bank_distance = 110
 
+// The shed stands to the left of where the cable ends. These are its size on the map, with its
+// dock.
+pub const shed_width = 860
+pub const shed_height = 1060
+
 // A ditch bends, so it's several of the lines in `ditches`, which run along its middle.
 pub data Farm { shed: Point, plants: List<Point>, ditches: List<Line> = [] }
 
 pub fn is_inside(point: Point) -> Bool { 0 <= point.x <= width and 0 <= point.y <= height }
+
+pub fn Farm.is_on_shed(self, point: Point) -> Bool {
+  -shed_width <= point.x - @shed.x <= 0 and (point.y - @shed.y).abs() <= shed_height / 2
+}
 
 // The point of the farm that's nearest to a position, which may be beyond its edge.
 pub fn point_near(x: F64, y: F64) -> Point {

@@ -1,7 +1,7 @@
 // Choosing a farm.
 import icons { Icon }
 import widgets/dialog { Dialog }
-import ./farm { height, width }
+import ./farm { height, shed_height, shed_width, width }
 import ./game
 import ./generator { FarmNumber, farm_name, generate, last_farm }
 import ./logbook { fitted_to }
@@ -68,7 +68,13 @@ view Tile(number: FarmNumber, on.choose) {
       <path class="ditch" d={segments(@farm.ditches)}/>
       <path class="plants" d={dots(@farm.plants)}/>
       <path class="cable" d={segments(fitted_to(@farm, @entry.cableway).lines())}/>
-      <rect class="shed" x={@farm.shed.x - 860} y={@farm.shed.y - 530} width="860" height="1060"/>
+      <rect
+        class="shed"
+        x={@farm.shed.x - shed_width}
+        y={@farm.shed.y - shed_height / 2}
+        width={shed_width}
+        height={shed_height}
+      />
     </svg>
     <strong>"{number}. {farm_name(number)}"</strong>
     <span class="score">

@@ -18,7 +18,7 @@
 .yard { fill: #e9d8ae }
 .roof { fill: #cf5b3c }
 .roof-shaded { fill: #b0462e }
-.ribs { stroke: #5c1f12; stroke-opacity: 0.22; stroke-width: 740; stroke-dasharray: 14 66 }
+.ribs { stroke: #5c1f12; stroke-opacity: 0.22; stroke-dasharray: 14 66 }
 .ridge { stroke: #f0a488; stroke-width: 26 }
 
 .scale path { fill: none; stroke: #4c4a26; stroke-width: 22 }

@@ -1,5 +1,5 @@
 // The parts of the map that the player doesn't build.
-import ./farm { Farm, carry_limit, ditch_width, height, width }
+import ./farm { Farm, carry_limit, ditch_width, height, shed_height, shed_width, width }
 import ./geometry { Point }
 import ./paths { dots, place, segments }
 
@@ -72,15 +72,42 @@ pub view Plant(at: Point, is_reached: Bool, has_bunch: Bool) {
   </g>
 }
 
+// The roof covers all of the shed but its dock. Its ridge runs down the middle.
+const dock_width = 120
+const roof_width = shed_width - dock_width
+const roof_top = -shed_height / 2
+pub const ridge_x = -shed_width + roof_width / 2
+
 // The cable ends at the loading dock, which is at the origin.
 pub view Shed(at: Point) {
   <g class="shed" transform={place(at)}>
     <rect class="yard" x="-1000" y="-760" width="1130" height="2160" rx="120"/>
-    <rect class="shade" x="-810" y="-470" width="740" height="1060" rx="30"/>
-    <rect class="roof" x="-860" y="-530" width="740" height="1060" rx="24"/>
-    <rect class="roof-shaded" x="-490" y="-530" width="370" height="1060" rx="24"/>
-    <path class="ribs" d="M-490-490V500"/>
-    <path class="ridge" d="M-490-530V530"/>
+    <rect
+      class="shade"
+      x={50 - shed_width}
+      y={roof_top + 60}
+      width={roof_width}
+      height={shed_height}
+      rx="30"
+    />
+    <rect
+      class="roof"
+      x={-shed_width}
+      y={roof_top}
+      width={roof_width}
+      height={shed_height}
+      rx="24"
+    />
+    <rect
+      class="roof-shaded"
+      x={ridge_x}
+      y={roof_top}
+      width={roof_width / 2}
+      height={shed_height}
+      rx="24"
+    />
+    <path class="ribs" stroke-width={roof_width} d="M{ridge_x} {roof_top + 40}v{shed_height - 70}"/>
+    <path class="ridge" d="M{ridge_x} {roof_top}v{shed_height}"/>
   </g>
 }
 

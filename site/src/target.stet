@@ -30,7 +30,7 @@ pub fn target_at(
 // Where no junction is near, the whole building counts as the shed's.
 fn junction_at(farm: Farm, cableway: Cableway, point: Point, slack: Int, lifted: Size?) -> Size? {
   near = junctions_near(farm, cableway, point, slack)
-  if near.is_empty() and is_on_shed(farm, point) { return shed }
+  if near.is_empty() and farm.is_on_shed(point) { return shed }
   near.first_where(junction => junction != lifted)
 }
 
@@ -53,8 +53,4 @@ pub fn span_near(cableway: Cableway, point: Point, slack: Int) -> Size? {
 // A tip has no spans to hand over, so it would only be lost.
 fn can_join_span(cableway: Cableway, junction: Size, span: Size) -> Bool {
   cableway.junctions.any(other => other.next == junction) and cableway.can_join(junction, span)
-}
-
-fn is_on_shed(farm: Farm, point: Point) -> Bool {
-  -860 <= point.x - farm.shed.x <= 0 and (point.y - farm.shed.y).abs() <= 530
 }

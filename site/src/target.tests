@@ -15,3 +15,14 @@ test "a click between two junctions takes the nearer" {
   expect target_at(ditched_farm([]), cableway, spot(21, 40), 250) == :junction(1)
   expect target_at(ditched_farm([]), cableway, spot(22, 40), 250) == :junction(2)
 }
+
+test "the whole shed counts as its junction, up to its walls" {
+  (farm, bare) = (ditched_farm([]), laid([]))
+  for (x, y) in [(-8_60, 34_70), (0, 45_30)] {
+    expect target_at(farm, bare, Point { x, y }, 200) == :junction(shed)
+  }
+
+  for (x, y) in [(-8_61, 34_70), (-8_60, 34_69), (1, 45_30), (0, 45_31)] {
+    expect target_at(farm, bare, Point { x, y }, 200) is :ground(_)
+  }
+}

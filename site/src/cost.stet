@@ -63,4 +63,6 @@ pub fn dollars(cents: Int) -> Int {
   (cents + 50) / 100
 }
 
-pub fn money(cents: Int) -> Text { "${dollars(cents).with_commas()}" }
+// A sum as the page writes it, from cents or from whole dollars.
+pub fn money(cents: Int) -> Text { dollars_text(dollars(cents)) }
+pub fn dollars_text(amount: Int) -> Text { "${amount.with_commas()}" }

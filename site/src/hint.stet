@@ -2,6 +2,7 @@
 import ./activity
 import ./advice
 import ./change { Change }
+import ./cost { dollars_text }
 import ./game
 import ./interruptions { interrupt }
 import ./news
@@ -28,7 +29,7 @@ live message: Text? = match news.latest {
   some(:no_room) =>
     "There's no room for a junction just there. Try farther along, or drag the span."
   none if advice.offer is some(offer) =>
-    "{wording(offer.change)} to save ${offer.saving.with_commas()}"
+    "{wording(offer.change)} to save {dollars_text(offer.saving)}"
   none if advice.is_seeking => "The foreman is looking it over…"
   none if advice.has_asked => "No single change saves money."
   none => none
@@ -38,7 +39,7 @@ live has_gained =
   news.latest is some(:tightened(report)) and (report.saving > 0 or report.taken_out > 0)
 
 fn summary(report: Report) -> Text {
-  saved = "saved ${report.saving.with_commas()}"
+  saved = "saved {dollars_text(report.saving)}"
   took_out = "took out {report.taken_out.with_noun("spare junction")}"
   match (report.saving > 0, report.taken_out > 0) {
     (true, true) => "Tightening {saved} and {took_out}."

@@ -1,5 +1,5 @@
 // The figures beside the map.
-import ./cost { money }
+import ./cost { dollars_text, money }
 import ./editing
 import ./game
 import ./saves
@@ -33,7 +33,7 @@ pub view Ledger() {
 pub view YourBest() {
   if saves.book.entry(game.number).best is some(best) {
     <p class="line best">
-      <span id="best">"Your best is ${best.price.with_commas()}"</span>
+      <span id="best">"Your best is {dollars_text(best.price)}"</span>
       if best.cableway != shown.cableway {
         <button class="link" on.click={editing.restore(best)}>"Lay it again"</button>
       }

@@ -1,4 +1,5 @@
 // How the harvest is going, and how it ended.
+import ./cost { dollars_text }
 import ./game
 import ./generator { last_farm }
 import ./harvest { Harvest }
@@ -39,11 +40,11 @@ view Verdict(price: Int, quote: Int) {
 
 fn remark(price: Int, quote: Int) -> Text {
   match stars_for(price, quote) {
-    1 => "Save ${(price - two_star_price(quote)).with_commas()} for another star."
-    2 => "Save ${(price - three_star_price(quote)).with_commas()} for another star."
-    _ if price < quote => "You beat the foreman by ${quote - price}!"
+    1 => "Save {dollars_text(price - two_star_price(quote))} for another star."
+    2 => "Save {dollars_text(price - three_star_price(quote))} for another star."
+    _ if price < quote => "You beat the foreman by {dollars_text(quote - price)}!"
     _ if price == quote => "You matched the foreman to the dollar."
-    else => "That's only ${price - quote} over the foreman's price."
+    else => "That's only {dollars_text(price - quote)} over the foreman's price."
   }
 }
 

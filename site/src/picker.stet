@@ -1,6 +1,7 @@
 // Choosing a farm.
 import icons { Icon }
 import widgets/dialog { Dialog }
+import ./cost { dollars_text }
 import ./farm { height, shed_height, shed_width, width }
 import ./game
 import ./generator { FarmNumber, farm_name, generate, last_farm }
@@ -79,7 +80,7 @@ view Tile(number: FarmNumber, on.choose) {
     <strong>"{number}. {farm_name(number)}"</strong>
     <span class="score">
       <Stars count={@entry.stars()}/>
-      if @entry.best is some(best) { <small>"${best.price.with_commas()}"</small> }
+      if @entry.best is some(best) { <small>{dollars_text(best.price)}</small> }
     </span>
   </button>
 }

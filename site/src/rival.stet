@@ -1,7 +1,7 @@
 // The foreman at work on the farm that's open, and the prices that he sets for stars.
 import icons { Icon }
 import ./cableway { Cableway }
-import ./cost { cost, dollars }
+import ./cost { cost, dollars, dollars_text }
 import ./foreman { Foreman }
 import ./game
 import ./saves
@@ -45,7 +45,7 @@ pub view Targets() {
   <section class="targets" aria-label="Prices to beat">
     if @quote is some(quote) {
       <p class="quote">
-        <span>"The foreman's price is " <strong id="quote">"${quote.with_commas()}"</strong></span>
+        <span>"The foreman's price is " <strong id="quote">{dollars_text(quote)}</strong></span>
         <button
           class="ghost small"
           aria-pressed={@is_plan_shown}
@@ -57,10 +57,10 @@ pub view Targets() {
       <ul>
         <li><Stars count={1}/>"Every plant"</li>
         <li>
-          <Stars count={2}/><span id="two-stars">"${two_star_price(quote).with_commas()}"</span>
+          <Stars count={2}/><span id="two-stars">{dollars_text(two_star_price(quote))}</span>
         </li>
         <li>
-          <Stars count={3}/><span id="three-stars">"${three_star_price(quote).with_commas()}"</span>
+          <Stars count={3}/><span id="three-stars">{dollars_text(three_star_price(quote))}</span>
         </li>
       </ul>
     } else {

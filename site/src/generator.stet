@@ -5,9 +5,9 @@ import random { Rng }
 import ./farm { Farm, height, width }
 import ./geometry { Line, Point, distance, meter }
 
-pub const last_farm = 9999
+pub const farm_count = 9999
 
-pub type FarmNumber = Int where 1 <= it <= last_farm, "Farms are numbered from 1 to 9999."
+pub type FarmNumber = Int where 1 <= it <= farm_count, "Farms are numbered from 1 to 9999."
 
 const plant_spacing = 4.6
 const ditch_step = 13.0

@@ -18,7 +18,7 @@ test "every farm can be harvested in full" (number: FarmNumber) {
 // Finding the pickups is too slow to do for them all, but an open span that ends at a plant is one.
 test "on all the farms, an open span can be laid to each plant" {
   set_time_limit(2m)
-  for number in 1..=last_farm {
+  for number in 1..=farm_count {
     farm = generate(number)
     expect farm.plants.size >= 20 and farm.plants.all(is_inside) and is_inside(farm.shed)
     expect open_spans(farm, spokes(farm)).all(is_open => is_open)
@@ -27,7 +27,7 @@ test "on all the farms, an open span can be laid to each plant" {
 
 test "the first ditch can't be gone round" {
   set_time_limit(2m)
-  for number in 2..=last_farm {
+  for number in 2..=farm_count {
     farm = generate(number)
     for y in [0, height] {
       expect farm.crossings(Line { from: Point { x: 0, y }, to: Point { x: width, y } }) >= 1
@@ -45,7 +45,7 @@ test "a number still gives the farm that it always has" {
 test "and so does every other number, down to each plant and bend" {
   set_time_limit(2m)
   var fingerprint = 0
-  for number in 1..=last_farm {
+  for number in 1..=farm_count {
     farm = generate(number)
     bends = farm.ditches.flat_map(ditch => [ditch.from, ditch.to])
     for point in [farm.shed] + farm.plants + bends {

@@ -1,7 +1,7 @@
 // How the harvest is going, and how it ended.
 import ./cost { dollars_text }
 import ./game
-import ./generator { last_farm }
+import ./generator { farm_count }
 import ./harvest { Harvest }
 import ./rival { Stars }
 import ./stars { stars_for, three_star_price, two_star_price }
@@ -26,7 +26,7 @@ pub view Outcome(harvest: Harvest) {
       if harvest.receipt() is some(receipt) and rival.quote is some(quote) {
         <Verdict price={receipt.price} quote={quote}/>
       }
-      if game.number < last_farm {
+      if game.number < farm_count {
         <button class="small" on.click={game.open_farm(game.number + 1)}>"Next farm"</button>
       }
     }

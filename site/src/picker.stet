@@ -4,7 +4,7 @@ import widgets/dialog { Dialog }
 import ./cost { dollars_text }
 import ./farm { height, shed_height, shed_width, width }
 import ./game
-import ./generator { FarmNumber, farm_name, generate, last_farm }
+import ./generator { FarmNumber, farm_name, generate, farm_count }
 import ./logbook { fitted_to }
 import ./paths { dots, segments }
 import ./rival { Stars }
@@ -50,10 +50,10 @@ view Picker(on.close) {
     </div>
     <form on.submit={if @typed is some(number) { choose(number) }}>
       <label>
-        "Or any farm up to {last_farm}" <input inputmode="numeric" value={edit @typed}/>
+        "Or any farm up to {farm_count}" <input inputmode="numeric" value={edit @typed}/>
       </label>
       <button disabled={@typed is none}>"Go"</button>
-      <button type="button" on.click={choose(1 + Random.below(last_farm))}>
+      <button type="button" on.click={choose(1 + Random.below(farm_count))}>
         <Icon name={icons.dices}/>"Surprise me"
       </button>
     </form>

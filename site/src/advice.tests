@@ -3,8 +3,8 @@ import test_tabs { BrowserTab, css, role, wait }
 import ./generator { generate }
 import ./samples { fan }
 import ./player {
-  ask, cables, click_at, drag, lay_a_vee, lay_whole_farm, load_cableway, map, open_game, price,
-  selected_place, text,
+  ask, cables, click_at, drag, go_to, harvest_at_once, lay_a_vee, lay_whole_farm, load_cableway,
+  map, open_game, price, selected_at, text,
 }
 
 with test_tabs
@@ -49,7 +49,7 @@ test "a needless bend is removed, and a closed span is cut" {
   expect text(tab, "#cost") == "$719" and ask(tab) == "Remove this junction to save $49"
   tab.click("Do it")
   expect cables(tab) == ["M8000 5300L1300 5311"] and text(tab, "#cost") == "$670"
-  expect selected_place(tab) == "translate(8000 5300)"
+  expect selected_at(tab) == (80_00, 53_00)
 
   click_at(tab, [(64, 25)])
   expect text(tab, "#cost") == "$992" and tab.count(css(".span.closed")) == 1
@@ -68,7 +68,7 @@ test "where a cut would strand plants, a span is rejoined at a new junction" {
   // That's within 3 m of (48, 34).
   expect cables(tab) == ["M4724 3424L1300 5311", "M6400 2500L4724 3424", "M8000 5300L4724 3424"]
   expect tab.count(css(".span.closed")) == 0 and text(tab, "#reached") == "26 of 70"
-  expect price(tab, "#cost") == 1252 - saving and selected_place(tab) == "translate(6400 2500)"
+  expect price(tab, "#cost") == 1252 - saving and selected_at(tab) == (64_00, 25_00)
 }
 
 test "a rejoin saves a crossing, and takes out the junction that it left" {
@@ -91,8 +91,7 @@ test "after advice on a whole farm, the harvest packs every bunch at the new pri
   saving = saving_of_rejoin(ask(tab))
   expect 183 <= saving <= 196
   tab.click("Do it")
-  tab.click("Harvest")
-  tab.click("Skip")
+  harvest_at_once(tab)
   expect text(tab, ".outcome h2") == "All 70 bunches packed"
   expect text(tab, "#best") == "Your best is ${(2372 - saving).with_commas()}"
 }
@@ -173,7 +172,7 @@ test "a pinch, a pan, aiming and selecting a junction leave an offer standing" {
   tab.press_in(css(map), "left")
   expect is_standing(tab)
   tab.click("Do it")
-  expect text(tab, "#cost") == "$960" and selected_place(tab) == "translate(8000 5300)"
+  expect text(tab, "#cost") == "$960" and selected_at(tab) == (80_00, 53_00)
 }
 
 type Ending = button(Text) | key(Text) | click | drag
@@ -219,8 +218,7 @@ test "a change of farm ends it, and it doesn't come back" {
   lay_a_vee(tab)
   _ = ask(tab)
   for name in ["2. El Arroyo", "1. La Semilla"] {
-    tab.click(css(".current"))
-    tab.click(css(".tile", showing: name))
+    go_to(tab, name)
     expect has_ended(tab)
   }
 }

@@ -1,7 +1,6 @@
 import test_tabs { css }
-import ./cableway { Cableway }
 import ./generator { generate }
-import ./samples { spot }
+import ./samples { chain }
 import ./player { aim, click_at, load_cableway, open_game, text }
 
 with test_tabs
@@ -65,13 +64,8 @@ test "a turn that's only just too sharp doesn't read as 60°" {
 }
 
 test "a saved span of no length is under 4 m, and the one beyond it isn't called too sharp" {
-  var saved = Cableway(generate(1).shed)
-  for (x, y) in [(30, 55), (70, 52), (70, 52), (90, 52)] {
-    _ = saved.extend(saved.size() - 1, spot(x, y))
-  }
-
   tab = open_game()
-  load_cableway(tab, 1, saved)
+  load_cableway(tab, 1, chain(generate(1), [(30, 55), (70, 52), (70, 52), (90, 52)]))
   expect text(tab, ".tag") == "Under 4 m" and tab.count(css(".span.closed")) == 2
 
   // Removing the last junction selects the upper of the two that are in one place.

@@ -1,5 +1,7 @@
 import test_tabs { css, wait }
-import ./player { attributes, cables, click_at, lay_whole_farm, open_game, text }
+import ./player {
+  attributes, cables, click_at, harvest_at_once, lay_whole_farm, open_game, places_of, text,
+}
 
 with test_tabs
 
@@ -23,8 +25,7 @@ test "at each moment, every bunch is in just one place, and in the end it's pack
 test "Skip ends the harvest at once, and a second harvest starts from nothing" {
   tab = open_game()
   lay_whole_farm(tab)
-  tab.click("Harvest")
-  tab.click("Skip")
+  harvest_at_once(tab)
   expect text(tab, ".outcome h2") == "All 70 bunches packed" and tab.count(css(".stranded")) == 0
   tab.click("Harvest")
   expect text(tab, "#tally") == "0"
@@ -61,9 +62,9 @@ test "bunches are carried to the nearest cable and ride along it, and the rest a
   expect attributes(tab, ".carry", "d") == carries
 
   tab.click("Harvest")
-  marks = attributes(tab, ".stranded", "transform")
-  expect marks[0] == "translate(11449 7593)"
-  expect marks == attributes(tab, ".plant:not(.reached)", "transform")
+  marks = places_of(tab, ".stranded")
+  expect marks[0] == (114_49, 75_93)
+  expect marks == places_of(tab, ".plant:not(.reached)")
   wait(1600ms)
   riding = attributes(tab, ".riding", "transform")
   expect Set.of(riding).size == 4 and riding.all(place => place.ends_with(" 5300) scale(1.7)"))

@@ -1,7 +1,7 @@
 import ./farm { point_near }
 import ./geometry { Line, Point }
 import ./model { line_of, posts_of, way_from, without_spares }
-import ./samples { ditched_farm, laid, spot }
+import ./samples { chain_in_centimeters, ditched_farm, laid, spot }
 
 // `saved` is what the sliding saved, in cents.
 fn finished(farm: Farm, slid: Cableway, saved: Int = 100_00) -> Clearing {
@@ -49,9 +49,7 @@ test "a junction stays if the turn at either end would become too sharp" {
 
 // Two spans in a straight line, which go 4 m and then `second` centimeters along each axis.
 fn diagonal(second: Int) -> Cableway {
-  var cableway = laid([(0, 4, 44)])
-  _ = cableway.extend(1, Point { x: 4_00 + second, y: 44_00 + second })
-  cableway
+  chain_in_centimeters(ditched_farm([]), [(4_00, 44_00), (4_00 + second, 44_00 + second)])
 }
 
 test "ten cents of rounding are let pass if the sliding saved them, even where they show" {

@@ -1,8 +1,8 @@
 // What the player sees after a click on a span.
 import test_tabs { css, wait }
 import ./player {
-  ask, cables, click_at, drag, figures, is_selected_near, lay_whole_farm, map, open_game,
-  selected_place, text, tighten,
+  ask, cables, click_at, drag, figures, harvest_at_once, is_selected_near, lay_whole_farm, map,
+  open_game, selected_at, text, tighten,
 }
 
 with test_tabs
@@ -18,8 +18,7 @@ test "a click on a tightened span leaves the turns at its ends gentle" {
   click_at(tab, [(66, 36)])
   expect figures(tab) == (9, 1980, 70) and tab.count(css(".span.closed")) == 0
   expect is_selected_near(tab, 66_35, 36_03)
-  tab.click("Harvest")
-  tab.click("Skip")
+  harvest_at_once(tab)
   expect text(tab, ".outcome h2") == "All 70 bunches packed"
 }
 
@@ -51,7 +50,7 @@ test "where there's no room, the page says so, and nothing changes" {
   click_at(tab, [(43, 53)])
   expect figures(tab) == (3, 670, 13) and text(tab, ".message") == no_room
   expect cables(tab) == laid and tab.count(css(".span.closed")) == 0
-  expect selected_place(tab) == "translate(8000 5300)"
+  expect selected_at(tab) == (80_00, 53_00)
   tab.click("Undo")
   expect cables(tab) == laid[..2]
 }

@@ -2,10 +2,10 @@ import json
 import test_tabs { BrowserTab, css, wait }
 import ./cableway { Cableway }
 import ./generator { generate }
-import ./geometry { Point }
 import ./logbook { Best, Entry }
 import ./paths { segment }
 import ./player { aim, attributes, cables, click_at, load_cableway, open_game, text }
+import ./samples { chain_in_centimeters }
 
 with test_tabs
 
@@ -51,12 +51,7 @@ test "a span pays for the end of a ditch if it's over it, and for each ditch tha
 
 // On farm 2. Its last span grazes the middle of the ditch at a bend.
 fn grazing_cableway() -> Cableway {
-  var cableway = Cableway(generate(2).shed)
-  for (x, y) in [(5200, 400), (5900, 500), (6256, 1006), (6737, 3867)] {
-    _ = cableway.extend(cableway.size() - 1, Point { x, y })
-  }
-
-  cableway
+  chain_in_centimeters(generate(2), [(52_00, 4_00), (59_00, 5_00), (62_56, 10_06), (67_37, 38_67)])
 }
 
 test "a saved span that grazes a ditch opens as it was laid, pays, and serves only its own bank" {

@@ -1,21 +1,17 @@
 import test_tabs { BrowserTab, css }
-import ./player { ask, attributes, click_at, lay_a_vee, open_game }
+import ./player { ask, attributes, click_at, lay_a_vee, open_game, places_of }
 
 with test_tabs
 
 fn gone(tab: BrowserTab) -> List<Text> { attributes(tab, ".gone", "d", part: ".faded") }
 fn laid(tab: BrowserTab) -> List<Text> { attributes(tab, ".laid", "d", part: ".rails") }
 
-fn posts(tab: BrowserTab, class: Str) -> List<Text> {
-  attributes(tab, class, "transform").map(transform => transform.replace(" scale(1)", ""))
-}
-
 test "a cut crosses out every span and post of its branch, until it's left" {
   tab = open_game()
   click_at(tab, [(80, 53), (13, 53), (20, 30), (30, 15)])
   _ = ask(tab)
   expect gone(tab) == ["M2000 3000L1300 5311", "M3000 1500L2000 3000"] and laid(tab).is_empty()
-  expect posts(tab, ".old-post") == ["translate(2000 3000)", "translate(3000 1500)"]
+  expect places_of(tab, ".old-post") == [(20_00, 30_00), (30_00, 15_00)]
   expect tab.count(css(".gone .cross")) == 7
   tab.click("Leave it")
   expect tab.count(css(".marks")) == 0
@@ -27,7 +23,7 @@ test "a removal marks its junction, the two spans that meet there, and the one i
   _ = ask(tab)
   expect gone(tab) == ["M4500 4000L1300 5311", "M8000 5300L4500 4000"]
   expect laid(tab) == ["M8000 5300L1300 5311"]
-  expect posts(tab, ".old-post") == ["translate(4500 4000)"] and posts(tab, ".new-post").is_empty()
+  expect places_of(tab, ".old-post") == [(45_00, 40_00)] and places_of(tab, ".new-post").is_empty()
 }
 
 test "a rejoin marks the new junction, but not the span that it's on" {
@@ -35,7 +31,8 @@ test "a rejoin marks the new junction, but not the span that it's on" {
   lay_a_vee(tab)
   _ = ask(tab)
   expect gone(tab) == ["M8000 5300L1300 5311"] and laid(tab) == ["M8000 5300L4724 3424"]
-  expect posts(tab, ".new-post") == ["translate(4724 3424)"] and posts(tab, ".old-post").is_empty()
+  expect tab.count(css(".new-post[transform$=' scale(1)']")) == 1
+  expect places_of(tab, ".new-post") == [(47_24, 34_24)] and places_of(tab, ".old-post").is_empty()
 }
 
 test "the marks are put away during a drag, and come back if it's called off" {

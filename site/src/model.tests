@@ -1,5 +1,6 @@
-// The foreman's advice, Tighten's clearing and a click on a span in their tickets' words, on a
-// plain list in which no post is ever renumbered.
+// A slow, plain model of the rules that README.md gives for advice, spare junctions and a click on
+// a span. It works on a list in which no post is ever renumbered. Other tests compare the code with
+// it, so it mustn't call the code that it checks.
 import ./cableway { Cableway, shed }
 import ./change { Change, Rejoin }
 import ./farm { Farm }

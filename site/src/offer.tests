@@ -1,7 +1,8 @@
 import ./change { Rejoin }
-import ./geometry { Point }
 import ./model { all_changes, posts_of, saving_by }
-import ./samples { Stride, ditched_farm, farm_round, laid, spot, spreading_cableway }
+import ./samples {
+  Stride, chain_in_centimeters, ditched_farm, farm_round, laid, spot, spreading_cableway,
+}
 
 fn saving(plants: [(Int, Int)], cableway: Cableway, change: Change) -> Int? {
   offer_of(ditched_farm(plants), cableway, change)?.saving
@@ -16,9 +17,7 @@ test "a cut qualifies unless it strands a plant, and one that's stranded already
 test "it's the price that's shown that has to fall" {
   // Each bend costs 10 cents. The first takes the price from $400.40 to $400.50.
   for (end, saved) in [(4004, some(1)), (4000, none)] {
-    var cableway = laid([])
-    _ = cableway.extend(0, Point { x: 1000, y: 4050 })
-    _ = cableway.extend(1, Point { x: end, y: 4000 })
+    cableway = chain_in_centimeters(ditched_farm([]), [(10_00, 40_50), (end, 40_00)])
     expect cost(ditched_farm([]), cableway) == 10 * end + 10
     expect saving([], cableway, :remove(1)) == saved
   }

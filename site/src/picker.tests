@@ -1,12 +1,7 @@
-import test_tabs { BrowserTab, css, wait }
-import ./player { cables, click_at, lay_whole_farm, load, open_game, text }
+import test_tabs { css, wait }
+import ./player { cables, click_at, go_to, harvest_at_once, lay_whole_farm, load, open_game, text }
 
 with test_tabs
-
-fn go_to(tab: BrowserTab, name: Str) {
-  tab.click(css(".current"))
-  tab.click(css(".tile", showing: name))
-}
 
 test "each farm keeps its own cableway, and Undo doesn't carry over" {
   tab = open_game()
@@ -110,8 +105,7 @@ test "the cheapest full harvest is remembered, and can be laid again" {
   // One of these costs more, and the other strands some plants.
   click_at(tab, [(110, 10)])
   for _ in 0..2 {
-    tab.click("Harvest")
-    tab.click("Skip")
+    harvest_at_once(tab)
     tab.click("Cut")
     tab.click("Cut")
   }
@@ -119,8 +113,7 @@ test "the cheapest full harvest is remembered, and can be laid again" {
   tab.reload()
   tab.click("Lay it again")
   expect cables(tab) == laid
-  tab.click("Harvest")
-  tab.click("Skip")
+  harvest_at_once(tab)
   tab.click("Next farm")
   expect text(tab, "#farm") == "Farm 2: El Arroyo" and tab.count(css("#best")) == 0
   tab.click(css(".current"))

@@ -42,8 +42,18 @@ pub fn attributes(tab: BrowserTab, class: Str, name: Str, part: Str = "") -> Lis
 // The path of each span that's drawn, from its upper end to its lower, in centimeters.
 pub fn cables(tab: BrowserTab) -> List<Text> { attributes(tab, ".span", "d", part: ".cable") }
 
-pub fn selected_place(tab: BrowserTab) -> Text {
-  (tab.attribute(css(".junction.selected"), "transform") else "").cut(')').0 + ")"
+// Where each shape that has this class stands, in centimeters.
+pub fn places_of(tab: BrowserTab, class: Str) -> List<(Int, Int)> {
+  attributes(tab, class, "transform").map(transform => {
+    words = transform.cut(')').0.replace("translate(", "").words().list()
+    [x, y] = words.filter_map(word => word.to_int()) else panic("it isn't a place")
+    (x, y)
+  })
+}
+
+pub fn selected_at(tab: BrowserTab) -> (Int, Int) {
+  [place] = places_of(tab, ".junction.selected") else panic("just one should be selected")
+  place
 }
 
 pub fn price(tab: BrowserTab, selector: Str) -> Int {
@@ -53,13 +63,6 @@ pub fn price(tab: BrowserTab, selector: Str) -> Int {
 // The count of spans, the price and the plants in reach.
 pub fn figures(tab: BrowserTab) -> (Int, Int, Int) {
   (cables(tab).size, price(tab, "#cost"), tab.count(css(".plant.reached")))
-}
-
-// In centimeters.
-pub fn selected_at(tab: BrowserTab) -> (Int, Int) {
-  place = selected_place(tab).replace("translate(", "").replace(")", "")
-  [x, y] = place.words().list().filter_map(word => word.to_int()) else panic("none is selected")
-  (x, y)
 }
 
 // Whether the selected junction is within a meter, each way, of a place that's in centimeters.
@@ -78,6 +81,17 @@ pub fn tighten(tab: BrowserTab) {
   tab.click("Tighten")
   wait(2100ms)
   expect tab.is_visible("Tighten")
+}
+
+pub fn harvest_at_once(tab: BrowserTab) {
+  tab.click("Harvest")
+  tab.click("Skip")
+}
+
+// Chooses a farm in the list.
+pub fn go_to(tab: BrowserTab, name: Str) {
+  tab.click(css(".current"))
+  tab.click(css(".tile", showing: name))
 }
 
 // Asks the foreman, and returns what he says.

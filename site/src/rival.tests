@@ -1,19 +1,15 @@
 import json
-import test_tabs { BrowserTab, css, wait }
+import test_tabs { css, wait }
 import ./cableway { shed }
 import ./generator { generate }
 import ./geometry { Line, distance }
 import ./logbook { Logbook }
 import ./player {
-  cables, click_at, lay_whole_farm, load_cableway, map, open_game, price, text, tighten,
+  cables, click_at, harvest_at_once, lay_whole_farm, load_cableway, map, open_game, price, text,
+  tighten,
 }
 
 with test_tabs
-
-fn harvest(tab: BrowserTab) {
-  tab.click("Harvest")
-  tab.click("Skip")
-}
 
 // The length of a path of separate lines, in meters.
 fn length_of(path: Str) -> F64 {
@@ -45,11 +41,11 @@ test "a loose cableway earns one star, and a stranded plant earns none" {
   tab = open_game()
   wait(2s)
   lay_whole_farm(tab)
-  harvest(tab)
+  harvest_at_once(tab)
   expect tab.name_of(css(".outcome .stars")) == "1 of 3 stars"
   expect tab.has_text(css(".outcome"), "Save ${2372 - price(tab, "#two-stars")} for another star.")
   tab.click("Cut")
-  harvest(tab)
+  harvest_at_once(tab)
   expect tab.count(css(".outcome .stars")) == 0
 }
 
@@ -60,7 +56,7 @@ test "a well joined cableway tightens to three stars, which stay with its farm" 
   click_at(tab, [(102, 22), (100, 10)])
   tab.click("Tighten")
   wait(3s)
-  harvest(tab)
+  harvest_at_once(tab)
   expect tab.name_of(css(".outcome .stars")) == "3 of 3 stars"
 
   // The next farm doesn't borrow this one's price while its own is worked out.
@@ -81,7 +77,7 @@ test "on a farm with a ditch, a player who lays the foreman's plan matches him t
   expect price(tab, "#cost") == his and tab.count(css(".trestle")) >= 1
   expect tab.count(css(".span.closed")) == 0
 
-  harvest(tab)
+  harvest_at_once(tab)
   expect tab.has_text(css(".outcome"), "You matched the foreman to the dollar.")
   expect text(tab, "#best") == "Your best is ${his.with_commas()}"
   book = json.decode<Logbook>(tab.stored(:local, "cableway") else "")
@@ -103,7 +99,7 @@ test "one stranded plant is enough to earn nothing" {
   tab = open_game()
   load_cableway(tab, 1, spokes)
   wait(2s)
-  harvest(tab)
+  harvest_at_once(tab)
   expect text(tab, ".outcome h2") == "69 packed, 1 stranded"
   expect tab.attribute(css(".stranded"), "transform") == "translate({last.x} {last.y})"
   expect tab.count(css(".outcome .stars, #best")) == 0
@@ -114,7 +110,7 @@ test "Next farm shows the next one whole, with Peek off, and the plain address t
   tab = open_game()
   lay_whole_farm(tab)
   tighten(tab)
-  harvest(tab)
+  harvest_at_once(tab)
   expect text(tab, "#best") == "Your best is $1,980"
   expect tab.is_visible("Save $79 for another star.")
   for button in ["Peek", "Zoom in"] { tab.click(button) }

@@ -7,13 +7,18 @@ import ./geometry { squared_distance }
 import ./model { new_post_harms, posts_of }
 import ./samples { Stride, ditched_farm, farm_round, laid, spot, spreading_cableway }
 import ./sketch
-import ./tightening { Tightening }
+import ./tightening { after_clearing, after_sliding }
 
-// Tightening leaves no centimeter to spare at a plant, a turn or a ditch.
-fn tightened(farm: Farm, cableway: Cableway) -> Cableway {
-  var tightening = Tightening(farm, cableway)
-  while not tightening.is_done() { tightening.advance() }
-  tightening.now
+// Tightening leaves no centimeter to spare at a plant, a turn or a ditch, whether it's stopped
+// before its clearing or runs to its end.
+type Stage = loose | slid | cleared
+
+fn at_stage(stage: Stage, farm: Farm, loose: Cableway) -> Cableway {
+  match stage {
+    :loose => loose
+    :slid => after_sliding(farm, loose)
+    :cleared => after_clearing(farm, loose).0.cableway
+  }
 }
 
 type FewSpans = List<(u8, Stride)> where it.size <= 6
@@ -22,12 +27,12 @@ type FewPlants = List<u8> where it.size <= 8
 test "a click anywhere on any span does no harm, and moves from its place only to avoid some" (
   spans: FewSpans,
   plants: FewPlants,
-  is_tight: Bool,
+  stage: Stage,
 ) {
   set_time_limit(2m)
   loose = spreading_cableway(spans)
   farm = farm_round(loose, plants)
-  before = Draft { cableway: if is_tight { tightened(farm, loose) } else { loose } }
+  before = Draft { cableway: at_stage(stage, farm, loose) }
   posts = posts_of(before.cableway)
   for span in 1..before.cableway.size() {
     line = before.cableway.line(span)
@@ -52,11 +57,12 @@ test "a click anywhere on any span does no harm, and moves from its place only t
 
 test "on a whole farm that's been tightened, there's room wherever no end or ditch is near" {
   set_time_limit(2m)
+  stage = each(Stage.slid, Stage.cleared)
   var moved = 0
   for number in 1..=8 {
     farm = generate(number)
     var rng = random.new(number)
-    cableway = tightened(farm, sketch.complete(farm, Cableway(farm.shed), 59.0, edit rng))
+    cableway = at_stage(stage, farm, sketch.complete(farm, Cableway(farm.shed), 59.0, edit rng))
     for span in 1..cableway.size() {
       line = cableway.line(span)
       for stop in 0..=line.last_stop() by 3 {

@@ -21,6 +21,17 @@ pub fn laid(spans: [(Int, Int, Int)]) -> Cableway {
   cableway
 }
 
+// A line of spans out from the shed.
+pub fn chain(farm: Farm, places: [(Int, Int)]) -> Cableway {
+  chain_in_centimeters(farm, places.map(((x, y)) => (x * meter, y * meter)))
+}
+
+pub fn chain_in_centimeters(farm: Farm, places: [(Int, Int)]) -> Cableway {
+  var cableway = Cableway(farm.shed)
+  for (x, y) in places { _ = cableway.extend(cableway.size() - 1, Point { x, y }) }
+  cableway
+}
+
 pub data Place { x: u8, y: u8 } where x <= 80 and y <= 60
 
 pub fn scattered_farm(plants: [Place]) -> Farm {

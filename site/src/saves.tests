@@ -1,7 +1,7 @@
 import json
 import test_tabs { BrowserTab, css, open_tab, wait }
 import ./paths { segment }
-import ./player { cables, click_at, lay_whole_farm, map, open_game, text }
+import ./player { cables, click_at, go_to, harvest_at_once, lay_whole_farm, map, open_game, text }
 
 with test_tabs
 
@@ -26,8 +26,7 @@ test "a harvest earns nothing on its way in, or if it's called off" {
     if way_out == "ctrl+z" { tab.click("Redo") }
   }
 
-  tab.click("Harvest")
-  tab.click("Skip")
+  harvest_at_once(tab)
   expect earned(tab) == ("Your best is $2,372", "1 of 3 stars")
 }
 
@@ -38,8 +37,7 @@ test "leaving a farm in the middle of a harvest earns nothing on either farm" {
   lay_whole_farm(tab)
   tab.click("Harvest")
   wait(1s)
-  tab.click(css(".current"))
-  tab.click(css(".tile", showing: "2. El Arroyo"))
+  go_to(tab, "2. El Arroyo")
   wait(12s)
   tab.click(css(".current"))
   expect tab.count(css(".tile")) == 8 and tab.count(css(".tile small, .tile .earned")) == 0

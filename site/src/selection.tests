@@ -1,8 +1,6 @@
 // Remove, Cut and Shift with an arrow act on the yellow junction or on none, whatever is going on.
 import test_tabs { BrowserTab, css, wait }
-import ./player {
-  aim, attributes, cables, click_at, figures, map, open_game, price, selected_place,
-}
+import ./player { aim, cables, click_at, figures, map, open_game, places_of, price, selected_at }
 
 with test_tabs
 
@@ -18,10 +16,6 @@ fn give(tab: BrowserTab, command: Command) {
     :key(key) => tab.press_in(css(map), key)
     :button(label) => tab.press_in(label, "enter")
   }
-}
-
-fn posts(tab: BrowserTab) -> List<Text> {
-  attributes(tab, ".junction", "transform").map(transform => transform.cut(')').0 + ")")
 }
 
 // The tip is selected.
@@ -45,11 +39,11 @@ test "whatever is being dragged, they do nothing, and the drag goes on until Esc
     dragged = cables(tab)
     for command in commands {
       give(tab, command)
-      expect cables(tab) == dragged and selected_place(tab) == "translate(6000 7000)"
+      expect cables(tab) == dragged and selected_at(tab) == (60_00, 70_00)
     }
 
     aim(tab, 65, 75)
-    expect selected_place(tab) == "translate(6500 7500)"
+    expect selected_at(tab) == (65_00, 75_00)
     tab.press_in(css(map), "escape")
     tab.pointer_up()
     expect cables(tab) == laid
@@ -86,9 +80,9 @@ test "at any other time, they act on the yellow junction alone" {
       }
 
       wait(300ms)
-      (before, yellow) = (posts(tab), selected_place(tab))
+      (before, yellow) = (places_of(tab, ".junction"), selected_at(tab))
       give(tab, command)
-      after = posts(tab)
+      after = places_of(tab, ".junction")
       expect before.filter(post => not after.has(post)) == [yellow]
       if doing == :pressing { tab.pointer_up() }
       while cables(tab) != laid { tab.press("ctrl+z") }

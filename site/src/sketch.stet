@@ -4,7 +4,7 @@ import ./cableway { Cableway, shed }
 import ./cost { span_cost }
 import ./draft { Draft }
 import ./farm { Farm, point_near }
-import ./geometry { Line, Point, distance, turn_degrees }
+import ./geometry { Line, Point, turn_degrees }
 import ./pickups { find_pickups, passes_close_enough }
 import ./target { Target }
 import ./track { shortest_span }

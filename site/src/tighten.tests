@@ -1,12 +1,11 @@
 // What the player sees when Tighten runs to its end.
 import test_tabs { css, wait }
-import ./cableway { Cableway }
 import ./generator { generate }
-import ./geometry { Point }
 import ./player {
-  cables, click_at, figures, is_selected_near, lay_a_row, lay_whole_farm, load_cableway, open_game,
-  price, selected_at, selected_place, text, tighten,
+  cables, click_at, figures, harvest_at_once, is_selected_near, lay_a_row, lay_whole_farm,
+  load_cableway, open_game, price, selected_at, text, tighten,
 }
+import ./samples { chain_in_centimeters }
 
 with test_tabs
 
@@ -23,7 +22,7 @@ test "a bend that's pulled straight loses its junction, and it's all one step to
   cleared = cables(tab)
   tab.click("Undo")
   expect cables(tab) == laid and price(tab, "#cost") == 719
-  expect selected_place(tab) == "translate(8000 5300)"
+  expect selected_at(tab) == (80_00, 53_00)
   tab.click("Redo")
   expect cables(tab) == cleared
   tab.reload()
@@ -63,7 +62,7 @@ test "a selected junction that goes passes the selection toward the shed" {
   tighten(tab)
   expect tab.count(css(".dock.selected")) == 1
   tab.click("Undo")
-  expect selected_place(tab) == "translate(5000 5300)"
+  expect selected_at(tab) == (50_00, 53_00)
   click_at(tab, [(70, 52)])
   tighten(tab)
   expect is_selected_near(tab, 70_00, 53_00)
@@ -93,8 +92,7 @@ test "a span that's cleared over a ditch shows in another tab, and carries the h
   expect text(tab, ".message") == "Tightening saved $26 and took out 1 spare junction."
   expect figures(tab) == (1, 934, 14) and tab.count(css(".trestle")) == 1
   expect cables(other) == cables(tab)
-  tab.click("Harvest")
-  tab.click("Skip")
+  harvest_at_once(tab)
   expect text(tab, ".outcome").starts_with("14 packed,")
 }
 
@@ -137,8 +135,7 @@ test "along a run that's nearly straight, only the junctions that hold a plant s
 
 test "a branch that's too sharp doesn't keep another from being pulled in" {
   set_time_limit(2m)
-  var sharp = Cableway(generate(2).shed)
-  _ = sharp.extend(sharp.extend(0, Point { x: 50_53, y: 17_21 }), Point { x: 28_30, y: 3_61 })
+  sharp = chain_in_centimeters(generate(2), [(50_53, 17_21), (28_30, 3_61)])
   tab = open_game("/?farm=2")
   load_cableway(tab, 2, sharp)
   click_at(tab, [(13, 29), (20, 22)])

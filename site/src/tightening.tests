@@ -1,22 +1,30 @@
 import ./generator { generate }
 import ./geometry { Point, distance }
 import ./pickups { find_pickups }
-import ./samples { Place, ditched_farm, laid, scattered_cableway, scattered_farm, spot }
+import ./samples { Place, chain, ditched_farm, laid, scattered_cableway, scattered_farm, spot }
 
-fn tightened(farm: Farm, cableway: Cableway) -> Cableway {
+fn run_to_end(farm: Farm, cableway: Cableway) -> Tightening {
   var tightening = Tightening(farm, cableway)
   while not tightening.is_done() { tightening.advance() }
-  tightening.now
+  tightening
+}
+
+// This still has every junction, with its number.
+pub fn after_sliding(farm: Farm, cableway: Cableway) -> Cableway { run_to_end(farm, cableway).now }
+
+// This is what the Tighten button leaves.
+pub fn after_clearing(farm: Farm, cableway: Cableway) -> (Draft, Report) {
+  run_to_end(farm, cableway).ending(shed) else panic("it's done")
 }
 
 test "a crooked line straightens, and stops a carry short of its plant" {
   farm = ditched_farm([(45, 40)])
-  expect 350_00 <= cost(farm, tightened(farm, laid([(0, 20, 48), (1, 44, 40)]))) <= 351_00
+  expect 350_00 <= cost(farm, after_sliding(farm, laid([(0, 20, 48), (1, 44, 40)]))) <= 351_00
 }
 
 test "a fork slides to the Steiner point, where its three spans are 120 degrees apart" {
   farm = ditched_farm([(45, 10), (45, 70)])
-  cableway = tightened(farm, laid([(0, 10, 40), (1, 45, 10), (1, 45, 70)]))
+  cableway = after_sliding(farm, laid([(0, 10, 40), (1, 45, 10), (1, 45, 70)]))
 
   // The shortest tree is 45 + 30√3 = 96.96 m, less two carries. Its fork is 45 - 30/√3 m along.
   expect 769_00 <= cost(farm, cableway) <= 772_00
@@ -25,31 +33,24 @@ test "a fork slides to the Steiner point, where its three spans are 120 degrees 
 
 test "a cable pulls back over a ditch that it needn't cross" {
   farm = ditched_farm([(46, 40)])
-  expect cost(farm, tightened(farm, laid([(0, 53, 40)]))) <= 361_00
+  expect cost(farm, after_sliding(farm, laid([(0, 53, 40)]))) <= 361_00
 }
 
 test "a sharp turn is eased, which brings its plants into reach" {
   farm = ditched_farm([(30, 40), (30, 80)])
   before = laid([(0, 30, 40), (1, 30, 78)])
   expect find_pickups(farm, before)[1] is none
-  expect find_pickups(farm, tightened(farm, before)).all(pickup => pickup is not none)
-}
-
-// A line of spans out from the shed.
-fn chain(farm: Farm, places: [(Int, Int)]) -> Cableway {
-  var cableway = Cableway(farm.shed)
-  for (x, y) in places { _ = cableway.extend(cableway.size() - 1, spot(x, y)) }
-  cableway
+  expect find_pickups(farm, after_sliding(farm, before)).all(pickup => pickup is not none)
 }
 
 test "a span that's too sharp isn't shrunk until its junctions are on top of each other" {
   farm = generate(1)
-  expect tightened(farm, chain(farm, [(65, 55), (59, 50)])).line(2).length() >= 400
+  expect after_sliding(farm, chain(farm, [(65, 55), (59, 50)])).line(2).length() >= 400
 }
 
 test "nor is its post slid into a ditch" {
   farm = generate(2)
-  expect farm.is_dry(tightened(farm, chain(farm, [(87, 34), (60, 6)])).at(2))
+  expect farm.is_dry(after_sliding(farm, chain(farm, [(87, 34), (60, 6)])).at(2))
 }
 
 // Each post of the other branch only just reaches a plant, so easing its turn may cost cable.
@@ -65,27 +66,21 @@ test "however sharp one branch is, a span from the shed that no plant needs is p
   farm = Farm { shed: spot(0, 40), plants }
   var cableway = Cableway(farm.shed)
   _ = cableway.extend(cableway.extend(shed, outer), inner)
-  if is_second_press { cableway = tightened(farm, cableway) }
+  if is_second_press { cableway = after_sliding(farm, cableway) }
   needless = cableway.extend(shed, spot(2, 45 + Int(slack) % 8))
-  expect tightened(farm, cableway).line(needless).length() < 4_20
-}
-
-fn ended(farm: Farm, cableway: Cableway) -> (Draft, Report) {
-  var tightening = Tightening(farm, cableway)
-  while not tightening.is_done() { tightening.advance() }
-  tightening.ending(shed) else panic("it's done")
+  expect after_sliding(farm, cableway).line(needless).length() < 4_20
 }
 
 test "a junction goes for ten cents of rounding, even if they show as a dollar" {
   farm = generate(1)
   (unseen, seen) =
     (chain(farm, [(38, 52), (64, 46)]), chain(farm, [(28, 62), (43, 68), (66, 78), (85, 68)]))
-  (draft, report) = ended(farm, unseen)
-  expect cost(farm, tightened(farm, unseen)) == 481_00 and cost(farm, draft.cableway) == 481_10
+  (draft, report) = after_clearing(farm, unseen)
+  expect cost(farm, after_sliding(farm, unseen)) == 481_00 and cost(farm, draft.cableway) == 481_10
   expect report == Report { saving: 36, taken_out: 1 }
 
-  expect cost(farm, tightened(farm, seen)) == 412_40
-  expect ended(farm, seen).1 == Report { saving: 388, taken_out: 3 }
+  expect cost(farm, after_sliding(farm, seen)) == 412_40
+  expect after_clearing(farm, seen).1 == Report { saving: 388, taken_out: 3 }
 }
 
 test "a long clearing is spread over many rounds, and a stop in any of them takes none out" {

@@ -70,17 +70,6 @@ test "a span over a ditch is drawn with a trestle, and costs $150 more" {
   expect text(tab, "#cost") == "$950" and tab.count(css(".trestle")) == 1
 }
 
-test "leaving a farm in the middle of tightening keeps the work on that farm" {
-  tab = open_game()
-  click_at(tab, [(40, 50), (65, 25)])
-  tab.click("Tighten")
-  go_to(tab, "2. El Arroyo")
-  wait(200ms)
-  expect cables(tab).is_empty()
-  go_to(tab, "1. La Semilla")
-  expect cables(tab).size == 2 and text(tab, "#cost") != "$625"
-}
-
 test "a farm can be opened by its number, but not by one that's out of range" {
   tab = open_game("/?farm=0")
   expect text(tab, "#farm") == "Farm 1: La Semilla"

@@ -1,13 +1,80 @@
-// What the player sees when Tighten runs to its end.
 import test_tabs { css, wait }
 import ./generator { generate }
 import ./player {
-  cables, click_at, figures, harvest_at_once, is_selected_near, lay_a_row, lay_whole_farm,
-  load_cableway, open_game, price, selected_at, text, tighten,
+  cables, click_at, figures, go_to, harvest_at_once, is_selected_near, lay_a_row, lay_whole_farm,
+  load, load_cableway, open_game, price, selected_at, text, tighten,
 }
 import ./samples { chain_in_centimeters }
 
 with test_tabs
+
+test "tightening lowers the cost as it goes, keeps every plant, and is one step to undo" {
+  set_time_limit(2m)
+  tab = open_game()
+  expect tab.is_disabled("Tighten")
+  lay_whole_farm(tab)
+  (laid, before) = (cables(tab), price(tab, "#cost"))
+  tab.click("Tighten")
+  var cost = before
+  for _ in 0..12 {
+    wait(200ms)
+    expect price(tab, "#cost") <= cost and text(tab, "#reached") == "70 of 70"
+    cost = price(tab, "#cost")
+  }
+
+  expect cost < before - 300 and cables(tab).size == laid.size
+  expect tab.has_text(css(".message"), "Tightening saved ${before - cost}.")
+  tab.click("Undo")
+  expect cables(tab) == laid
+}
+
+test "Stop keeps what has been saved so far" {
+  tab = open_game()
+  click_at(tab, [(40, 50), (65, 25)])
+  tab.click("Tighten")
+  wait(200ms)
+  tab.click("Stop")
+  stopped = cables(tab)
+  wait(3s)
+  expect cables(tab) == stopped and price(tab, "#cost") < 625
+}
+
+test "tightening a cableway that can't be bettered says so, and is no step to undo" {
+  set_time_limit(2m)
+  tab = open_game()
+  junctions = `{"at":{"x":1300,"y":5311},"next":0},{"at":{"x":1700,"y":5311},"next":0}`
+  load(tab, 1, junctions)
+  tab.click("Tighten")
+  wait(3s)
+  expect tab.has_text(css(".message"), "Tightening found nothing to save.")
+  expect cables(tab) == ["M1700 5311L1300 5311"] and tab.is_disabled("Undo")
+}
+
+test "on a farm with a ditch, tightening saves money and keeps the plants beyond the ditch" {
+  set_time_limit(2m)
+  tab = open_game("/?farm=2")
+  click_at(tab, [(40, 20), (93, 29), (110, 70)])
+  (before, in_reach) = (price(tab, "#cost"), tab.count(css(".plant.reached")))
+  tab.click("Tighten")
+  wait(3s)
+  expect price(tab, "#cost") < before and tab.count(css(".trestle")) == 1
+  expect in_reach > 0 and tab.count(css(".plant.reached")) >= in_reach
+}
+
+test "a plant that comes into reach during tightening isn't stranded again" {
+  set_time_limit(2m)
+  tab = open_game()
+  click_at(tab, [(46, 13), (29, 77)])
+  tab.click("Tighten")
+  var in_reach = 0
+  for _ in 0..25 {
+    wait(100ms)
+    expect tab.count(css(".plant.reached")) >= in_reach
+    in_reach = tab.count(css(".plant.reached"))
+  }
+
+  expect in_reach > 0 and tab.is_visible("Tighten")
+}
 
 test "a bend that's pulled straight loses its junction, and it's all one step to undo" {
   set_time_limit(2m)
@@ -174,4 +241,45 @@ test "a spare junction stays for ten cents of rounding if nothing was saved, but
   expect figures(tab) == (2, 565, 13)
   tab.click("Remove")
   expect figures(tab) == (1, 565, 13)
+}
+
+test "an edit in the middle of tightening stops it, and isn't lost" {
+  tab = open_game()
+  click_at(tab, [(40, 50), (65, 25)])
+  tab.click("Tighten")
+  wait(200ms)
+  click_at(tab, [(97, 10)])
+  wait(3s)
+  expect cables(tab).size == 3 and cables(tab)[2].starts_with("M9700 1000L")
+}
+
+test "Undo in the middle of tightening takes back just the tightening" {
+  tab = open_game()
+  click_at(tab, [(40, 50), (65, 25)])
+  tab.click("Tighten")
+  wait(200ms)
+  tab.click("Undo")
+  wait(3s)
+  expect cables(tab) == ["M4000 5000L1300 5311", "M6500 2500L4000 5000"]
+}
+
+test "a harvest in the middle of tightening rides the cable as it has been tightened" {
+  tab = open_game()
+  click_at(tab, [(40, 50), (65, 25)])
+  tab.click("Tighten")
+  wait(200ms)
+  tightened = cables(tab)
+  tab.click("Harvest")
+  expect cables(tab) == tightened and price(tab, "#cost") < 625
+}
+
+test "leaving a farm in the middle of tightening keeps the work on that farm" {
+  tab = open_game()
+  click_at(tab, [(40, 50), (65, 25)])
+  tab.click("Tighten")
+  go_to(tab, "2. El Arroyo")
+  wait(200ms)
+  expect cables(tab).is_empty()
+  go_to(tab, "1. La Semilla")
+  expect cables(tab).size == 2 and text(tab, "#cost") != "$625"
 }

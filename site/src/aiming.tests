@@ -32,15 +32,6 @@ test "the fan opens away from the shed" {
   expect tab.attribute(css(".fan"), "transform") == "translate(5000 7300) rotate(45)"
 }
 
-test "the hint follows the cableway, and only open spans light the ground" {
-  tab = open_game()
-  expect tab.has_text(css(".hint"), "Click the field")
-  click_at(tab, [(40, 50), (65, 25)])
-  expect text(tab, ".hint").starts_with("57 plants to go.")
-  click_at(tab, [(40, 10)])
-  expect tab.has_text(css(".hint"), "a turn of over 60°") and tab.count(css(".reach path")) == 2
-}
-
 test "a span that would hang from a closed one promises no plants" {
   tab = open_game()
   click_at(tab, [(30, 53), (65, 53), (65, 43)])

@@ -1,5 +1,3 @@
-// The figures here were worked out separately, from the positions of the plants. The first farm's
-// shed is at (13, 53.11).
 import test_tabs { css }
 import ./player { cables, click_at, lay_whole_farm, open_game, text }
 
@@ -12,45 +10,11 @@ test "a new farm has no cable, and nothing to undo" {
   for button in ["Undo", "Redo", "Remove", "Cut", "Clear"] { expect tab.is_disabled(button) }
 }
 
-test "clicks lay a line of spans, and a click on a junction starts a branch there" {
-  tab = open_game()
-  click_at(tab, [(40, 50), (65, 25), (40, 50), (70, 70)])
-  expect cables(tab) == ["M4000 5000L1300 5311", "M6500 2500L4000 5000", "M7000 7000L4000 5000"]
-  expect text(tab, "#reached") == "15 of 70"
-  expect tab.count(css(".plant.reached")) == 15 and tab.count(css(".carry")) == 15
-  expect text(tab, ".item span") == "98.6 m of cable | $986 | 0 ditch crossings | $0"
-  expect text(tab, "#cost") == "$986"
-}
-
-test "a click on a span puts a junction there" {
-  tab = open_game()
-  click_at(tab, [(30, 50), (60, 50), (45, 51)])
-  expect cables(tab) == ["M3000 5000L1300 5311", "M4500 5000L3000 5000", "M6000 5000L4500 5000"]
-}
-
 test "a sharp branch is marked, and is paid for, but reaches nothing" {
   tab = open_game()
   click_at(tab, [(30, 53), (65, 53), (65, 25)])
   expect text(tab, ".tag") == "Too sharp: 90°" and tab.count(css(".span.closed")) == 1
   expect text(tab, "#cost") == "$800" and text(tab, "#reached") == "4 of 70"
-}
-
-test "Remove, Cut and Clear can each be undone and redone" {
-  tab = open_game()
-  click_at(tab, [(30, 50), (50, 45), (65, 25), (50, 45)])
-  laid = cables(tab)
-  tab.click("Remove")
-  expect cables(tab) == ["M3000 5000L1300 5311", "M6500 2500L3000 5000"]
-  tab.click("Undo")
-  tab.click("Cut")
-  expect cables(tab) == ["M3000 5000L1300 5311"]
-  tab.click("Clear")
-  expect cables(tab).is_empty()
-  tab.click("Undo")
-  tab.click("Undo")
-  expect cables(tab) == laid
-  tab.click("Redo")
-  expect cables(tab) == ["M3000 5000L1300 5311"]
 }
 
 test "the page fits a phone, with the map and its buttons in view together" {

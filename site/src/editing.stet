@@ -47,7 +47,7 @@ pub fn press(point: Point, slack: Int) {
   activity.begin(:holding(Hold { target: target_at(game.farm, game.draft.cableway, point, slack) }))
 }
 
-pub fn drag(point: Point, slack: Int) {
+pub fn drag_to(point: Point, slack: Int) {
   target = activity.held else return
   activity.begin(:holding(Hold {
     target,

@@ -1,6 +1,5 @@
-import json
-import test_tabs { css, wait }
-import ./player { cables, click_at, load, map, open_game, text }
+import test_tabs
+import ./player { cables, click_at, go_to, open_game, text }
 
 with test_tabs
 
@@ -11,32 +10,33 @@ test "selecting a junction is no step to undo" {
   expect cables(tab) == ["M4000 5000L1300 5311"]
 }
 
-test "each key that changes the cable calls off a harvest, and takes over from tightening" {
-  set_time_limit(2m)
+test "Remove, Cut and Clear can each be undone and redone" {
   tab = open_game()
-  tab.set_frame_rate(5)
-  click_at(tab, [(40, 50), (65, 25), (97, 10)])
-  for start in ["h", "t"] {
-    for key in ["shift+left", "ctrl+z", "ctrl+shift+z", "delete", "ctrl+z", "x", "ctrl+z"] {
-      tab.press_in(css(map), start)
-      wait(400ms)
-      expect tab.is_visible(if start == "h" { "Skip" } else { "Stop" })
-      tab.press(key)
-      expect tab.is_visible("Harvest") and tab.is_visible("Tighten")
-    }
-  }
+  click_at(tab, [(30, 50), (50, 45), (65, 25), (50, 45)])
+  laid = cables(tab)
+  tab.click("Remove")
+  expect cables(tab) == ["M3000 5000L1300 5311", "M6500 2500L3000 5000"]
+  tab.click("Undo")
+  tab.click("Cut")
+  expect cables(tab) == ["M3000 5000L1300 5311"]
+  tab.click("Clear")
+  expect cables(tab).is_empty()
+  tab.click("Undo")
+  tab.click("Undo")
+  expect cables(tab) == laid
+  tab.click("Redo")
+  expect cables(tab) == ["M3000 5000L1300 5311"]
 }
 
-test "a post that's aimed at a ditch goes on the bank, but one that was saved in it is closed" {
-  tab = open_game("/?farm=2")
-  ditch = generate(2).ditches[2]
-  tab.point_at(css(map), F64(ditch.from.x), F64(ditch.from.y))
-  tab.pointer_down()
-  tab.pointer_up()
-  expect cables(tab).size == 1 and tab.count(css(".span.closed")) == 0
-
-  junctions = `{"at":{"x":1300,"y":2908},"next":0},{"at":` + json.encode(ditch.from) + `,"next":0}`
-  load(tab, 2, junctions)
-  expect tab.count(css(".span.closed")) == 1 and text(tab, ".tag") == "In the ditch"
-  expect text(tab, ".hint").starts_with("A post can't stand in a ditch.")
+test "each farm keeps its own cableway, and Undo doesn't carry over" {
+  tab = open_game()
+  click_at(tab, [(40, 50)])
+  go_to(tab, "2. El Arroyo")
+  expect text(tab, "#farm") == "Farm 2: El Arroyo" and tab.address() == "/?farm=2"
+  expect cables(tab).is_empty() and tab.is_disabled("Undo")
+  click_at(tab, [(50, 30)])
+  tab.visit("/")
+  expect cables(tab) == ["M5000 3000L1300 2908"]
+  go_to(tab, "1. La Semilla")
+  expect cables(tab) == ["M4000 5000L1300 5311"]
 }

@@ -1,5 +1,5 @@
 import test_tabs { BrowserTab, css, wait }
-import ./player { ask, lay_a_row, lay_a_vee, open_game, price, text, tighten }
+import ./player { ask, click_at, lay_a_row, lay_a_vee, open_game, price, text, tighten }
 
 with test_tabs
 
@@ -102,4 +102,13 @@ test "on a phone, a finger can ask, and leave the advice or take it" {
     tab.tap(choice)
     expect price(tab, "#cost") == cost and tab.is_visible(css(".hint"))
   }
+}
+
+test "the hint follows the cableway, and only open spans light the ground" {
+  tab = open_game()
+  expect tab.has_text(css(".hint"), "Click the field")
+  click_at(tab, [(40, 50), (65, 25)])
+  expect text(tab, ".hint").starts_with("57 plants to go.")
+  click_at(tab, [(40, 10)])
+  expect tab.has_text(css(".hint"), "a turn of over 60°") and tab.count(css(".reach path")) == 2
 }

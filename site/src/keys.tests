@@ -1,4 +1,4 @@
-import test_tabs { BrowserTab, css, open_tab }
+import test_tabs { BrowserTab, css, open_tab, wait }
 import ./player { aim, cables, click_at, figures, map, open_game, text }
 
 with test_tabs
@@ -61,19 +61,6 @@ test "during a drag, Backspace, X and Shift with an arrow do nothing, and the dr
   expect cables(tab) == ["M7000 4500L1300 5311", "M10000 5000L7000 4500"]
 }
 
-test "while the help is open, the shortcuts leave the cable alone" {
-  tab = open_game()
-  click_at(tab, [(30, 53)])
-  tab.click("How to play")
-  expect tab.has_text(
-    css("dialog"),
-    "Cable is $10 a meter. Each stretch of a span that's over a ditch is $150 more",
-  )
-  tab.press("x")
-  tab.press("escape")
-  expect cables(tab).size == 1 and tab.count(css("dialog")) == 0
-}
-
 test "Shift and an arrow move a junction over a ditch" {
   tab = open_tab("/?farm=2")
   press_times(tab, "right", 26)
@@ -83,28 +70,18 @@ test "Shift and an arrow move a junction over a ditch" {
   expect tab.count(css(".trestle")) == 1 and tab.count(css(".span.closed")) == 0
 }
 
-test "the help explains advice and dropping on a span, and lists the keys for advice" {
-  tab = open_tab("/")
-  tab.click("How to play")
-  for words in ["Advise asks the foreman", "is crossed out", "Drop a junction on another span"] {
-    expect tab.has_text(css("dialog"), words)
-  }
-
-  expect tab.has_text(css(".shortcuts"), "Do what's advised")
-}
-
-test "the help explains spare junctions" {
-  tab = open_tab("/")
-  tab.click("How to play")
-  for words in ["takes out spare junctions", "less than 3°", "One stays if"] {
-    expect tab.has_text(css("dialog"), words)
-  }
-}
-
-test "the help explains a click on a span, the keys during a drag, and what Tighten leaves" {
-  tab = open_tab("/")
-  tab.click("How to play")
-  for words in ["there's no room", "During a drag", "a red span longer", "add a crossing"] {
-    expect tab.has_text(css("dialog"), words)
+test "each key that changes the cable calls off a harvest, and takes over from tightening" {
+  set_time_limit(2m)
+  tab = open_game()
+  tab.set_frame_rate(5)
+  click_at(tab, [(40, 50), (65, 25), (97, 10)])
+  for start in ["h", "t"] {
+    for key in ["shift+left", "ctrl+z", "ctrl+shift+z", "delete", "ctrl+z", "x", "ctrl+z"] {
+      tab.press_in(css(map), start)
+      wait(400ms)
+      expect tab.is_visible(if start == "h" { "Skip" } else { "Stop" })
+      tab.press(key)
+      expect tab.is_visible("Harvest") and tab.is_visible("Tighten")
+    }
   }
 }

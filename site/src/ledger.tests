@@ -86,3 +86,10 @@ test "if the nearest stop is above a ditch, the bunch is hung on the bank" {
   click_at(tab, [(80, 50)])
   expect hook_for(tab, "6753 5421") == "6779 4619"
 }
+
+test "a span over a ditch is drawn with a trestle, and costs $150 more" {
+  tab = open_game("/?farm=2")
+  click_at(tab, [(93, 29)])
+  expect text(tab, ".item span") == "80.0 m of cable | $800 | 1 ditch crossing | $150"
+  expect text(tab, "#cost") == "$950" and tab.count(css(".trestle")) == 1
+}

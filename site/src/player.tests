@@ -1,4 +1,5 @@
-// What a player does and sees, for the page's tests. Positions are in meters.
+// What a player does and sees, for the page's tests. Positions are in meters, and the first farm's
+// shed is at (13, 53.11).
 import json
 import test_tabs { BrowserTab, css, open_blank_tab, wait }
 import ./cableway { Cableway }

@@ -33,7 +33,7 @@ pub fn move(event: PointerEvent) {
   if activity.held is none {
     follow(motion, event.width, event.height)
   } else {
-    editing.drag(point_under(event), slack(event))
+    editing.drag_to(point_under(event), slack(event))
   }
 }
 

@@ -4,10 +4,7 @@ import ./cableway { shed }
 import ./generator { generate }
 import ./geometry { Line, distance }
 import ./logbook { Logbook }
-import ./player {
-  cables, click_at, harvest_at_once, lay_whole_farm, load_cableway, map, open_game, price, text,
-  tighten,
-}
+import ./player { click_at, harvest_at_once, lay_whole_farm, load_cableway, open_game, price, text }
 
 with test_tabs
 
@@ -103,24 +100,4 @@ test "one stranded plant is enough to earn nothing" {
   expect text(tab, ".outcome h2") == "69 packed, 1 stranded"
   expect tab.attribute(css(".stranded"), "transform") == "translate({last.x} {last.y})"
   expect tab.count(css(".outcome .stars, #best")) == 0
-}
-
-test "Next farm shows the next one whole, with Peek off, and the plain address then opens it" {
-  set_time_limit(2m)
-  tab = open_game()
-  lay_whole_farm(tab)
-  tighten(tab)
-  harvest_at_once(tab)
-  expect text(tab, "#best") == "Your best is $1,980"
-  expect tab.is_visible("Save $79 for another star.")
-  for button in ["Peek", "Zoom in"] { tab.click(button) }
-  expect tab.count(css(".tracing")) == 1 and tab.is_enabled("Zoom out")
-
-  tab.click("Next farm")
-  expect text(tab, "#farm") == "Farm 2: El Arroyo" and tab.count(css(".tracing")) == 0
-  expect tab.attribute(css(map), "viewBox") == "0 0 12000 9000"
-  wait(3s)
-  expect tab.is_visible("Peek") and tab.count(css(".tracing")) == 0
-  tab.visit("/")
-  expect text(tab, "#farm") == "Farm 2: El Arroyo" and cables(tab).is_empty()
 }

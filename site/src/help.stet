@@ -55,7 +55,7 @@ view Help(on.close) {
             "Drag a junction to move it, or drop it on another to join them. Farther out on its own branch, it can join only the next one."
           </li>
           <li>
-            "Drop a junction on another span, and the spans beyond it lead there instead. It only moves if it has none, or if that span is on its own branch."
+            "Drop a junction on another span, and the spans beyond it lead there instead. It only moves if it has none, or if that span is its own or farther out on its branch."
           </li>
           <li>
             "Tighten slides your junctions, but never changes which branches join. It may leave a branch that has a red span longer than it need be."

@@ -41,3 +41,12 @@ test "the help explains a click on a span, the keys during a drag, and what Tigh
     expect tab.has_text(css("dialog"), words)
   }
 }
+
+test "the help says that a junction only moves on its own span or one that's farther out" {
+  tab = open_tab("/")
+  tab.click("How to play")
+  expect tab.has_text(
+    css("dialog"),
+    "It only moves if it has none, or if that span is its own or farther out on its branch.",
+  )
+}

@@ -1,115 +1,171 @@
 # Cableway to the Packing Shed
 
-A puzzle in a web page. Lay the cheapest branching cableway that passes close to every plant on a banana farm, tighten it, and watch the harvest ride in. There are 9,999 generated farms, of which the first eight get harder one by one. A foreman plans each farm too, and you earn stars for coming near his price.
+This is a puzzle in a web page. Bananas are too heavy to carry far, so they ride to the packing shed on an overhead cable. Your job is to lay the cheapest branching cableway that passes close to every plant. A foreman plans each farm too, and you earn stars for coming near his price. There are 9,999 generated farms, of which the first eight get harder one by one.
 
-    stet run --watch    # serves it at http://127.0.0.1:8080
-    stet test           # needs Node 22.15 or later, and Chromium
-    stet prove
+## Starting it
 
-It's written in Stet, whose pages are experimental. It has been tried only in Chromium.
+You need Stet, and Node 22.15 or later. Run this in the project's folder, and open http://127.0.0.1:8080.
 
-## How to play
+    stet run --watch
 
-- Click the ground to lay a span from the yellow junction. Click a junction or a span to branch from there.
-- Drag a junction to move it. Drop it on another junction, or on another branch's span, to join them.
-- **Tighten** slides the junctions to save cable, and often eases a sharp turn as it does. It then takes out the spare junctions along straight runs. **Harvest** sends the bunches in.
-- **Advise**, or the key A, asks the foreman for the one change to your own cableway that saves most. The map shows it, and you choose "Do it" or "Leave it".
-- Fingers and the keyboard work too, and "How to play" lists the keys. `?farm=12` in the address opens that farm.
+Stet's pages are experimental, and this one has been tried only in Chromium.
+
+## Your first farm
+
+The game first opens on farm 1, La Semilla. The shed is the red roof on the left, and there are five groves: two at the top, one in the middle and two at the bottom. A *span* is a straight piece of cable between two posts, which are called *junctions*. A click on the ground lays a span from the *selected* junction, which is yellow.
+
+1. Click the middle of the bottom left grove, and then the lower of the two rightmost plants in the bottom right grove. Plants turn dark green once they're in reach.
+2. Click the shed, to start a new branch. Then click the rightmost plant of the middle grove.
+3. Click the shed. Click the center of the lower half of the top left grove, and then do the same in the top right grove.
+4. Repeat step 3 with the upper halves of those groves. The panel now shows "70 of 70" plants in reach, for about $3,750. If a click went astray, drag its junction, or press **Undo**.
+5. Press **Advise**. The foreman marks one change on the map, and says what it saves. Press **Do it**.
+6. Press **Tighten**, and watch for two seconds as the junctions slide and the price falls.
+7. Press **Harvest**. The bunches ride in, and the panel says "All 70 bunches packed" and gives you a star.
+
+The foreman's price here is $1,729, so there's plenty left to save. Take more advice, drag junctions about, or press **Peek** to see his plan. Fingers and the keyboard work too, and "How to play" lists the keys. `?farm=12` in the address opens that farm.
 
 ## The rules
 
-The brief is SPEC.md. Where it's silent, these were chosen.
+SPEC.md is the owner's brief. These rules fill it out.
 
+### Prices and ditches
+
+- Cable is $10 a meter, and junctions are free.
 - A ditch counts as it's drawn: all the ground within 1.05 m of its middle line, round its bends and ends too. Its edge is judged to within a centimeter, against the middle of the cable.
-- Cable is $10 a meter, and junctions are free. Each separate stretch of a span that's over a ditch is a *crossing*, whether or not it reaches the far bank. It costs $150, and has a trestle at its middle.
-- A bunch is carried 10 m at most, in a straight line, and never over any part of a ditch. It can be hung at any of a span's *stops* that isn't above a ditch. They're about half a meter apart at most.
-- Cables may cross each other or pass through the shed, and don't join there.
+- Each separate stretch of a span that's over a ditch is a *crossing*, whether or not it reaches the far bank. It costs $150, and has a trestle at its middle.
+- A post has to be over 1.1 m from the middle of a ditch, and one that's aimed at a ditch goes on the bank. That's measured to points half a meter apart at most, so between them a post may be up to 5 cm nearer.
+
+### Where bunches can ride
+
 - A span has a *fault* if a bunch would turn by over 60° on leaving it, if it's under 4 m long, or if its post is in a ditch. Spans may enter the shed from any side. A span of no length is under 4 m, and there's no turn into it.
-- A post has to be over 1.1 m from the middle of a ditch. That's measured to points half a meter apart at most, so between them it may be up to 5 cm nearer. A post that's aimed at a ditch goes on the bank.
-- You may lay a span that has a fault. It's paid for, but it and all that's beyond it are *closed*: they're drawn in red, and no bunch can reach them.
-- A click on a span, by mouse, finger or key, never closes open cable, strands a plant or adds a crossing. The junction goes at the stop beside the click, or on the bank if that's in a ditch. If it would do harm there, it goes at a harmless place within 1 m of there, as near the span's line as is found. Drags, and clicks on the ground, may make faults.
-- If no such place is found, the cableway, the selection and Undo stay as they are, and "There's no room for a junction just there" shows as Tighten's message does. That's rare, except near a span's end or a ditch.
-- Only a drag or the foreman's advice joins two branches. Otherwise, by keys, you cut the branch and lay it again.
-- A junction that's dropped on the next one out on its own branch merges with it, at that one's place, and its other branches then lead there too. Dropped on one that's farther out, it goes back. A drag from the shed or the ground that ends on a junction lays nothing.
-- A junction that's dropped on another span joins it. A new junction goes where a click would have put it before the drag, or at the stop or bank beside the drop if that click would be refused. The spans that led to the dropped one lead there, and its own span goes. So too for a drag that starts on a span. A nearby junction comes first, and of several spans the nearest counts. It only moves if nothing lies beyond it, or if that span is its own or farther out on its branch.
-- Remove, Cut and Shift with an arrow act only on the yellow junction. While something is being dragged they do nothing, and the drag goes on. Escape calls it off. A press that hasn't yet moved isn't a drag, and nor is panning.
-- Tighten keeps each plant that it brings into reach, even where letting go would be cheaper.
-- A fault on one branch doesn't keep Tighten from pulling in a sound branch that meets it only at the shed. That may wait for the second half of the sliding, since until then what a sound branch saves may be spent on easing a sharp turn. A red span itself may be left longer than it need be, and so may the rest of its branch.
-- A junction is *spare* if just one span leads to it, that span is open, and bunches turn there by less than 3°. The shed is never spare. A tightening that runs to its end takes out spare junctions as Remove does, one at a time and the straightest first, and measures the turns afresh after each. Nothing slides afterward. One that's stopped or cut short takes none out.
-- Tightening does no harm, and that comes first. So a spare junction stays if taking it out would strand a plant, give a span a fault that it didn't have, add a crossing, or bring the cost to even a cent over what it was before Tighten. The next straightest is then tried, and the one that stayed is tried again after each that goes. Any other goes, even if that puts dollars back on the price that the sliding reached.
-- That last condition is a limit on the clearing. Each span's length is rounded down to a centimeter, so one straight span often costs ten cents more than the two that it replaces. If the sliding saved nothing, such a junction stays, though the run is straight. Remove still takes it out.
+- You may lay a span that has a fault, by a drag or a click on the ground. It's paid for, but it and all that's beyond it are *closed*, and are drawn in red. The other spans are *open*.
+- A bunch is carried 10 m at most, in a straight line, and never over any part of a ditch. It's hung at the nearest *stop* of an open span that it can be carried to, so never above a ditch. Stops are about half a meter apart at most. A plant with no such stop is *stranded*.
+- Cables may cross each other or pass through the shed, and don't join there.
+
+### Clicking and removing
+
+- Click a junction or a span to branch from there.
+- A click on a span, by mouse, finger or key, never closes open cable, strands a plant or adds a crossing. The junction goes at the stop beside the click, or on the bank if that's in a ditch. If it would do harm there, it goes at a harmless place within 1 m, as near the span's line as is found.
+- If no such place is found, the page says "There's no room for a junction just there", and the cableway, the selection and Undo don't change. That's rare, except near a span's end or a ditch.
+- **Remove** takes out the selected junction, **Cut** takes all that's beyond it too, and Shift with an arrow moves it. They never act on another junction.
+
+### Dragging
+
+- Drag a junction to move it, or a span to bend it at a new junction, which can be dropped like any other. A drag from the shed or the ground lays a span, unless it ends on a junction.
+- Drop a junction on another to join them. Only a drag or the foreman's advice joins two branches, so by keys alone you otherwise cut the branch and lay it again.
+- A junction that's dropped on the next one out on its own branch merges with it, at that one's place, and its other branches then lead there too. Dropped on one that's farther out, it goes back.
+- A junction that's dropped on a span joins it: the spans that led to it lead to a new junction there, and its own span goes. It only moves if nothing lies beyond it, or if that span is its own or farther out on its branch. A nearby junction comes before a span, and of several spans the nearest counts.
+- That new junction goes where a click would have put it before the drag. If the click would be refused, it goes at the stop or the bank beside the drop.
+- Escape calls off a drag. Remove, Cut and Shift with an arrow do nothing during one, and the drag goes on. A press that hasn't yet moved isn't a drag, and nor is panning.
+
+### Tightening
+
+- Tighten first slides the junctions to save cable, which often eases a sharp turn. It keeps each plant that it brings into reach, even where letting go would be cheaper. A second Tighten may save more.
+- A fault on one branch doesn't keep Tighten from pulling in a sound branch that meets it only at the shed. That may wait for the second half of the sliding, since until then the saving may be spent on easing a sharp turn. A red span, and the rest of its branch, may be left longer than they need be.
+- If it runs to its end, Tighten then clears away *spare* junctions, and nothing slides afterward. A junction is spare if just one span leads to it, that span is open, and bunches turn there by less than 3°. The shed is never spare. They go as with Remove, one at a time and the straightest first, and the turns are measured afresh after each. A tightening that's stopped or cut short takes none out.
+- A spare junction stays if taking it out would strand a plant, give a span a fault that it didn't have, add a crossing, or bring the cost to even a cent over what it was before Tighten. The next straightest is then tried, and the one that stayed is tried again after each that goes. Any other goes.
+- Lengths are rounded down to a centimeter, so one straight span often costs ten cents more than the two that it replaces. Clearing may therefore put dollars back on the price that the sliding reached. If the sliding saved nothing, such a junction stays, though Remove still takes it out.
 - The sliding and the clearing are one step to undo. If the selected junction goes, the nearest one that's left on its way to the shed is selected, or else the shed.
-- Tighten's message gives the fall in the price that's shown, and how many junctions went. It takes the hint's place for five seconds, or until you go on. If the price didn't fall and none went, it points to Advise.
-- For advice, the foreman tries cutting at each junction, removing each junction, and *rejoining* each span. A rejoined span keeps its upper post and all that's beyond it, and leads instead to the shed, another junction, or a new junction on another span, never on its own branch. New junctions are tried at most 2 m apart. Each rejoin is tried alone, and with removing the junction that it left.
-- A change qualifies if the price that's shown falls by $1 or more, every plant in reach stays in reach, no open span closes, and every span that it lays or alters is open. He offers the one that saves most, in whole dollars. A tie goes to a cut, then a removal, then a rejoin. Past that it goes by cents and by places on the map, and not by the order in which the cable was laid.
-- An offer takes the hint's place, which is scrolled into view if need be. On the map, cable that would go is crossed out, and new cable is a hollow blue line. A junction that would go has a cross, and a new one has a plus. The bill and the plants stay as they are.
+- Tighten's message gives the fall in the price that's shown, and how many junctions went. If the price didn't fall and none went, it points to Advise.
+
+### Advice
+
+- The foreman tries cutting at each junction, removing each junction, and *rejoining* each span. A rejoined span keeps its upper post and all that's beyond it, and leads instead to the shed, another junction, or a new junction on another span, never on its own branch. New junctions are tried at most 2 m apart. Each rejoin is tried alone, and with removing the junction that it left.
+- A change qualifies if the price that's shown falls by $1 or more, every plant in reach stays in reach, no open span closes, and every span that it lays or alters is open.
+- He offers the one that saves most, in whole dollars. A tie goes to a cut, then a removal, then a rejoin. Past that it goes by cents and by places on the map, and not by the order in which the cable was laid.
+- On the map, cable that would go is crossed out, and new cable is a hollow blue line. A junction that would go has a cross, and a new one has a plus. The bill and the plants don't change until you take the offer.
 - "Do it", or the key D, makes just that change, as one step to undo. The selected junction stays selected if it's still there, or else the shed is.
-- An offer, the search for one, or "No single change saves money" ends with "Leave it", Escape, any edit, a click that finds no room, Undo, Redo, Tighten, Harvest, a change of farm, or another tab's edit to this farm. Zooming, panning, aiming, Peek, selecting a junction and a drag that comes to nothing leave it standing. Asking stops a tightening, as Stop does, and calls off a harvest.
-- A full harvest earns one star, or two within 10% of the foreman's price, or three within 2%. His plans are good, but can be beaten. A harvest counts only once its last bunch is in, so one that's called off earns nothing.
-- The browser keeps each farm's cableway and its cheapest full harvest. Two tabs on one farm show the same cableway, and an edit in one calls off whatever the other is doing. Undo starts afresh after that, and doesn't outlast a reload or a change of farm.
+- Asking, by the button or the key A, stops a tightening as Stop does, and calls off a harvest.
+- An offer, the search for one, or "No single change saves money" ends with "Leave it", Escape, any edit, a click that finds no room, Undo, Redo, Tighten, Harvest, a change of farm, or another tab's edit to this farm. Zooming, panning, aiming, Peek, selecting a junction and a drag that comes to nothing leave it standing.
+
+### Messages
+
+- A message takes the hint's place in the panel. Tighten's and "There's no room" show for five seconds, or until you go on. An offer is scrolled into view if need be.
+- While a tooltip shows, the first Escape only closes that.
+
+### Stars
+
+- A full harvest earns one star, or two within 10% of the foreman's price, or three within 2%. His plans are good, but can be beaten.
+- A harvest counts only once its last bunch is in, so one that's called off earns nothing.
+
+### Saving
+
+- The browser keeps a *logbook* of each farm's cableway and its cheapest full harvest, which is its *best*. Undo doesn't outlast a reload or a change of farm.
 - The plain address opens the farm that was last chosen, in the list or by "Next farm", or that last had its cableway changed, in any tab. Just looking at a link doesn't count.
 - A saved cableway opens as it was laid, and is judged by these rules. A best keeps its price and its cableway, even if that would now cost more. Its stars go by the foreman's price as it was when that farm was last open.
+- Two tabs on one farm show the same cableway. An edit in one calls off whatever the other is doing, and Undo starts afresh there.
 - Two tabs that save at almost the same moment can lose one save, even on different farms.
-- A second Tighten may save more.
-- While a tooltip shows, the first Escape only closes that.
 - A logbook that's been edited by hand isn't checked. Its prices are believed, and one entry that can't be read sets the whole logbook aside.
 
 ## What's proved
 
-These rules hold for every farm and cableway, within three limits.
+`stet prove` shows that the rules below hold for every farm and cableway. The proofs have three limits.
 
-- The proofs are about the rules, and not the page. It's only tested that the page gives them the right farm and cableway, and shows and saves their answers.
+- They're about the rules, and not the page that uses them.
 - The searches behind Tighten, Advise, the foreman's plan and a click on a span aren't proved. A proved check judges each thing that they propose, as the page runs, and drops what fails. So they can miss a saving, or a place for a junction.
 - Only finding where the bunches are hung is proved never to crash or get stuck.
 
-The rules are these.
+### The cable and its price
 
-- **There's one way home.** No edit, no rejoin by hand or by advice, and no saved cableway can make a loop or a loose piece, and no edit moves the shed. Laying a span, splitting one, moving or removing a junction, and merging one with the next one out change just the spans that they should (cableway.stet).
-- **Branches merge gently.** A turn counts as gentle exactly when it's 60° or less, and from an open span there's no fault and no sharp turn all the way to the shed. A turn into or out of a span of no length is never called too sharp (geometry.stet, track.stet).
-- **No span passes over a ditch without paying.** It has at least one crossing exactly when some place on it is within 1.05 m of a ditch's middle line, with nothing rounded, and it costs the same in both directions. How many crossings it then has is only tested (geometry.stet, stretches.stet, farm.stet, cost.stet).
-- **No bunch is hung above a ditch or carried over one.** A carry is allowed exactly when it's 10 m at most and no place on it, its stop included, is within 1.05 m of a ditch's middle line (farm.stet).
-- **The bill adds up** the length and the crossings of every span, at the prices above. A length is rounded down to a centimeter, and a price to the nearest dollar (cost.stet).
-- **No open span has its post in a ditch.** A post within 1.05 m of a ditch's middle is always a fault, and one over 1.12 m from them all is never in a ditch (farm.stet).
-- **Each bunch goes to its nearest reachable cable.** It's hung at the nearest stop of an open span that it can be carried to, and is stranded exactly when there's none. The stops run from end to end of a span, half a meter apart at most, and are on it to within a centimeter each way (pickups.stet, track.stet, geometry.stet).
-- **It arrives exactly once.** Its ride starts at that stop and follows the spans to the shed. The shed's record has each bunch once from its time of arrival, and never has a stranded one. A harvest is over exactly when all the rest are in (harvest.stet, trip.stet).
-- **A click on a span does no harm.** It closes no open cable, strands no plant and adds no crossing, and one that's refused changes nothing. Its junction goes at its usual place if that's harmless, and never over 1 m from it. Finding that usual place from the click is only tested (room.stet, draft.stet).
-- **Tightening does no harm.** From its start to its end, the cost doesn't rise by a cent and no plant is stranded. That holds for each round of the sliding too. The sliding keeps every junction, within the farm's edges, and never changes which branches join. Nor does it give a span a fault that it didn't have, or shrink one that's too short (tightening.stet).
-- **Only spare junctions are cleared away.** Each step of the clearing takes out one junction that's spare at that moment, as Remove does, or changes nothing. No step strands a plant, gives a fault to a span that had none, makes a turn too sharp, adds a crossing or goes over the cost before Tighten. Any spare junction that's left at the end would have done one of those. It's only tested that Tighten ends with just what these steps made, and that Stop leaves every junction (geometry.stet, spares.stet, clearing.stet).
-- **Tighten's figures are true.** Its saving is the fall in the price that's shown, and its count is how many fewer junctions there are (tightening.stet).
-- **Advice saves what it says.** Taking it lowers the price that's shown by exactly the dollars named, which are at least one. It strands no plant, and puts no junction past the farm's edge. Any span that's closed afterward lies exactly where a closed one lay before. An offer can be taken only on the farm and cableway that it was worked out for. It's only tested that it makes just the change that's named and marked on the map (offer.stet, adviser.stet).
-- **A best price is earned.** The logbook changes one only for a harvest in which every plant's bunch has been packed, and then to the cost of that harvest's cableway. It never raises one, and work on one farm changes no other's entry. Its stars follow from that price and the foreman's, as above. A price that's been edited by hand in the browser's storage is believed (harvest.stet, logbook.stet, stars.stet).
-- **The farm that you worked on is remembered.** Saving a change to a farm's cableway makes it the logbook's last farm, as choosing it does, and saving a harvest or the foreman's price doesn't. It's only tested that the plain address opens that farm (logbook.stet).
-- **The foreman doesn't cheat.** If he has a plan, it starts at the farm's shed, stays within the farm's edges, has no closed span and strands no plant. His price sets the stars, and it's only tested that it's the cost of that plan (foreman.stet).
+- **There's one way home.** No edit and no saved cableway can make a loop or a loose piece, and no edit moves the shed. Laying, splitting, moving, removing, and merging with the next junction out change just the spans that they should (cableway.stet).
+- **Branches merge gently.** A turn is gentle exactly when it's 60° or less, and from an open span there's no fault all the way to the shed. No turn at a span of no length is called too sharp (geometry.stet, track.stet).
+- **No open span has its post in a ditch.** A post within 1.05 m of a ditch's middle is always a fault, and one over 1.12 m from them all is dry (farm.stet).
+- **No span passes over a ditch without paying.** It has at least one crossing exactly when some place on it is over a ditch, with nothing rounded, and it costs the same in both directions (farm.stet, cost.stet).
+- **The bill adds up** the length and the crossings of every span, and is shown to the nearest dollar (cost.stet).
 
-The compiler also checks that the page saves only by the four functions in saves.stet (app.stet).
+### The harvest
+
+- **Each bunch goes to its nearest reachable cable.** A carry is allowed exactly when it's 10 m at most and no part of it is over a ditch. A bunch is hung at the nearest such stop of an open span, and is stranded exactly when there's none. Stops run from end to end, half a meter apart at most, and are on their span to within a centimeter each way (farm.stet, pickups.stet, geometry.stet).
+- **It arrives exactly once.** It rides from that stop along the spans to the shed, whose record has it once from its time of arrival, and never has a stranded one. A harvest is over exactly when all the rest are in (harvest.stet, trip.stet).
+
+### Clicks, tightening and advice
+
+- **A click on a span does no harm.** It closes no open cable, strands no plant and adds no crossing, and one that's refused changes nothing. Its junction goes at its usual place if that's harmless, and never over 1 m from it (room.stet, draft.stet).
+- **Tightening does no harm.** From start to end, and in each round of the sliding, the cost doesn't rise and no plant is stranded. The sliding keeps every junction, within the farm's edges, and never changes which branches join, gives a span a new fault or shrinks one that's too short (tightening.stet).
+- **Only spare junctions are cleared away.** Each step takes out one that's spare at that moment, as Remove does, or changes nothing. No step strands a plant, gives a fault to a span that had none, makes a turn too sharp, adds a crossing or goes over the cost before Tighten. Any spare junction that's left would have done one of those (spares.stet, clearing.stet).
+- **Tighten's figures are true,** both its saving and its count of junctions (tightening.stet).
+- **Advice saves what it says,** which is at least a dollar. It strands no plant, and puts no junction past the farm's edge. Any span that's closed afterward lies exactly where a closed one lay. An offer can be taken only on the farm and cableway that it's for (offer.stet, adviser.stet).
+
+### Stars and saving
+
+- **The foreman doesn't cheat.** If he has a plan, it starts at the shed, stays on the farm, has no closed span and strands no plant (foreman.stet).
+- **A best price is earned.** The logbook changes one only for a full harvest, and then to the cost of that harvest's cableway. It never raises one, and a change for one farm touches no other's entry. The stars follow from that price and the foreman's. This doesn't cover edits by hand, or two tabs that save at once (harvest.stet, logbook.stet, stars.stet).
+- **The farm that you worked on is remembered.** Choosing a farm or saving a change to its cableway makes it the logbook's last farm, and saving a harvest or the foreman's price doesn't (logbook.stet).
+
+The compiler also checks that the page saves only by the four functions in saves.stet.
 
 ## What's only tested
 
-- That the page gives those rules the right things: that a harvest, a tightening or an offer is of the farm and cable that are shown, and that a price is kept under that farm's number. game.stet has four `tested claim`s for this, which are tried after each event in the page's tests.
-- That a span has one crossing for each separate stretch, against a plain walk along lines round the bends and ends of generated ditches. Also where its trestles go, and that a span that leads straight away from a post on the bank pays nothing.
-- That cutting a branch, rejoining a span, and dropping a junction on another or on a span change the spans that they should, against a plain list of spans, and that a drop leaves one post in that place or changes nothing. Also what a click, a drag or a key means, and that a post that's aimed at a ditch finds dry ground.
-- That a click on a span is seldom refused. On eight tightened farms, none is that's over 5 m from the span's ends and 3 m from a ditch. By hand, a click on 1,000 spans was judged in about 3 ms. Also where a drop on a span joins.
-- That a pickup is within half a meter of the shortest carry to anywhere on the cable, against a plain model that has no stops, on a farm with one straight ditch.
-- That the straightest spare junction goes first, and which junction is selected afterward, against a plain model on cableways of up to 14 spans. That the sliding and the clearing are one step to undo is tested by examples. By hand, on 1,000 spans in straight rows, the sliding was about 4 seconds of work and the clearing about 1 more, a little in each frame.
-- That tightening saves anything, and that it pulls in a sound branch beside one that's too sharp.
-- That the foreman finds a plan, which is tried on 40 farms.
-- That the advice is the qualifying change that saves most, and that there's none only when no change qualifies, against a plain model that tries every change on cableways of up to seven spans. That model also tells apart two spans that lie in the same place, which the proof doesn't. How ties go, which junction is selected afterward, that asking changes nothing, and what ends an offer are tested by examples.
-- That advice on a hard cableway of 30 spans comes in time, and that the page answers while he thinks about 300. The tests count his turns, on a simulated clock. By hand, the hardest 30 spans that a search found took under a second, and a turn on 1,000 spans about 10 ms.
-- That a farm can be harvested in full, and that its number gives the farm that it always has. All 9,999 are tried.
-- That Remove, Cut and Shift with an arrow act only on the yellow junction, and do nothing during a drag.
-- How bunches move during the harvest, undo, saving in the browser, and that two tabs keep in step.
-- All that the page draws, what its controls do, and that Tighten's message and the foreman's offer cover nothing. The green ground round the cable is an approximation, and the color of a plant is what says whether it's in reach.
+`stet test` runs the tests, which need Chromium. A *plain model* is a slow, simple version of a rule.
+
+- **The page.** Tests read back what it draws and what its controls do, see that no message covers anything, and play the example above. Four `tested claim`s check after each event that the rules are given the player's own farm and cableway. The green ground round the cable is approximate, so go by a plant's color.
+- **Farms.** Each of the 9,999 can be harvested in full, and its number always gives the same farm.
+- **Ditches.** A span's count of crossings is compared with a plain walk along it. Tests also cover where trestles go, that a post aimed at a ditch finds dry ground, and that a span leading straight away from the bank pays nothing.
+- **Edits.** Cutting, rejoining and dropping are compared with a plain list of spans. Tests also cover undo, and what each click, drag and key means, down to a junction's usual place on a span. On eight tightened farms, no click on a span is refused that's over 5 m from its ends and 3 m from a ditch.
+- **Tightening.** Examples show that it saves anything at all, even beside a sharp branch, that it ends with just what the clearing made, and that Stop leaves every junction. The clearing's order, and the selection afterward, are compared with a plain model on up to 14 spans.
+- **Advice.** A plain model tries every change on up to seven spans, to see that the offer saves most, and that there's none only when no change qualifies. Unlike the proof, it tells apart two spans in the same place. Examples cover ties, the selection, what ends an offer, and that only taking it changes anything, and then just what's marked. On a simulated clock, advice on 30 spans comes in time, and the page answers while he thinks about 300.
+- **The harvest.** A plain model with no stops finds each carry within half a meter of the shortest, on a farm with one straight ditch. Tests also follow the bunches as they move.
+- **The foreman.** He finds a plan on each of 40 farms, and his price is the cost of his plan.
+- **Saving.** Tests cover what the browser keeps for each farm, which farm the plain address opens, and that two tabs keep in step.
 
 ## The code
 
-It's all in site/src, with tests and styles beside each file. The algebra behind geometry's claims is in site/src/proofs, and the top folder's proofs/ has the searches that `stet prove` has saved.
+It's all in site/src. The rules are plain functions, with their claims. To follow the page, start at app.stet and game.stet, and see interruptions.stet for what stops what.
 
 | | Files |
 |-|-|
-| Rules | geometry, stretches, farm, cableway, track, pickups, cost, tightening, spares, clearing, change, offer, trip, harvest, room, draft, stars, logbook |
+| The rules of the ground and the cable | geometry, stretches, farm, cableway, renumbered, track, pickups, cost |
+| The rules of editing | draft, target, drag, room |
+| The rules of tightening and advice | tightening, spares, clearing, change, offer |
+| The rules of the harvest and the logbook | trip, harvest, stars, logbook |
 | Searches and shapes | generator, slider, sketch, foreman, adviser, estimate, trial, reach, paths |
-| State and input | game, saves, lens, pointer, keys |
+| The page's state | game, activity, shown, advice, news, interruptions, saves, lens |
+| What the player does | pointer, keys, editing, tighten_button, harvest_button |
 | The map | board, scenery, cables, marks, aiming, bunches |
 | The rest of the page | app, ledger, controls, hint, outcome, rival, picker, help |
+
+A file's tests and styles are beside it, under the same name. The tests share player.tests, which plays the page, samples.tests, which has small farms, and model.tests, which is a plain model. Spec functions and plain models repeat some of the code on purpose, so that one slip can't change both.
+
+The algebra behind geometry's claims is in site/src/proofs. At the top of the project, proofs/ has the searches that `stet prove` has saved, and saved/ has the logbook's saved form, which `stet accept` records.
 
 The page uses Stet's look, icons, dialog, tooltips, shortcuts, undo and gestures. From extra/zoomable it takes the zoom rules and the buttons, but not the `Zoomable` frame, whose drags, double clicks and arrow keys are all needed here for laying cable. The bill is three fixed lines, so it isn't an extra/data_table. Tighten's message and the foreman's offer aren't toasts or dialogs, since those cover the page.

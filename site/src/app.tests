@@ -1,5 +1,7 @@
 import test_tabs { css }
-import ./player { cables, click_at, lay_whole_farm, open_game, text }
+import ./player {
+  ask, cables, click_at, harvest_at_once, lay_whole_farm, open_game, price, text, tighten,
+}
 
 with test_tabs
 
@@ -15,6 +17,35 @@ test "a sharp branch is marked, and is paid for, but reaches nothing" {
   click_at(tab, [(30, 53), (65, 53), (65, 25)])
   expect text(tab, ".tag") == "Too sharp: 90°" and tab.count(css(".span.closed")) == 1
   expect text(tab, "#cost") == "$800" and text(tab, "#reached") == "4 of 70"
+}
+
+// These are the places that README.md's example names, from one click on the shed to the next.
+const example_branches: List<List<(Int, Int)>> = [
+  [(50, 73), (114, 76)],
+  [(87, 53)],
+  [(66, 30), (105, 23)],
+  [(64, 20), (99, 10)],
+]
+
+test "README.md's example works, even if every click is 2 m out each way" {
+  set_time_limit(2m)
+  (across, down) = each((0, 0), (2, 2), (2, -2), (-2, 2), (-2, -2))
+  tab = open_game()
+  for i, branch in example_branches {
+    if i > 0 { click_at(tab, [(8, 53)]) }
+    click_at(tab, branch.map(((x, y)) => (x + across, y + down)))
+  }
+
+  laid = price(tab, "#cost")
+  expect text(tab, "#reached") == "70 of 70" and (laid - 3750).abs() <= 150
+  _ = ask(tab)
+  tab.click("Do it")
+  advised = price(tab, "#cost")
+  tighten(tab)
+  expect price(tab, "#cost") < advised < laid
+  harvest_at_once(tab)
+  expect text(tab, ".outcome h2") == "All 70 bunches packed" and text(tab, "#quote") == "$1,729"
+  expect tab.name_of(css(".outcome .stars")) == "1 of 3 stars"
 }
 
 test "the page fits a phone, with the map and its buttons in view together" {
